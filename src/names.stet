@@ -1,0 +1,50 @@
+// The names by which an article can call a template.
+import unicode
+
+const template_namespace = 10
+
+// A page's full title, such as "Template:Infobox", and the number of its namespace.
+pub data Title { text: Text, namespace: Int }
+
+pub type Names { keys: Set<Text> }
+
+// `titles` has the template's own title, and those of the pages that redirect to it.
+pub fn Names.new(titles: [Title]) -> Names {
+  var keys = Set<Text>()
+  for title in titles {
+    // A name with no prefix means a template, so a page in the main namespace needs its colon.
+    keys.add(key_of(if title.namespace == 0 { ":{title.text}" } else { title.text }))
+    if title.namespace == template_namespace and title.text.cut(':').1 is some(bare) {
+      keys.add(key_of(bare))
+      keys.add(key_of("Template:{bare}"))  // Wikis in every language accept the English prefix.
+    }
+  }
+
+  Names { keys }
+}
+
+pub fn Names.has(self, written: Str) -> Bool { @keys.has(key_of(written)) }
+
+// A wiki ignores the case of a namespace and of a name's first letter, takes underscores for
+// spaces, and drops a #fragment.
+fn key_of(written: Str) -> Text {
+  spaced = written.cut('#').0.replace("_", " ").words().list().join(" ")
+  (prefix, some(name)) = spaced.cut(':') else return capitalized(spaced)
+  "{unicode.lower(prefix.trim())}:{capitalized(name.trim())}"
+}
+
+fn capitalized(name: Str) -> Text {
+  first = name.chars.first() else return ""
+  "{unicode.upper_char(first)}{name[first.utf8_size()..]}"
+}
+
+test "a template answers to each spelling of its title and its redirects" {
+  names = Names([
+    Title { text: "Vorlage:Über uns", namespace: 10 },
+    Title { text: "Benutzer:Ann/box", namespace: 2 },
+    Title { text: "Box", namespace: 0 },
+  ])
+  expect names.has(each("Über uns", " über_ uns\n", "vorlage : über uns", "TEMPLATE:Über uns#a"))
+  expect names.has("benutzer:Ann/box") and names.has(":box")
+  expect not names.has(each("Über Uns", "Über", "Ann/box", "Box", "Hilfe:Über uns", ""))
+}

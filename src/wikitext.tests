@@ -1,0 +1,83 @@
+import tasks
+import ./names { Title }
+
+fn labels(article: Str) -> List<Text> {
+  template = Names([Title { text: "Template:Box", namespace: 10 }])
+  patterns_in(article, template).map(pattern => pattern.label()).sorted()
+}
+
+const no_call: List<Text> = ["(through another template)"]
+
+test "calls are grouped by the parameters that they supply, in any order" {
+  expect labels(`{{Box|b=1|a=2}} and {{box| a = x |b=y}}`) == ["|a|b"]
+  expect labels(`{{Box}} {{Box|x|k=v|y}}`) == ["(no parameters)", "|1|2|k"]
+  expect labels(`{{Box|x}} {{Box|1=x}}`) == ["|1"]
+  expect labels(`{{Box|é=a=b}}`) == ["|é"]
+}
+
+test "a blank parameter differs from a filled one, and the last of two counts" {
+  expect labels(`{{Box|a= <!-- none yet --> |b=1|}}`) == ["|1=|a=|b"]
+  expect labels(`{{Box|a=1|a=}} {{Box|b=|b=1}}`) == ["|a=", "|b"]
+}
+
+test "bars and equals signs inside links, calls and tags belong to those" {
+  value = each(
+    `[[A|b=c]]`,
+    `{{Other|b=c}}`,
+    `{{{b|c=}}}`,
+    `<nowiki>|b=}}</nowiki>`,
+    `<REF name="a=b">x|b=c</ref >`,
+    `<ref name=a/>`,
+    `x<!-- |b=}} -->`,
+    `[[File:A|[[B|c]]]]`,
+    "\n== Heading ==\n",
+  )
+  expect labels(`{{Box|` + value + `|z=1}}`) == ["|1|z"]
+}
+
+test "calls are found inside other calls, links and references" {
+  expect labels(`{{Other|{{Box|a={{Box|b=1}}}}}}`) == ["|a", "|b"]
+  expect labels(`[[File:A|{{Box|a=1}}]]<ref>{{Box|b=1}}</ref>`) == ["|a", "|b"]
+  expect labels(`{{{{Box|a=1}}}} {{{{{x}}|y}}} {{Other|{{Box|b=1}}`) == ["|b"]
+  expect labels(`{{{{Box|a=1}}|x}} <nowiki>{{Box<!-- c -->|b=1}}`) == ["|a", "|b"]
+}
+
+test "what only looks like a call isn't one" {
+  article = each(
+    "",
+    `{{Boxes}} {{Box/doc}} {{Box=1}} {{{Box}}} [[Box]] {Box} {{{{Which}}Box}}`,
+    `<!-- {{Box}}`,
+    `<pre>{{Box}}</pre><includeonly>{{Box}}</includeonly>`,
+    `{{Box|a=1`,
+    `{{Box|[[a}}`,
+  )
+  expect labels(article) == no_call
+}
+
+table Piece | text: Str {
+  call      | `{{Box`
+  open      | `{{`
+  close     | `}}`
+  brace     | `}`
+  link      | `[[`
+  link_end  | `]]`
+  bar       | `|`
+  equals    | `=`
+  letter    | `é`
+  line      | "\n"
+  less      | `<`
+  comment   | `<!--`
+  ref       | `<ref>`
+  ref_start | `<ref `
+  ref_end   | `</ref>`
+  end_start | `</`
+}
+
+test "a call is found whatever comes after it" (pieces: List<Piece>) {
+  expect labels(`{{Box|first=1}} ` + pieces.map(piece => piece.text).join("")).has("|first")
+}
+
+test "markup that's repeated or never closed doesn't make the scan slow" {
+  article = each(Piece.all).text.repeat(50_000) + each(`</ref>`, `}}`.repeat(50_000))
+  _ = tasks.isolated(limits: tasks.Limits { cpu: :total(3s) }, () => labels(article))
+}
