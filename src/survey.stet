@@ -1,0 +1,99 @@
+// How all the articles use the template, and which few of them to test.
+import ./patterns { Pattern }
+
+pub type PageId = Int
+pub type Revision = Int
+
+// One revision of an article, with each of its patterns once.
+pub data Article { id: PageId, title: Text, revision: Revision, patterns: List<Pattern> }
+
+// How many articles have a pattern, and the title of one of them.
+pub data Usage { articles: Int, example: Text }
+
+// `unread` has the titles of articles that use the template, but whose text the wiki didn't give.
+pub type Survey {
+  pub readonly articles: Map<PageId, Article> = Map(),
+  pub readonly usage: Map<Pattern, Usage> = Map(),
+  pub readonly unread: List<Text> = [],
+}
+  claim every id, article in @articles { article.id == id }
+  // No article has a pattern that the survey overlooks.
+  claim every _, article in @articles {
+    every pattern in article.patterns { @usage.has(pattern) }
+  }
+
+pub fn Survey.new(articles: [Article], take unread: List<Text> = []) -> Survey {
+  claim every article in articles { result.articles.has(article.id) }
+
+  var survey = Survey { unread }
+  for article in articles { survey.add(article) }
+  survey
+}
+
+fn Survey.add(edit self, article: Article) {
+  if @articles.has(article.id) { return }
+  for pattern in article.patterns {
+    @usage.get_or_insert(pattern, Usage { articles: 0, example: article.title }).articles += 1
+  }
+
+  @articles[article.id] = article
+}
+
+// Returns the articles to test, in the order to try them. Those in `first` lead, and are chosen
+// even if that exceeds the limit.
+pub fn Survey.choose(self, first: [PageId], limit: Int) -> List<Article> {
+  claim every id in first {
+    if @articles.has(id) { result.has(@articles[id]) }
+  }
+
+  claim every later in 0..result.size {
+    every earlier in 0..later {
+      if first.has(result[later].id) { first.has(result[earlier].id) }
+    }
+  }
+
+  var chosen = List<Article>()
+  for id in first {
+    if @articles.get(id) is some(article) { chosen.push_unique(article) }
+  }
+
+  for article in @representatives(chosen, limit - chosen.size) {
+    if not first.has(article.id) { chosen.push(article) }
+  }
+
+  chosen
+}
+
+// `gain` is what the article would have added when it was last looked at.
+type Candidate { id: PageId, gain: Int }
+
+fn is_better(a: Candidate, b: Candidate) -> Bool {
+  a.gain > b.gain or (a.gain == b.gain and a.id < b.id)
+}
+
+// Repeatedly picks the article whose new patterns are the most used, until none adds a pattern or
+// there's no room. A gain can only fall, so only the leading candidate's is worked out again.
+fn Survey.representatives(self, already: [Article], room: Int) -> List<Article> {
+  var covered = Set.of(already.flat_map(article => article.patterns))
+  var candidates = Heap<Candidate>(), picked = List<Article>()
+  for id, article in @articles {
+    candidates.push(Candidate { id, gain: @gain(article, covered) }, is_better)
+  }
+
+  while picked.size < room and candidates.pop(is_better) is some(best) and best.gain > 0 {
+    article = @articles[best.id]
+    gain = @gain(article, covered)
+    if gain < best.gain {
+      candidates.push(Candidate { id: best.id, gain }, is_better)
+    } else {
+      covered.extend(article.patterns)
+      picked.push(article)
+    }
+  }
+
+  picked
+}
+
+fn Survey.gain(self, article: Article, covered: Set<Pattern>) -> Int {
+  article.patterns.sum(pattern => if covered.has(pattern) { 0 } else { @usage[pattern].articles })
+}
