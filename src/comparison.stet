@@ -1,0 +1,87 @@
+// The verdict on one article, from the two attempts to render it.
+import html
+import ./differences { Difference }
+import ./faults
+import ./survey { Revision }
+
+// `revision` is the one that the service says it rendered.
+pub data Rendering { revision: Revision, html: Text, missing_templates: List<Text> = [] }
+
+pub type Attempt = rendered(Rendering) | timed_out | failed(Text)
+
+// Only `compare` makes one of these.
+pub type Comparison {
+  pub readonly before: Rendering,
+  pub readonly after: Rendering,
+  pub readonly differences: List<Difference>,
+  pub readonly new_faults: List<Text>,
+}
+  // Both sides of a comparison use the same article revision.
+  claim @before.revision == @after.revision
+
+// `inconclusive` holds the reason, for an editor to read.
+pub type Outcome = compared(Comparison) | inconclusive(Text)
+
+pub type Verdict = broke | changed | unchanged | inconclusive
+
+pub fn Outcome.verdict(self) -> Verdict {
+  :compared(pair) = self else return :inconclusive
+  if not pair.new_faults.is_empty() { return :broke }
+  if pair.before.html == pair.after.html { :unchanged } else { :changed }
+}
+
+// `before` was rendered with the live template, and `after` with the draft.
+pub fn compare(revision: Revision, take before: Attempt, take after: Attempt) -> Outcome {
+  claim if result is :compared(pair) {
+    old before == :rendered(pair.before)
+      and old after == :rendered(pair.after)
+      and pair.before.revision == revision
+  }
+
+  // A timeout never counts as unchanged, and nor does anything but two equal pages.
+  claim if result.verdict() is :unchanged {
+    old before is :rendered(live) and old after is :rendered(draft) and live.html == draft.html
+  }
+
+  live = usable(before, revision) catch e {
+    return :inconclusive("with the live template, {e.why}")
+  }
+
+  draft = usable(after, revision) catch e { return :inconclusive("with the draft, {e.why}") }
+
+  // If scripts time out only with the draft, that's a new fault like any other.
+  old_faults = faults_of(live)
+  if old_faults.any(fault => faults.is_script_timeout(fault)) {
+    return :inconclusive("with the live template, the page's scripts timed out")
+  }
+
+  :compared(Comparison {
+    differences: differences.between(live.html, draft.html),
+    new_faults: faults.introduced(old_faults, faults_of(draft)),
+    before: live,
+    after: draft,
+  })
+}
+
+type Unusable { why: Text }
+
+fn usable(take attempt: Attempt, revision: Revision) -> Rendering {
+  match take attempt {
+    :rendered(rendering) => {
+      if rendering.revision != revision {
+        fail Unusable { why: "revision {rendering.revision} was rendered instead of {revision}" }
+      }
+
+      rendering
+    }
+    :timed_out => fail Unusable { why: "the render timed out" }
+    :failed(why) => fail Unusable { why }
+  }
+}
+
+// Scripts often look for optional pages, so a missing one only counts if readers see its name.
+fn faults_of(rendering: Rendering) -> List<Text> {
+  shown = html.unescape(rendering.html)
+  missing = rendering.missing_templates.filter(title => shown.contains(title))
+  faults.in_html(rendering.html) + missing.map(title => "{title} doesn't exist")
+}

@@ -1,0 +1,52 @@
+// What changed between two renderings.
+import diff
+
+const context_bytes = 60
+
+// A run of HTML that the draft replaces. It has none of the article's own text around it, so the
+// same change is equal from one article to the next.
+pub data Change { removed: Text, added: Text }
+
+// A change, and the HTML on each side of it in one article.
+pub data Difference { change: Change, lead: Text, trail: Text }
+
+// A change that's made in several places is returned once, with the first of them.
+pub fn between(before: Str, after: Str) -> List<Difference> {
+  var found = Map<Change, Difference>(), change = Change { removed: "", added: "" }, lead = ""
+
+  // The empty segment ends a change that reaches the end of the page.
+  for segment in diff.words(before, after) + [diff.Segment { kind: :same, text: "" }] {
+    match segment.kind {
+      :removed => change.removed.add(segment.text)
+      :added => change.added.add(segment.text)
+      :same | :collapsed => {
+        if change.removed != change.added and not found.has(change) {
+          found[change] = Difference {
+            change,
+            lead,
+            trail: segment.text.first_bytes(context_bytes),
+          }
+        }
+
+        change = Change { removed: "", added: "" }
+        lead = segment.text.last_bytes(context_bytes)
+      }
+    }
+  }
+
+  found.values()
+}
+
+test "a change is the same in different articles, and is listed once" {
+  born = Change { removed: "Born", added: "Date of birth" }
+  ann = between("<th>Born</th><td>1815</td>", "<th>Date of birth</th><td>1815</td>")
+  expect ann == [Difference { change: born, lead: "<th>", trail: "</th><td>1815</td>" }]
+
+  twins = between("<b>Born</b> 1 <i>Born</i> 2", "<b>Date of birth</b> 1 <i>Date of birth</i> 2!")
+  expect twins.map(found => found.change) == [born, Change { removed: "", added: "!" }]
+}
+
+test "there's a difference exactly when the pages differ" (before: Text, after: Text) {
+  expect between(before, after).is_empty() == (before == after)
+  expect between(before, before).is_empty()
+}

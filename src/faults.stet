@@ -1,0 +1,77 @@
+// The signs that a rendered page is broken.
+import html
+
+// The classes with which MediaWiki and its extensions mark an error message.
+const error_classes: List<Text> = ["error", "scribunto-error"]
+
+const stray_braces = "stray \{\{ or \}\} in the text"
+
+// Returns each error message in the page, and an entry for each leftover pair of braces.
+pub fn in_html(page: Str) -> List<Text> {
+  var faults = List<Text>(), tokens = html.tokenizer(page)
+  while tokens.next() is some(token) {
+    match token {
+      :start(tag) if is_error(tag) => {
+        message = text_inside(tag, edit tokens).words().list().join(" ")
+        faults.push(if message.is_empty() { "an error with no message" } else { message })
+      }
+      // Braces are at home in styles and in code.
+      :start(tag) if tag.name is "style" | "code" | "pre" | "math" =>
+        _ = text_inside(tag, edit tokens)
+      :text(text) => faults.grow_by(text.count("\{\{") + text.count("\}\}"), stray_braces)
+      :start(_) | :end(_) | :comment(_) => {}
+    }
+  }
+
+  faults
+}
+
+// Returns the faults that `after` has more often than `before` does, each once.
+pub fn introduced(before: [Text], after: [Text]) -> List<Text> {
+  var increase = Map<Text, Int>()
+  for fault in after { increase.get_or_insert(fault, 0) += 1 }
+  for fault in before { increase.get_or_insert(fault, 0) -= 1 }
+  increase.filter_map((fault, count) => if count > 0 { copy fault } else { none })
+}
+
+// A wiki that runs out of time for a page's Lua scripts still responds with a page.
+pub fn is_script_timeout(fault: Str) -> Bool {
+  fault.contains("The time allocated for running scripts has expired")
+}
+
+fn is_error(tag: html.Tag) -> Bool {
+  classes = tag.get("class") else return false
+  classes.words().any(class => error_classes.has(class))
+}
+
+// Reads to the end of the element that `tag` began.
+fn text_inside(tag: html.Tag, edit tokens: html.Tokenizer) -> Text {
+  var text = "", depth = if html.is_void(tag.name) { 0 } else { 1 }
+  while depth > 0 and tokens.next() is some(token) {
+    match token {
+      :start(inner) => if inner.name == tag.name { depth += 1 }
+      :end(name) => if name == tag.name { depth -= 1 }
+      :text(more) => text.add(more)
+      :comment(_) => {}
+    }
+  }
+
+  text
+}
+
+test "error messages are read whole, and once" {
+  page =
+    `<span class="a error"><span class="scribunto-error">Lua  error:</span> &lt;nil&gt;</span> x`
+  expect in_html(page) == ["Lua error: <nil>"]
+  expect in_html(`<img class="error"> Ann <p class="errors">error</p>`)
+    == ["an error with no message"]
+}
+
+test "leftover braces are a fault, except in styles and code" {
+  expect in_html(`<td>{{{name}}}</td>`) == [stray_braces, stray_braces]
+  expect in_html(`<style>@media print{a{color:red}}</style><code>{{Box}}</code> {a}`).is_empty()
+}
+
+test "a fault that the article already had isn't the draft's, unless there are more of it" {
+  expect introduced(["a", "b", "c"], ["b", "a", "b", "d", "d"]) == ["b", "d"]
+}
