@@ -1,4 +1,6 @@
 // Sample values that several modules' tests share.
+import ./board { Board, Job, Page, Templates }
+import ./comparison { Attempt, Rendering }
 import ./patterns { Pattern }
 import ./survey { Article, Survey }
 
@@ -11,4 +13,41 @@ pub fn article(id: Int, uses: Str, revision: Int = 1) -> Article {
 // The articles are numbered from 1.
 pub fn survey_of(uses: [Str]) -> Survey {
   Survey(List.filled_by(uses.size, at => article(at + 1, uses[at])))
+}
+
+pub fn draft(revision: Int) -> Frozen<Templates> {
+  Frozen.of(Templates {
+    live: Page { title: "Template:Box", revision: 100, text: "live" },
+    draft: Page { title: "Template:Box/sandbox", revision, text: "draft {revision}" },
+  })
+}
+
+pub fn board_of(uses: [Str], limit: Int = 25) -> Board {
+  var state = Board(limit)
+  state.set_survey(Frozen.of(survey_of(uses)))
+  state.set_templates(draft(1))
+  state
+}
+
+pub const error_page = `<b class="error">Lua error</b>`
+
+// Ends a job whose live side rendered as "same". If `after` is none, the draft's side timed out.
+pub fn finish(edit state: Board, job: Job, after: Str?) {
+  revision = job.article.revision
+  attempt: Attempt = if after is some(html) {
+    :rendered(Rendering { revision, html })
+  } else {
+    :timed_out
+  }
+
+  state.finish(job, :rendered(Rendering { revision, html: "same" }), attempt)
+}
+
+pub fn start(edit state: Board) -> Job { state.start_next() else panic("no job is waiting") }
+
+// Starts and ends the next job, and returns its article.
+pub fn run_next(edit state: Board, after: Str?) -> Int {
+  job = start(edit state)
+  finish(edit state, job, after)
+  job.article.id
 }

@@ -42,6 +42,7 @@ fn Survey.add(edit self, article: Article) {
 // Returns the articles to test, in the order to try them. Those in `first` lead, and are chosen
 // even if that exceeds the limit.
 pub fn Survey.choose(self, first: [PageId], limit: Int) -> List<Article> {
+  claim every article in result { @articles.get(article.id) == article }
   claim every id in first {
     if @articles.has(id) { result.has(@articles[id]) }
   }
@@ -74,6 +75,8 @@ fn is_better(a: Candidate, b: Candidate) -> Bool {
 // Repeatedly picks the article whose new patterns are the most used, until none adds a pattern or
 // there's no room. A gain can only fall, so only the leading candidate's is worked out again.
 fn Survey.representatives(self, already: [Article], room: Int) -> List<Article> {
+  claim every article in result { @articles.get(article.id) == article }
+
   var covered = Set.of(already.flat_map(article => article.patterns))
   var candidates = Heap<Candidate>(), picked = List<Article>()
   for id, article in @articles {

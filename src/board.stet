@@ -1,0 +1,178 @@
+// All that the previewer knows, and the rules for what to render next. It uses no ports.
+import ./comparison { Attempt, Outcome }
+import ./survey { Article, PageId, Revision, Survey }
+
+pub data Page { title: Text, revision: Revision, text: Text }
+pub data Templates { live: Page, draft: Page }
+
+// All that a comparison depends on. If any of it changes, the comparison is out of date.
+pub data Job { article: Article, templates: Frozen<Templates> }
+
+pub type Progress = waiting | rendering | done(Frozen<Outcome>)
+pub data Entry { job: Job, progress: Progress }
+
+pub type Board {
+  pub readonly limit: Int,
+  pub readonly templates: Frozen<Templates>? = none,
+  pub readonly survey: Frozen<Survey> = Frozen.of(Survey([])),
+  pub readonly is_surveyed: Bool = false,
+  // The chosen articles.
+  pub readonly entries: List<Entry> = [],
+  // The articles that broke in their latest comparison, under whichever draft that was.
+  pub readonly broken: Set<PageId>,
+  // Those that were broken when this draft arrived.
+  pub readonly suspects: Set<PageId> = Set(),
+}
+  // Nothing is kept, whether it's a result or work in hand, for an older draft or article.
+  claim every entry in @entries {
+    @templates == entry.job.templates
+      and @survey.articles.get(entry.job.article.id) == entry.job.article
+  }
+  claim every entry in @entries { is_of_its_revision(entry) }
+
+pub spec fn is_of_its_revision(entry: Entry) -> Bool {
+  if entry.progress is :done(outcome) and outcome.value is :compared(pair) {
+    pair.before.revision == entry.job.article.revision
+  } else {
+    true
+  }
+}
+
+// `broken` comes from the previous run.
+pub fn Board.new(limit: Int, take broken: Set<PageId> = Set()) -> Board { Board { limit, broken } }
+
+pub fn Board.set_templates(edit self, take templates: Frozen<Templates>) {
+  claim @templates == old templates
+  claim @broken == old @broken
+
+  // Under a new draft, each article that's broken is waiting for its turn as a suspect.
+  claim if old @templates != old templates {
+    every id in old @broken {
+      @suspects.has(id)
+        and if @survey.articles.has(id) {
+          @entries.any(entry => entry.job.article.id == id and entry.progress is :waiting)
+        }
+    }
+  }
+
+  if @templates == templates { return }
+  @suspects = @broken
+  @entries = plan(templates, @survey, @suspects.keys(), @limit, [])
+  @templates = templates
+}
+
+pub fn Board.set_survey(edit self, take survey: Frozen<Survey>) {
+  claim @broken == old @broken and @suspects == old @suspects
+  claim if @templates is not none {
+    every id in @suspects {
+      if @survey.articles.has(id) { @entries.any(entry => entry.job.article.id == id) }
+    }
+  }
+
+  if @templates is some(templates) {
+    @entries = plan(templates, survey, @suspects.keys() + @broken.keys(), @limit, @entries)
+  }
+
+  @survey = survey
+  @is_surveyed = true
+}
+
+// Chooses the articles, and keeps the progress of each job that's still the same.
+fn plan(
+  templates: Frozen<Templates>,
+  survey: Survey,
+  first: [PageId],
+  limit: Int,
+  earlier: [Entry],
+) -> List<Entry> {
+  claim every entry in result {
+    entry.job.templates == templates
+      and survey.articles.get(entry.job.article.id) == entry.job.article
+      and (entry.progress is :waiting or earlier.has(entry))
+  }
+
+  claim every id in first {
+    if survey.articles.has(id) { result.any(entry => entry.job.article.id == id) }
+  }
+
+  survey.choose(first, limit).map(article => {
+    job = Job { article, templates }
+    if earlier.first_where(entry => entry.job == job) is some(kept) {
+      kept
+    } else {
+      Entry { job, progress: :waiting }
+    }
+  })
+}
+
+pub fn Board.start_next(edit self) -> Job? {
+  claim (result is none) == (old @entries).all(entry => entry.progress is not :waiting)
+  claim if result is some(job) { (old @entries).has(Entry { job, progress: :waiting }) }
+
+  // No other article starts while one that broke under the previous draft is waiting.
+  claim if result is some(job) and not @suspects.has(job.article.id) {
+    every entry in old @entries {
+      if @suspects.has(entry.job.article.id) { entry.progress is not :waiting }
+    }
+  }
+
+  at = @entries.find_where(
+    entry => entry.progress is :waiting and @suspects.has(entry.job.article.id)
+  ) else try @entries.find_where(entry => entry.progress is :waiting)
+  @entries[at].progress = :rendering
+  @entries[at].job
+}
+
+// Whether a job that was started should go on.
+pub fn Board.is_wanted(self, job: Job) -> Bool { @find_started(job) is not none }
+
+fn Board.find_started(self, job: Job) -> Int? {
+  @entries.find_where(entry => entry.progress is :rendering and entry.job == job)
+}
+
+pub fn Board.finish(edit self, job: Job, take before: Attempt, take after: Attempt) {
+  // A late answer about an older draft or revision changes nothing.
+  claim if old @templates != job.templates
+      or old @survey.articles.get(job.article.id) != job.article {
+    identical(self, old self)
+  }
+
+  // An article that breaks is remembered.
+  claim every at, entry in @entries {
+    if entry.progress is :done(outcome) and outcome.verdict() is :broke {
+      @broken.has(entry.job.article.id) or (old @entries)[at] == entry
+    }
+  }
+
+  // An article is only forgiven by being rendered, and never by a timeout.
+  claim every id in old @broken {
+    @broken.has(id)
+      or (id == job.article.id and old before is :rendered(_) and old after is :rendered(_))
+  }
+
+  at = @find_started(job) else return
+  outcome = comparison.compare(job.article.revision, before, after)
+  match outcome.verdict() {
+    :broke => @broken.add(job.article.id)
+    :changed | :unchanged => @broken.swap_remove(job.article.id)
+    :inconclusive => {}
+  }
+
+  @entries[at].progress = :done(Frozen.of(outcome))
+}
+
+// Queues the inconclusive articles again. It waits until every article has had its turn, or a few
+// that always time out could keep the others from ever starting.
+pub fn Board.retry(edit self) {
+  if @entries.any(entry => entry.progress is :waiting) { return }
+  for edit entry in @entries {
+    if entry.progress is :done(outcome) and outcome.value is :inconclusive(_) {
+      entry.progress = :waiting
+    }
+  }
+}
+
+// Whether there's nothing left to do until something changes.
+pub fn Board.is_settled(self) -> Bool {
+  @templates is not none and @is_surveyed and @entries.all(entry => entry.progress is :done(_))
+}

@@ -1,0 +1,82 @@
+import ./samples { article, board_of, draft, error_page, finish, run_next, start, survey_of }
+
+fn start_all(edit state: Board) -> List<Int> {
+  var order = List<Int>()
+  while state.start_next() is some(job) { order.push(job.article.id) }
+  order
+}
+
+test "nothing starts until both the templates and the articles are known" {
+  var state = Board(25)
+  state.set_templates(draft(1))
+  expect state.start_next() is none and not state.is_settled()
+  state.set_survey(Frozen.of(survey_of(["a"])))
+  expect run_next(edit state, "same") == 1 and state.is_settled()
+}
+
+test "a new draft drops the old one's work, and the same draft again doesn't" {
+  var state = board_of(["a", "b"])
+  _ = run_next(edit state, "same")
+  late = start(edit state)
+  state.set_templates(draft(1))
+  expect state.is_wanted(late) and state.start_next() is none
+
+  state.set_templates(draft(2))
+  expect start_all(edit state) == [1, 2] and not state.is_wanted(late)
+  finish(edit state, late, error_page)
+  expect state.broken.is_empty() and state.entries.all(entry => entry.progress is :rendering)
+}
+
+test "an edit to one article only redoes that article" {
+  var state = board_of(["a", "b", "c"])
+  _ = run_next(edit state, "same")
+  edited = start(edit state)
+  untouched = start(edit state)
+  state.set_survey(Frozen.of(Survey([
+    article(1, "a"),
+    article(2, "b", revision: 2),
+    article(3, "c"),
+  ])))
+  expect state.is_wanted(untouched) and not state.is_wanted(edited)
+  expect start_all(edit state) == [2]
+}
+
+test "an article that broke goes first until it's seen to work" {
+  var state = board_of(["a", "b", "c"])
+  for after in ["same", "other", error_page] { _ = run_next(edit state, after) }
+
+  state.set_templates(draft(2))  // This draft is replaced before anything is rendered.
+  state.set_templates(draft(3))
+  expect run_next(edit state, none) == 3
+
+  state.set_templates(draft(4))
+  expect run_next(edit state, "same") == 3
+
+  state.set_templates(draft(5))
+  expect start_all(edit state) == [1, 2, 3]
+}
+
+test "an article that broke stays chosen when a better representative appears" {
+  var state = board_of(["a"], limit: 1)
+  _ = run_next(edit state, error_page)
+  state.set_survey(Frozen.of(survey_of(["a", "abc"])))
+  expect state.is_settled()
+  state.set_templates(draft(2))
+  expect start_all(edit state) == [1]
+}
+
+test "articles that broke in the previous run go first" {
+  var state = Board(25, Set.of([2, 9]))
+  state.set_templates(draft(1))
+  state.set_survey(Frozen.of(survey_of(["a", "a", "b"])))
+  expect start_all(edit state) == [2, 3]
+}
+
+test "a timeout is tried again, but not before the others have had a turn" {
+  var state = board_of(["a", "b"])
+  _ = run_next(edit state, none)
+  state.retry()
+  expect run_next(edit state, "same") == 2 and state.is_settled()
+  state.retry()
+  expect start_all(edit state) == [1]
+}
