@@ -1,0 +1,147 @@
+// What editors are told about the board: which patterns are tested, and what the draft changes.
+import ./board { Board, Entry }
+import ./comparison { Comparison, Verdict }
+import ./differences { Change, Difference }
+import ./patterns { Pattern }
+import ./survey { Usage }
+
+// `represented` holds the index of an entry on the board.
+pub type Status = represented(Int) | untested(Reason)
+
+pub table Reason | text: Str {
+  not_chosen     | "over the limit on articles"
+  pending        | "not rendered yet"
+  inconclusive   | "its comparison was inconclusive"
+}
+
+pub data Coverage { pattern: Pattern, usage: Usage, status: Status }
+
+spec fn represents(entry: Entry, pattern: Pattern) -> Bool {
+  entry.job.article.patterns.has(pattern)
+    and entry.progress is :done(outcome)
+    and outcome.value is :compared(_)
+}
+
+// Returns a row for each pattern, with the most used first.
+pub fn coverage(state: Board) -> List<Coverage> {
+  // Every pattern of every article is either represented or listed as untested.
+  claim every _, article in state.survey.articles {
+    every pattern in article.patterns { result.any(row => row.pattern == pattern) }
+  }
+
+  // A pattern is represented exactly when an article that has it has been compared.
+  claim every row in result {
+    match row.status {
+      :represented(at) =>
+        0 <= at < state.entries.size and represents(state.entries[at], row.pattern)
+      :untested(_) => every entry in state.entries { not represents(entry, row.pattern) }
+    }
+  }
+
+  compared = representatives(state.entries)
+  reasons = reasons_among(state.entries)
+  var rows = List<Coverage>()
+  for pattern, usage in state.survey.usage {
+    status: Status = if compared.get(pattern) is some(at) {
+      :represented(at)
+    } else {
+      :untested(reasons.get(pattern) else :not_chosen)
+    }
+
+    rows.push(Coverage { pattern, usage, status })
+  }
+
+  rows.sort_by(row => -row.usage.articles)
+  rows
+}
+
+// Finds the first compared entry that has each pattern.
+fn representatives(entries: [Entry]) -> Map<Pattern, Int> {
+  claim every pattern, at in result { 0 <= at < entries.size and represents(entries[at], pattern) }
+  claim every entry in entries {
+    every pattern in entry.job.article.patterns {
+      if represents(entry, pattern) { result.has(pattern) }
+    }
+  }
+
+  var found = Map<Pattern, Int>()
+  for at, entry in entries {
+    if comparison_of(entry) is none { continue }
+    for pattern in entry.job.article.patterns {
+      if not found.has(pattern) { found[pattern] = at }
+    }
+  }
+
+  found
+}
+
+// Says why each chosen article that hasn't been compared leaves its patterns untested.
+fn reasons_among(entries: [Entry]) -> Map<Pattern, Reason> {
+  var reasons = Map<Pattern, Reason>()
+  for entry in entries.filter(entry => comparison_of(entry) is none) {
+    for pattern in entry.job.article.patterns {
+      reasons[pattern] = if entry.progress is :done(_) { :inconclusive } else { :pending }
+    }
+  }
+
+  reasons
+}
+
+pub fn verdict_of(entry: Entry) -> Verdict? {
+  if entry.progress is :done(outcome) { outcome.verdict() } else { none }
+}
+
+pub fn comparison_of(entry: Entry) -> read Comparison? {
+  if entry.progress is :done(outcome) and outcome.value is :compared(pair) { pair } else { none }
+}
+
+// Something that was found, and the indexes of the entries that have it.
+pub data Group<T> { finding: T, entries: List<Int> }
+
+// Each group has the context from its first article. The largest groups come first.
+pub fn difference_groups(entries: [Entry]) -> List<Group<Difference>> {
+  var groups = Map<Change, Group<Difference>>()
+  for at, entry in entries {
+    pair = comparison_of(entry) else continue
+    for finding in pair.differences {
+      groups.get_or_insert(finding.change, Group { finding, entries: [] }).entries.push(at)
+    }
+  }
+
+  groups.values().sorted_by(group => -group.entries.size)
+}
+
+pub fn fault_groups(entries: [Entry]) -> List<Group<Text>> {
+  var groups = Map<Text, Group<Text>>()
+  for at, entry in entries {
+    pair = comparison_of(entry) else continue
+    for finding in pair.new_faults {
+      groups.get_or_insert(finding, Group { finding, entries: [] }).entries.push(at)
+    }
+  }
+
+  groups.values().sorted_by(group => -group.entries.size)
+}
+
+pub fn count(state: Board, verdict: Verdict?) -> Int {
+  state.entries.count(entry => verdict_of(entry) == verdict)
+}
+
+// The whole report in one line.
+pub fn summary(state: Board, rows: [Coverage]) -> Text {
+  templates = state.templates else return "waiting for the template and its draft"
+  if not state.is_surveyed {
+    return "draft {templates.draft.revision}: reading the articles"
+  }
+
+  var counts = Verdict.all.map(verdict => "{count(state, verdict)} {verdict.name}")
+  counts.push("{count(state, none)} pending")
+  represented = rows.count(row => row.status is :represented(_))
+  var line = "draft {templates.draft.revision}: {counts.join(", ")}"
+  line.add("; {represented} of {rows.size.with_noun("pattern", "patterns")} represented")
+  if state.survey.unread.size > 0 {
+    line.add("; {state.survey.unread.size.with_noun("article", "articles")} unread")
+  }
+
+  line
+}

@@ -1,0 +1,42 @@
+import ./samples { board_of, draft, error_page, run_next }
+
+fn statuses(state: Board) -> List<(Text, Status)> {
+  coverage(state).map(row => (row.pattern.label(), row.status))
+}
+
+test "each pattern is represented, or untested for a reason" {
+  var state = board_of(["d", "c", "c", "b", "b", "b", "a", "a", "a", "a"], limit: 3)
+  _ = run_next(edit state, error_page)
+  _ = run_next(edit state, none)
+  expect statuses(state) == [
+    ("|a", :represented(0)),
+    ("|b", :untested(:inconclusive)),
+    ("|c", :untested(:pending)),
+    ("|d", :untested(:not_chosen)),
+  ]
+  expect summary(state, coverage(state))
+    == "draft 1: 1 broke, 0 changed, 0 unchanged, 1 inconclusive, 1 pending; 1 of 4 patterns represented"
+}
+
+test "one comparison is enough for a pattern, but only until the draft changes" {
+  var state = board_of(["ab", "ac"])
+  _ = run_next(edit state, "same")
+  _ = run_next(edit state, none)
+  expect statuses(state)[0] == ("|a", :represented(0))
+  state.set_templates(draft(2))
+  expect coverage(state).all(row => row.status == :untested(:pending))
+}
+
+test "identical differences are grouped, whatever else differs" {
+  var state = board_of(["a", "b", "c", "d", "e"])
+  for after in ["? same", "same!", "same", "# same!"] { _ = run_next(edit state, after) }
+  groups =
+    difference_groups(state.entries).map(group => (group.finding.change.added, group.entries))
+  expect groups == [("!", [1, 3]), ("? ", [0]), ("# ", [3])]
+}
+
+test "identical faults are grouped" {
+  var state = board_of(["a", "b", "c"])
+  for after in [error_page, "other", "Ann" + error_page] { _ = run_next(edit state, after) }
+  expect fault_groups(state.entries) == [Group { finding: "Lua error", entries: [0, 2] }]
+}
