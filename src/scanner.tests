@@ -1,0 +1,62 @@
+import json
+import web
+
+fn pages(items: [Text]) -> Text {
+  `{"batchcomplete":true,"query":{"pages":[` + items.join(",") + `]}}`
+}
+
+fn titles(redirects: Str = "") -> Text {
+  pages([`{"pageid":9,"ns":10,"title":"Template:Box","redirects":[` + redirects + `]}`])
+}
+
+// Article n is at the nth of these revisions.
+fn listing(revisions: [Int]) -> Text {
+  pages(
+    List.filled_by(
+      revisions.size,
+      at => "\{\"pageid\":{at + 1},\"title\":\"A{at + 1}\",\"lastrevid\":{revisions[at]}\}",
+    )
+  )
+}
+
+fn text(revision: Int, content: Str) -> Text {
+  "\{\"title\":\"A\",\"revisions\":[\{\"revid\":{revision},\"slots\":\{\"main\":\{\"content\":{json.quote(content)}\}\}\}]\}"
+}
+
+fn answering(replies: [Text]) -> web.FakeHttp {
+  web.FakeHttp { replies: replies.map(body => web.reply(200, body)) }
+}
+
+fn Scanner.labels(edit self) -> List<Text> {
+  found = @scan(Wiki("https://wiki.example/w/api.php"), "Template:Box")
+  found.usage.keys().map(pattern => pattern.label()) + found.unread
+}
+
+test "a second scan only fetches what was edited, and tries again what couldn't be read" {
+  hidden = `{"title":"A3","revisions":[{"revid":3,"slots":{"main":{"texthidden":true}}}]}`
+  var scanner = Scanner()
+  var http = answering([
+    titles(),
+    listing([1, 2, 3]),
+    pages([text(1, `{{Box|a=1}}`), text(2, `{{Box|b=1}}`), hidden]),
+    titles(),
+    listing([1, 4, 3]),
+    pages([text(4, `{{Box|c=1}}`), text(3, `{{Box|d=1}}`)]),
+  ])
+  with Http = edit http {
+    expect scanner.labels() == ["|a", "|b", "A3"]
+    expect scanner.labels() == ["|a", "|c", "|d"]
+  }
+
+  expect http.sent[5].body.contains("revids=4%7C3&")
+}
+
+test "a new redirect has the articles read again" {
+  article = pages([text(1, `{{Crate|a=1}}`)])
+  crate = titles(`{"ns":10,"title":"Template:Crate"}`)
+  var scanner = Scanner()
+  with Http = answering([titles(), listing([1]), article, crate, listing([1]), article]) {
+    expect scanner.labels() == ["(through another template)"]
+    expect scanner.labels() == ["|a"]
+  }
+}

@@ -1,0 +1,137 @@
+// Reads templates and articles from a wiki, through MediaWiki's Action API.
+import error
+import json { Json }
+import web
+import ./api
+import ./board { Page, Templates }
+import ./names { Title }
+import ./survey { PageId, Revision }
+
+// The most revisions that the API gives in answer to one request.
+pub const batch_size = 50
+
+pub type Wiki { client: web.Client }
+
+pub fn Wiki.new(url: Url) -> Wiki { Wiki { client: api.client(url, 30s) } }
+
+data Reply {
+  error: api.Refusal?,
+  batchcomplete: Bool = false,
+  resume: Map<Text, Text>?,
+  query: Query = Query {},
+}
+
+Reply is Json { resume as "continue" }
+
+data Query { pages: List<PageInfo> = [] }
+
+// Which of these fields are there depends on the question, and on whether the page exists.
+data PageInfo {
+  title: Text,
+  ns: Int = 0,
+  pageid: PageId?,
+  lastrevid: Revision?,
+  redirects: List<PageInfo> = [],
+  revisions: List<RevisionInfo> = [],
+}
+
+data RevisionInfo { revid: Revision, slots: Slots? }
+data Slots { main: Slot }
+data Slot { content: Text? }  // A revision that's been hidden has none.
+
+// Returns the pages from all the parts of a query's answer.
+fn Wiki.query(self, question: [(Str, Str)]) -> List<PageInfo> {
+  var pages = List<PageInfo>(), resume = Map<Text, Text>(), asked = Set<List<Text>>()
+  loop {
+    var fields: List<(Str, Str)> = [("action", "query")]
+    fields.extend(question)
+    for name, value in resume { fields.push((name, value)) }
+    reply = api.call(@client, fields).require_success(web.Request {}).parse_json<Reply>()
+    if reply.error is some(refusal) { fail error.other("the wiki refused: {refusal.code}") }
+
+    pages.extend(reply.query.pages)
+    resume = reply.resume else {
+      if not reply.batchcomplete { fail error.other("the wiki's answer isn't complete") }
+      return pages
+    }
+
+    if not asked.add(resume.values()) { fail error.other("the wiki's answer never ends") }
+  }
+}
+
+const with_text: [(Str, Str)] = [
+  ("prop", "revisions"),
+  ("rvprop", "ids|content"),
+  ("rvslots", "main"),
+]
+
+// Returns the latest revision of a page, or of the page that it redirects to.
+fn Wiki.page(self, title: Str) -> Page {
+  for page in @query(with_text + [("titles", title), ("redirects", "1")]) {
+    if page.revisions.first() is some(latest) and latest.slots?.main.content is some(text) {
+      return Page { title: page.title, revision: latest.revid, text }
+    }
+  }
+
+  fail error.other("the wiki has no page {title}")
+}
+
+// The draft is the template's /sandbox unless another page is named.
+pub fn Wiki.templates(self, template: Str, draft: Str?) -> Templates {
+  live = @page(template)
+  Templates { draft: @page(draft else "{live.title}/sandbox"), live }
+}
+
+// Returns the template's own title, and then those that redirect to it.
+pub fn Wiki.titles_of(self, template: Str) -> List<Title> {
+  claim if succeeds { result.size > 0 }
+
+  var titles = List<Title>()
+  for page in @query([
+    ("prop", "redirects"),
+    ("rdlimit", "max"),
+    ("titles", template),
+    ("redirects", "1"),
+  ]) {
+    if page.pageid is none { continue }
+    for named in [page] + page.redirects {
+      titles.push_unique(Title { text: named.title, namespace: named.ns })
+    }
+  }
+
+  if titles.is_empty() { fail error.other("the wiki has no page {template}") }
+  titles
+}
+
+pub data Listing { id: PageId, title: Text, revision: Revision }
+
+// Returns every article that uses the template, directly or not, with its latest revision.
+pub fn Wiki.articles_using(self, template: Str) -> List<Listing> {
+  pages = @query([
+    ("generator", "embeddedin"),
+    ("geititle", template),
+    ("geinamespace", "0"),
+    ("geilimit", "max"),
+    ("prop", "info"),
+  ])
+  pages.map(page => {
+    (some(id), some(revision)) = (page.pageid, page.lastrevid)
+      else fail error.other("the wiki listed {page.title} with no revision")
+    Listing { id, title: page.title, revision }
+  })
+}
+
+// Leaves out any revision that has been deleted or hidden.
+pub fn Wiki.texts(self, revisions: [Revision]) -> Map<Revision, Text> {
+  require revisions.size <= batch_size
+
+  wanted = revisions.map(revision => "{revision}").join("|")
+  var texts = Map<Revision, Text>()
+  for page in @query(with_text + [("revids", wanted)]) {
+    for revision in page.revisions {
+      if revision.slots?.main.content is some(text) { texts[revision.revid] = text }
+    }
+  }
+
+  texts
+}

@@ -1,0 +1,59 @@
+import web
+
+// A wiki that gives these replies in turn.
+fn answering(replies: [Str]) -> web.FakeHttp {
+  web.FakeHttp { replies: replies.map(body => web.reply(200, body)) }
+}
+
+fn example() -> Wiki { Wiki("https://wiki.example/w/api.php") }
+
+fn page_reply(title: Str, revision: Int) -> Text {
+  `{"batchcomplete":true,"query":{"pages":[{"pageid":1,"ns":10,"title":"TITLE","revisions":[{"revid":ID,"slots":{"main":{"content":"text"}}}]}]}}`
+    .replace("TITLE", title)
+    .replace("ID", "{revision}")
+}
+
+test "the draft is the sandbox of the page that the template redirects to" {
+  var http = answering([page_reply("Template:New", 5), page_reply("Template:New/sandbox", 6)])
+  with Http = edit http {
+    templates = example().templates("Template:Old", none)
+    expect templates.live == Page { title: "Template:New", revision: 5, text: "text" }
+    expect templates.draft.revision == 6
+  }
+
+  expect http.sent[1].body.contains("titles=Template%3ANew%2Fsandbox")
+}
+
+test "a listing is followed to its end" {
+  var http = answering([
+    `{"continue":{"geicontinue":"0|2","continue":"x"},"query":{"pages":[{"pageid":1,"title":"A","lastrevid":7}]}}`,
+    `{"batchcomplete":true,"query":{"pages":[{"pageid":2,"title":"B","lastrevid":8}]}}`,
+  ])
+  with Http = edit http {
+    expect example().articles_using("Template:Box").map(listing => listing.revision) == [7, 8]
+  }
+
+  expect http.sent[1].body.contains("geicontinue=0%7C2")
+}
+
+test "a bad answer isn't taken for a template that nothing uses" {
+  reply = each(
+    `{}`,
+    `<html>`,
+    `{"batchcomplete":true,"error":{"code":"ratelimited"}}`,
+    `{"continue":{"geicontinue":"same"}}`,
+    `{"batchcomplete":true,"query":{"pages":[{"title":"A"}]}}`,
+  )
+  with Http = answering([reply, reply]) {
+    expect example().articles_using("Template:Box") fails error.Error { .. }
+  }
+}
+
+test "a missing template is a failure" {
+  missing =
+    `{"batchcomplete":true,"query":{"pages":[{"ns":10,"title":"Template:X","missing":true}]}}`
+  with Http = answering([missing, missing]) {
+    expect example().templates("Template:X", none) fails error.Error { .. }
+    expect example().titles_of("Template:X") fails error.Error { .. }
+  }
+}
