@@ -1,0 +1,71 @@
+// Asks the rendering service for an article with a given text in place of the template's.
+import json { Json }
+import tasks
+import web
+import ./api
+import ./board { Job }
+import ./comparison { Attempt, Rendering }
+import ./survey { Revision }
+
+pub type Renderer { client: web.Client }
+
+pub fn Renderer.new(url: Url, time_limit: Duration) -> Renderer {
+  Renderer { client: api.client(url, time_limit) }
+}
+
+// Returns the article with the live template, and with the draft.
+//
+// The live side isn't cached from one draft to the next, and it goes the same way as the draft's.
+// Otherwise a change to the date or to some other template would look like the draft's doing.
+pub fn Renderer.render_both(self, job: Job) -> (Attempt, Attempt) {
+  live = job.templates.live
+  tasks.all(
+    () => @render(job.article.revision, live.title, live.text),
+    () => @render(job.article.revision, live.title, job.templates.draft.text),
+  )
+}
+
+fn Renderer.render(self, revision: Revision, template: Str, text: Str) -> Attempt {
+  attempt_from(api.call(@client, [
+    ("action", "parse"),
+    ("oldid", "{revision}"),
+    ("prop", "text|revid|templates"),
+    ("templatesandboxtitle", template),
+    ("templatesandboxtext", text),
+    ("disablelimitreport", "1"),  // Its timings would differ in every rendering.
+    ("disableeditsection", "1"),
+  ]))
+}
+
+data Reply is Json { error: api.Refusal?, warnings: json.RawJson?, parse: Parsed? }
+data Parsed { revid: Revision, text: Text, templates: List<Included> = [] }
+data Included { title: Text, exists: Bool = true }
+
+fn attempt_from(answer: web.SendResult) -> Attempt {
+  // A page only ever comes from a response that arrived with status 200.
+  claim if result is :rendered(_) { answer is :response(response) and response.status == 200 }
+
+  if answer is :timed_out or answer.status() is some(408 | 504) { return :timed_out }
+  :response(response) =
+    answer else return :failed("the service didn't respond: {answer.describe()}")
+  if response.status != 200 {
+    return :failed("the service responded with {response.status}")
+  }
+
+  reply = response.parse_json<Reply>() catch _ {
+    return :failed("the service's answer was unreadable")
+  }
+
+  if reply.error is some(refusal) {
+    return :failed("the service refused: {refusal.code}: {refusal.info}")
+  }
+
+  // A wiki that lacks the extension only warns, and renders the live template on both sides.
+  if reply.warnings is some(warnings) and warnings.text().contains("templatesandbox") {
+    return :failed("the service can't substitute a template, which needs TemplateSandbox")
+  }
+
+  page = reply.parse else return :failed("the service's answer had no page")
+  missing_templates = page.templates.filter(used => not used.exists).map(used => copy used.title)
+  :rendered(Rendering { revision: page.revid, html: page.text, missing_templates })
+}
