@@ -1,0 +1,40 @@
+import system { FakeDisk }
+import ./samples { board_of, draft, error_page, run_next }
+
+with Fs, Disk, FileInfo, FileControl = FakeDisk.new()
+
+fn open_out() -> Folder { open("out", "https://wiki.example/w/api.php") }
+
+test "previews are written with the report, and only they are removed when they're out of date" {
+  var out = open_out(), state = board_of(["a", "b"])
+  io.save("out/previews/article-notes.html", "mine")
+  _ = run_next(edit state, "<p>new</p>")
+  out.publish(state, "report")
+  name = "article1-live100-draft1"
+  expect io.read_text("out/report.html") == "report"
+  expect io.read_text("out/previews/{name}.before.html").ends_with("\nsame")
+  expect io.read_text("out/previews/{name}.after.html").ends_with("\n<p>new</p>")
+  expect io.read_text("out/previews/{name}.html").contains("./{name}.after.html")
+
+  state.set_templates(draft(2))
+  out.publish(state, "report")
+  expect io.list_names("out/previews") == ["article-notes.html"]
+}
+
+test "broken articles outlast a power cut" {
+  var out = open_out(), state = board_of(["a", "b"])
+  for html in ["same", error_page] { _ = run_next(edit state, html) }
+  out.publish(state, "report")
+  _ = take out
+  Disk.restart(each(0..9))
+  expect open_out().broken == Set.of([2])
+}
+
+test "a folder that's in use, or whose saved file is damaged, is refused" {
+  first = open_out()
+  expect open_out() fails error.Error { .. }
+  _ = take first
+  io.save("out/broken.json", "[")
+  expect open_out() fails error.Error { .. }
+  expect io.read_text("out/broken.json") == "["
+}

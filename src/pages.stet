@@ -1,0 +1,175 @@
+// The HTML that editors read.
+import markup
+import time
+import ./board { Board, Entry, Job }
+import ./report { Coverage }
+
+const style: Html = embed "style.html"
+
+// What the report says apart from the board. `problems` are the reasons it may be out of date.
+pub data Heading { template: Text, written_at: Moment, is_live: Bool, problems: List<Text> }
+
+pub fn report_page(state: Board, rows: [Coverage], heading: Heading) -> Html {
+  refresh: Html = if heading.is_live { "<meta http-equiv='refresh' content='5'>" } else { "" }
+  liveness = if heading.is_live {
+    "While the previewer runs, it writes this page at least once a minute."
+  } else {
+    "The previewer has stopped."
+  }
+
+  warnings = heading.problems.map(problem => warning("This may be out of date: {problem}"))
+  """
+    <!doctype html><meta charset="utf-8">{refresh}
+    <title>{heading.template}: draft preview</title>{style}
+    <h1>{heading.template}</h1>
+    <p class="note">{versions(state)}Written at {time.format(heading.written_at)}. {liveness}</p>
+    {warnings}
+    <p><b>{report.summary(state, rows)}</b></p>
+    {faults_section(state.entries)}
+    {differences_section(state.entries)}
+    {articles_section(state)}
+    {patterns_sections(state.entries, rows)}
+    {section("Articles that couldn't be read", state.survey.unread.map(title => unread(title)))}
+    """
+}
+
+fn warning(text: Str) -> Html { "<p class='warning'>{text}</p>\n" }
+
+fn unread(title: Str) -> Html { "<p>{title}: its patterns are unknown and untested</p>\n" }
+
+fn versions(state: Board) -> Text {
+  templates = state.templates else return ""
+  draft = "{templates.draft.title} (revision {templates.draft.revision})"
+  "{draft} against {templates.live.title} (revision {templates.live.revision}). "
+}
+
+// A section with nothing in it is left out.
+fn section(title: Str, items: [Html]) -> Html {
+  if items.is_empty() { "" } else { "<h2>{title}</h2>\n{items}" }
+}
+
+fn table_section(title: Str, columns: [Str], rows: [Html]) -> Html {
+  if rows.is_empty() { return "" }
+  headings = columns.map(column => column_heading(column))
+  "<h2>{title} ({rows.size})</h2>\n<table><tr>{headings}</tr>\n{rows}</table>"
+}
+
+fn column_heading(text: Str) -> Html { "<th>{text}</th>" }
+
+fn faults_section(entries: [Entry]) -> Html {
+  var items = List<Html>()
+  for group in report.fault_groups(entries) {
+    items.push("<pre class='broke'>{group.finding}</pre>{found_in(entries, group.entries)}")
+  }
+
+  section("What the draft breaks", items)
+}
+
+fn differences_section(entries: [Entry]) -> Html {
+  var items = List<Html>()
+  for group in report.difference_groups(entries) {
+    found = group.finding
+    change: Html = "<del>{found.change.removed}</del><ins>{found.change.added}</ins>"
+    items.push("<pre>{found.lead}{change}{found.trail}</pre>{found_in(entries, group.entries)}")
+  }
+
+  section("Differences", items)
+}
+
+fn found_in(entries: [Entry], indexes: [Int]) -> Html {
+  var links = List<Html>()
+  for at in indexes {
+    separator = if links.is_empty() { "" } else { " · " }
+    links.push("{separator}{article_link(entries[at])}")
+  }
+
+  "<p>In {indexes.size.with_noun("article", "articles")}: {links}</p>\n"
+}
+
+// Only an article that's been compared has a preview to link to.
+fn article_link(entry: Entry) -> Html {
+  title = entry.job.article.title
+  if report.comparison_of(entry) is none { return "{title}" }
+  "<a href='previews/{preview_name(entry.job)}.html'>{title}</a>"
+}
+
+fn articles_section(state: Board) -> Html {
+  var rows = List<Html>()
+  for entry in state.entries {
+    article = entry.job.article
+    note = if state.suspects.has(article.id) { "broke under an earlier draft" } else { "" }
+    rows.push("""
+      <tr><td>{article_link(entry)}</td><td>{article.revision}</td><td>{progress(entry)}</td><td class="note">{note}</td></tr>
+
+      """)
+  }
+
+  table_section("Chosen articles", ["Article", "Revision", "Result", ""], rows)
+}
+
+fn progress(entry: Entry) -> Html {
+  match entry.progress {
+    :waiting => "<span class='pending'>waiting</span>"
+    :rendering => "<span class='pending'>rendering</span>"
+    :done(outcome) => {
+      verdict = outcome.verdict().name
+      reason = if outcome.value is :inconclusive(why) { ": {why}" } else { "" }
+      "<span class='{verdict}'>{verdict}</span>{reason}"
+    }
+  }
+}
+
+fn patterns_sections(entries: [Entry], rows: [Coverage]) -> Html {
+  var represented = List<Html>(), untested = List<Html>()
+  for row in rows {
+    cells: Html = "<td><code>{row.pattern.label()}</code></td><td>{row.usage.articles}</td>"
+    match row.status {
+      :represented(at) => represented.push("<tr>{cells}<td>{article_link(entries[at])}</td></tr>\n")
+      :untested(reason) =>
+        untested.push("<tr>{cells}<td>{row.usage.example}</td><td>{reason.text}</td></tr>\n")
+    }
+  }
+
+  """
+    {table_section("Represented patterns", ["Parameters", "Articles", "Represented by"], represented)}
+    {table_section("Untested patterns", ["Parameters", "Articles", "Example", "Why"], untested)}
+    """
+}
+
+// The name has every revision in it, so a link never leads to some other comparison.
+pub fn preview_name(job: Job) -> Text {
+  templates = job.templates
+  "article{job.article.revision}-live{templates.live.revision}-draft{templates.draft.revision}"
+}
+
+// Whether a file is named as one of a preview's three pages is.
+pub fn is_preview_file(file: Str) -> Bool {
+  shape = file.split_in(ascii_set("0123456789")).list().join("")
+  shape.strip_prefix("article-live-draft") is some(".html" | ".before.html" | ".after.html")
+}
+
+// Shows the two renderings side by side.
+pub fn preview_page(job: Job) -> Html {
+  name = preview_name(job)
+  """
+    <!doctype html><meta charset="utf-8"><title>{job.article.title}: before and after</title>{style}
+    <body class="preview"><h1>{job.article.title}</h1>
+    <p class="note">Revision {job.article.revision}. <a href="../report.html">Back to the report</a></p>
+    <div class="sides">
+    <div><h2>Before</h2><iframe sandbox title="Before" src="./{name}.before.html"></iframe></div>
+    <div><h2>After</h2><iframe sandbox title="After" src="./{name}.after.html"></iframe></div>
+    </div>
+    """
+}
+
+// One rendering, with the wiki's links, pictures and styles. The service's HTML goes in as it is,
+// so the policy keeps any script in it from running, even if the file is opened outside its frame.
+pub fn rendering_page(html: Str, wiki: Url) -> Text {
+  head: Html = """
+    <!doctype html><meta charset="utf-8">
+    <meta http-equiv="content-security-policy" content="script-src 'none'; object-src 'none'; form-action 'none'">
+    <base href="{wiki}"><link rel="stylesheet" href="load.php?modules=site.styles&amp;only=styles">
+
+    """
+  head.text() + html
+}
