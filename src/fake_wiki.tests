@@ -1,0 +1,75 @@
+// A wiki and its rendering service, as they behave on a good day.
+import json
+import server/scenarios { FakeResponse, PeerRequest, Peers }
+
+// One request to render.
+pub data Render { revision: Int, template: Text, at: Moment }
+
+// Revisions are numbered from 1, in the order that they're saved.
+pub shared type FakeWiki {
+  pub texts: Map<Int, Text> = Map(),
+  pub latest: Map<Text, Int> = Map(),  // each page's revision, by its title
+  pub renders: List<Render> = [],
+  pub render_ms: Int = 2000,
+  pub hung: Set<Int> = Set(),  // the revisions whose renders take an hour
+}
+
+pub fn FakeWiki.save(edit self, title: Str, text: Str) {
+  revision = @texts.size + 1
+  @texts[revision] = text
+  @latest[title] = revision
+}
+
+pub FakeWiki is Peers {
+  fn respond(edit self, request: PeerRequest) -> FakeResponse {
+    form = Map.of(request.body.split('&').list(), field => {
+      (name, value) = field.cut('=')
+      (copy name, (value else "").replace("+", " ").percent_decode() else panic("a bad form"))
+    })
+
+    if form["action"] == "parse" { return @render(form, request.at) }
+
+    pages = if form.has("generator") {
+      @latest.keys()
+        .filter(title => not title.contains(":"))
+        .map(title => @page(title, @latest[title]))
+    } else if form.get("revids") is some(wanted) {
+      wanted.split('|').map(id => @page("Any", id.to_int() else panic("a bad revision")))
+    } else if @latest.get(form["titles"]) is some(revision) {
+      [@page(form["titles"], revision)]
+    } else {
+      [json.object().put("title", form["titles"]).put("missing", true).finish()]
+    }
+
+    FakeResponse { body: `{"batchcomplete":true,"query":{"pages":[` + pages.join(",") + `]}}` }
+  }
+}
+
+// Has the fields for every kind of query.
+fn FakeWiki.page(self, title: Str, revision: Int) -> Text {
+  `{"title":TITLE,"ns":NS,"pageid":ID,"lastrevid":REV,"revisions":[{"revid":REV,"slots":{"main":{"content":TEXT}}}]}`
+    .replace("NS", if title.contains(":") { "10" } else { "0" })
+    .replace("ID", "{@latest.keys().find(title) else 0}")
+    .replace("REV", "{revision}")
+    .replace("TITLE", json.quote(title))
+    .replace("TEXT", json.quote(@texts[revision]))
+}
+
+// A template is a word that's shown, and then any parameters that it can't cope with.
+fn FakeWiki.render(edit self, form: Map<Text, Text>, at: Moment) -> FakeResponse {
+  expect form["templatesandboxtitle"] == "Template:Box"
+  revision = form["oldid"].to_int() else panic("a bad revision")
+  template = form["templatesandboxtext"]
+  @renders.push(Render { revision, template, at })
+
+  words = template.words().list()
+  var html = "<p>Revision {revision}</p><th>{words[0]}</th>"
+  if words[1..].any(name => @texts[revision].contains("|{name}=")) {
+    html.add("<b class='error'>Lua error</b>")
+  }
+
+  FakeResponse {
+    body: "\{\"parse\":{json.object().put("revid", revision).put("text", html).finish()}\}",
+    delay_ms: if @hung.has(revision) { 3_600_000 } else { @render_ms },
+  }
+}

@@ -1,0 +1,85 @@
+// The state that the previewer's tasks share. Each change wakes those that are waiting on
+// `changed`.
+import tasks
+import ./board { Board, Job, Templates }
+import ./comparison { Attempt }
+import ./survey { Survey }
+
+pub const changed = tasks.Notify.new()
+
+pub shared port Live = State {
+  snapshot,
+  version,
+  set_templates,
+  set_survey,
+  set_problem,
+  start_next,
+  is_wanted,
+  finish,
+  retry,
+}
+
+pub type Poll = templates | articles
+
+pub type State {
+  pub readonly board: Board,
+  // Why each poll failed, if its latest attempt did.
+  pub readonly problems: Map<Poll, Text> = Map(),
+  pub readonly changes: Int = 0,
+}
+
+pub fn State.new(take board: Board) -> State { State { board } }
+
+// The survey and the renderings are frozen, so this copies little.
+fn State.snapshot(self) -> State { self }
+
+fn State.version(self) -> Int { @changes }
+
+fn State.announce(edit self) {
+  @changes += 1
+  changed.wake_all()
+}
+
+fn State.set_templates(edit self, take templates: Frozen<Templates>) {
+  had_problem = @problems.swap_remove(:templates) is not none
+  if @board.templates == templates and not had_problem { return }
+  @board.set_templates(templates)
+  @announce()
+}
+
+fn State.set_survey(edit self, take survey: Frozen<Survey>) {
+  @problems.swap_remove(:articles)
+  @board.set_survey(survey)
+  @announce()
+}
+
+fn State.set_problem(edit self, poll: Poll, problem: Str) {
+  if @problems.get(poll) == problem { return }
+  @problems[poll] = problem
+  @announce()
+}
+
+fn State.start_next(edit self) -> Job? {
+  job = try @board.start_next()
+  @announce()
+  job
+}
+
+fn State.is_wanted(self, job: Job) -> Bool { @board.is_wanted(job) }
+
+fn State.finish(edit self, job: Job, take before: Attempt, take after: Attempt) {
+  @board.finish(job, before, after)
+  @announce()
+}
+
+fn State.retry(edit self) {
+  @board.retry()
+  @announce()
+}
+
+// Whether a single pass has got as far as it can.
+pub fn State.is_over(self) -> Bool {
+  @board.is_settled()
+    or (@board.templates is none and @problems.has(:templates))
+    or (not @board.is_surveyed and @problems.has(:articles))
+}

@@ -1,0 +1,125 @@
+// The tasks that run side by side: two that poll the wiki, the workers that render, one that
+// retries, and one that publishes the report.
+import io
+import tasks
+import ./board { Board }
+import ./folder { Folder }
+import ./live { Live, State, changed }
+import ./pages
+import ./renderer { Renderer }
+import ./report
+import ./scanner { Scanner }
+import ./wiki { Wiki }
+
+pub data Plan {
+  template: Text,
+  draft: Text?,
+  article_limit: Int,
+  jobs: Size,
+  poll: Duration,
+  rescan: Duration,
+  is_once: Bool,
+}
+
+const retry_interval = 1m
+const rescan_after_failure = 30s
+
+// The report is written no more often than the first of these, and no less often than the second.
+const publish_pause = 500ms
+const heartbeat = 50s
+
+// Runs until it's canceled, or until a single pass is over. Fails if the report can't be written.
+pub fn run(plan: Plan, source: Wiki, service: Renderer, take out: Folder) -> Board {
+  var publisher = Publisher { plan, out }
+  with Live = State(Board(plan.article_limit, publisher.out.broken)) {
+    tasks.cancel_when(
+      () => publisher.follow(),
+      () => {
+        _ = tasks.all(
+          () => poll_templates(plan, source),
+          () => poll_articles(plan, source),
+          () => tasks.each_index(plan.jobs, _ => work(service)),
+          () => while tasks.sleep(retry_interval) is :woke {
+            if not plan.is_once { Live.retry() }
+          },
+        )
+      },
+    ) catch e {
+      // A signal makes a save fail too, and the last one is still to come.
+      if not tasks.is_canceled() { fail e }
+    }
+
+    last = Live.snapshot()
+    as_cleanup(() => publisher.publish(last, is_live: false))
+    last.board
+  }
+}
+
+fn poll_templates(plan: Plan, source: Wiki) {
+  loop {
+    Live.set_templates(Frozen.of(source.templates(plan.template, plan.draft))) catch e {
+      if tasks.is_canceled() { return }
+      Live.set_problem(:templates, "can't read the template or its draft: {e.operator_message()}")
+    }
+
+    if tasks.sleep(plan.poll) is not :woke { return }
+  }
+}
+
+fn poll_articles(plan: Plan, source: Wiki) {
+  var articles = Scanner()
+  loop {
+    var pause = plan.rescan
+    Live.set_survey(Frozen.of(articles.scan(source, plan.template))) catch e {
+      if tasks.is_canceled() { return }
+      Live.set_problem(:articles, "can't read the articles: {e.operator_message()}")
+      pause = min(pause, rescan_after_failure)
+    }
+
+    if tasks.sleep(pause) is not :woke { return }
+  }
+}
+
+// Renders one job after another. A job's requests are dropped as soon as it's out of date.
+fn work(service: Renderer) {
+  while not tasks.is_canceled() and changed.wait_for_item(() => Live.start_next()) is :ok(job) {
+    tasks.cancel_when(
+      () => {
+        (before, after) = service.render_both(job)
+        if not tasks.is_canceled() { Live.finish(job, before, after) }
+      },
+      () => {
+        _ = changed.wait_until(forever, () => not Live.is_wanted(job))
+      },
+    )
+  }
+}
+
+// `summary` and `problems` are the ones that were last printed.
+type Publisher { plan: Plan, out: Folder, summary: Text = "", problems: List<Text> = [] }
+
+fn Publisher.follow(edit self) {
+  loop {
+    state = Live.snapshot()
+    if @plan.is_once and state.is_over() { return }
+    @publish(state, is_live: true)
+    if tasks.sleep(publish_pause) is not :woke { return }
+    _ = changed.wait_until(heartbeat, () => Live.version() != state.changes)
+  }
+}
+
+fn Publisher.publish(edit self, state: State, is_live: Bool) {
+  rows = report.coverage(state.board)
+  problems = state.problems.values()
+  heading = pages.Heading { template: @plan.template, written_at: Clock.now(), is_live, problems }
+  @out.publish(state.board, pages.report_page(state.board, rows, heading))
+
+  for problem in problems {
+    if not @problems.has(problem) { io.print_error("previewer: {problem}") }
+  }
+
+  @problems = problems
+  summary = report.summary(state.board, rows)
+  if summary != @summary { io.write_stdout("{summary}\n") }
+  @summary = summary
+}
