@@ -1,5 +1,9 @@
 // These tests run the real main against a fake wiki, on a simulated network, disk and clock.
-import server/scenarios { CommandResult, Peers, peer_address, read_file, run_command, set_peer }
+import sim
+import server/scenarios {
+  CommandResult, HostProcess, Peers, becomes_true, peer_address, read_file, run_command,
+  set_disk_fault, set_peer, start_command, wait,
+}
 import ./fake_wiki { FakeWiki }
 
 with scenarios
@@ -86,5 +90,171 @@ test "a wrong command line exits with 2" {
   with_tool(() => {
     expect run_command("Box --wiki ftp://wiki --out out").exit_code == 2
     expect once(each("--jobs 0", "--articles 0", "--poll 0s", "--draft A|B")).exit_code == 2
+  })
+}
+
+// ## While it keeps running
+
+fn shows(process: HostProcess, time: Duration, summary: Str) -> Bool {
+  becomes_true(time, () => last_line(process.stdout()).starts_with(summary))
+}
+
+// The article revisions that were rendered with this draft, in order.
+fn tried_with(template: Str) -> List<Int> {
+  Peers.renders.filter(render => render.template == template).map(render => render.revision)
+}
+
+fn stop(process: HostProcess) {
+  process.signal(:term)
+  expect process.wait_for_exit(5s) == 143
+}
+
+test "a new draft cancels the old one's renders, and their late answers are never shown" {
+  with_tool(() => {
+    Peers.save("Template:Box/sandbox", "Old name")  // This would break every article.
+    Peers.render_ms = 40_000
+    process = start_command(command())
+    expect becomes_true(
+      5s,
+      () => tried_with("Old name") == [1, 3] or tried_with("Old name") == [3, 1],
+    )
+
+    // Both workers are busy, so this only finishes early if they drop what they're doing.
+    Peers.render_ms = 1000
+    Peers.save("Template:Box/sandbox", "New")
+    expect shows(process, 10s, "draft 8: 0 broke, 3 changed")
+    wait(1m)
+    expect tried_with("Old name").size == 2
+    expect report_text().contains("<ins>New</ins>") and not report_text().contains("Lua error")
+    stop(process)
+  })
+}
+
+test "articles that broke are tried first under the next draft, and after a restart" {
+  with_tool(() => {
+    Peers.save("Template:Box/sandbox", "A mouth")
+    process = start_command(command("--jobs 1"))
+    expect shows(process, 20s, "draft 7: 1 broke")
+    Peers.save("Template:Box/sandbox", "B image")
+    expect shows(process, 20s, "draft 8: 1 broke, 2 changed")
+    process.signal(:kill)
+
+    Peers.save("Template:Box/sandbox", "C")
+    expect once("--jobs 1").exit_code == 0
+    expect tried_with("A mouth") == [1, 3, 4]
+    expect tried_with("B image") == [4, 1, 3]
+    expect tried_with("C") == [3, 1, 4]
+  })
+}
+
+test "an article that's edited during its render is done again, with both sides at the new revision" {
+  with_tool(() => {
+    Peers.hung.add(3)
+    process = start_command(command("--rescan 10s"))
+    expect shows(process, 8s, "draft 6: 0 broke, 2 changed")
+    Peers.save("Cam", `{{Box|name=Cam|source=Ashwell}}`)
+    expect shows(process, 15s, "draft 6: 0 broke, 3 changed")
+    expect tried_with("Name").sorted() == [1, 3, 4, 7]
+      and tried_with("Title").sorted() == [1, 3, 4, 7]
+    expect report_text().contains("|name|source") and not report_text().contains("|image")
+    stop(process)
+  })
+}
+
+test "an edit to the live template renews the previews too" {
+  with_tool(() => {
+    process = start_command(command())
+    expect shows(process, 10s, "draft 6: 0 broke, 3 changed")
+    Peers.save("Template:Box", "Title")
+    expect shows(process, 15s, "draft 6: 0 broke, 0 changed, 3 unchanged")
+    stop(process)
+  })
+}
+
+test "a render that timed out is tried again" {
+  with_tool(() => {
+    Peers.hung.add(4)
+    process = start_command(command("--timeout 10s"))
+    expect shows(process, 20s, "draft 6: 0 broke, 2 changed, 0 unchanged, 1 inconclusive")
+    Peers.hung.clear()
+    expect shows(process, 1m, "draft 6: 0 broke, 3 changed")
+    stop(process)
+  })
+}
+
+test "while the wiki is down, the report keeps its results and warns that they may be old" {
+  with_tool(() => {
+    process = start_command(command())
+    expect shows(process, 10s, "draft 6: 0 broke, 3 changed")
+    set_peer("wiki", :status(500))
+    expect becomes_true(3m, () => report_text().count("This may be out of date") == 2)
+    expect report_text().contains("In 3 articles")
+    set_peer("wiki", :ok)
+    expect becomes_true(1m, () => not report_text().contains("out of date"))
+    expect Peers.renders.size == 6
+    stop(process)
+  })
+}
+
+test "a signal stops the renders, and the report says that it's no longer live" {
+  with_tool(() => {
+    Peers.hung.add(1)
+    process = start_command(command())
+    expect shows(process, 10s, "draft 6: 0 broke, 2 changed")
+    expect once()
+      == CommandResult { exit_code: 2, stderr: "previewer: another previewer is using out\n" }
+    stop(process)
+    expect report_text().contains("has stopped")
+      and report_text().contains("0 inconclusive, 1 pending")
+  })
+}
+
+test "it stops if it can't keep the report current" {
+  with_tool(() => {
+    process = start_command(command())
+    expect shows(process, 10s, "draft 6: 0 broke, 3 changed")
+    set_disk_fault(:full, checks_next_run: false)
+    expect process.wait_for_exit(1m) == 2
+  })
+}
+
+// ## When things fail
+
+test "whatever fails, a change is never called unchanged, and a later run is complete" {
+  with_tool(() => {
+    Peers.save("Template:Box/sandbox", "Title mouth")
+    run = simulate(() => once())
+    expect run.exit_code != 0
+      and run.stdout.lines().all(line => line.count("unchanged") == line.count(" 0 unchanged"))
+    expect not report_text().contains("class='unchanged'")
+
+    was_shown_broken = report_text().contains("What the draft breaks")
+    Peers.save("Template:Box/sandbox", "Mended")
+    expect once("--jobs 1").exit_code == 0
+    if was_shown_broken { expect tried_with("Mended")[0] == 4 }
+  })
+}
+
+test "however edits and a flaky renderer interleave, the report ends up right" {
+  with_tool(() => {
+    process = start_command(command("--poll 1s --rescan 3s --timeout 5s"))
+    set_peer("renderer", :flaky(30), optional: true)
+    simulate(only: [], () => {
+      for text in ["A name", "Name", "B image"] {
+        wait(500ms * Sim.below(8))
+        Peers.save("Template:Box/sandbox", text)
+        Peers.save("Dee", "\{\{Box|mouth={text}\}\}")
+      }
+    })
+
+    set_peer("renderer", :ok, optional: true)
+    expect shows(
+      process,
+      2m,
+      "draft 11: 1 broke, 2 changed, 0 unchanged, 0 inconclusive, 0 pending",
+    )
+    expect becomes_true(10s, () => report_text().contains("article12-live5-draft11"))
+    expect report_text().count("<del>") == 2 and report_text().contains("<ins>B</ins>")
+    stop(process)
   })
 }
