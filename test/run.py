@@ -1,0 +1,70 @@
+#!/usr/bin/env python3
+"""Runs the built previewer against the toy wiki, over real sockets and at a realistic size."""
+import os
+import re
+import signal
+import subprocess
+import time
+from pathlib import Path
+
+import demo_wiki
+
+PORT = int(os.environ["PORT"])
+
+
+def command(port, out, *options):
+    url = f"http://127.0.0.1:{port}/w/api.php"
+    return [os.environ["PROGRAM"], "Infobox river", "--wiki", url, "--out", out, *options]
+
+
+def wait_for(what, test):
+    deadline = time.monotonic() + 60
+    while not test():
+        assert time.monotonic() < deadline, f"gave up waiting for {what}"
+        time.sleep(0.05)
+
+
+def a_new_draft_hangs_up_on_the_old_renders():
+    drafts = ["abandoned"]
+    wiki = demo_wiki.Wiki(PORT, lambda: drafts[-1])
+    wiki.render_seconds = 300
+    demo_wiki.start(wiki)
+    options = ["--poll", "100ms", "--timeout", "10m", "--articles", "40"]
+    process = subprocess.Popen(command(PORT, "live", *options), stdout=subprocess.DEVNULL)
+    try:
+        wait_for("two articles to start", lambda: len(wiki.renders_begun) == 4)
+        wiki.render_seconds = 0
+        drafts.append(demo_wiki.SAMPLE_DRAFT)
+        wait_for("the hang-ups", lambda: len(wiki.renders_dropped) == 4)
+        report = Path("live/report.html")
+        wait_for("the report", lambda: "32 of 32 patterns represented" in report.read_text())
+        process.send_signal(signal.SIGINT)
+        assert process.wait(30) == -signal.SIGINT
+    finally:
+        process.kill()
+
+    text = report.read_text()
+    assert "16 broke, 16 changed, 0 unchanged" in text and "has stopped" in text
+    assert text.count("<del>Mouth</del><ins>Flows into</ins>") == 1 and "In 32 articles" in text
+    assert wiki.renders_begun.count("abandoned") == 2
+    links = set(re.findall(r"href='(previews/[^']+)'", text))
+    assert len(links) == 32 and all(Path("live", link).exists() for link in links)
+
+
+def every_pattern_of_a_much_used_template_is_listed():
+    parameters = [f"parameter_{n}" for n in range(20)]
+    prose = "It joins the [[Sea|sea]].<ref>{{cite web|url=x|title=y}}</ref>\n" * 100
+    wiki = demo_wiki.Wiki(PORT + 1, lambda: demo_wiki.LIVE + "!", 20_000, parameters, prose)
+    wiki.render_seconds = 0
+    demo_wiki.start(wiki)
+    once = command(PORT + 1, "large", "--once")
+    run = subprocess.run(once, capture_output=True, text=True, timeout=300)
+    patterns = {tuple(sorted(wiki.arguments(n))) for n in range(1, 20_001)}
+    assert run.returncode == 0, run.stderr
+    assert run.stdout.endswith(f"; 25 of {len(patterns):,} patterns represented\n"), run.stdout
+    listed = re.findall(r"<code>\|(.*?)</code>", Path("large/report.html").read_text())
+    assert sorted(listed) == sorted("|".join(names) for names in patterns)
+
+
+a_new_draft_hangs_up_on_the_old_renders()
+every_pattern_of_a_much_used_template_is_listed()
