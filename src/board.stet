@@ -44,6 +44,7 @@ pub fn Board.new(limit: Int, take broken: Set<PageId> = Set()) -> Board { Board 
 pub fn Board.set_templates(edit self, take templates: Frozen<Templates>) {
   claim @templates == old templates
   claim @broken == old @broken
+  claim if old @templates == old templates { identical(self, old self) }
 
   // Under a new draft, each article that's broken is waiting for its turn as a suspect.
   claim if old @templates != old templates {
@@ -62,6 +63,7 @@ pub fn Board.set_templates(edit self, take templates: Frozen<Templates>) {
 }
 
 pub fn Board.set_survey(edit self, take survey: Frozen<Survey>) {
+  claim @survey == old survey
   claim @broken == old @broken and @suspects == old @suspects
   claim if @templates is not none {
     every id in @suspects {
@@ -106,6 +108,7 @@ fn plan(
 }
 
 pub fn Board.start_next(edit self) -> Job? {
+  claim identical(self, Board { ..old self, entries: @entries })
   claim (result is none) == (old @entries).all(entry => entry.progress is not :waiting)
   claim if result is some(job) { (old @entries).has(Entry { job, progress: :waiting }) }
 
@@ -137,7 +140,19 @@ pub fn Board.finish(edit self, job: Job, take before: Attempt, take after: Attem
     identical(self, old self)
   }
 
+  // A new comparison is this job's, and is of these two renderings.
+  claim every at, entry in @entries {
+    if entry != (old @entries)[at]
+        and entry.progress is :done(outcome)
+        and outcome.value is :compared(pair) {
+      entry.job == job
+        and old before == :rendered(pair.before)
+        and old after == :rendered(pair.after)
+    }
+  }
+
   // An article that breaks is remembered.
+  claim @suspects == old @suspects
   claim every at, entry in @entries {
     if entry.progress is :done(outcome) and outcome.verdict() is :broke {
       @broken.has(entry.job.article.id) or (old @entries)[at] == entry
@@ -164,6 +179,8 @@ pub fn Board.finish(edit self, job: Job, take before: Attempt, take after: Attem
 // Queues the inconclusive articles again. It waits until every article has had its turn, or a few
 // that always time out could keep the others from ever starting.
 pub fn Board.retry(edit self) {
+  claim identical(self, Board { ..old self, entries: @entries })
+
   if @entries.any(entry => entry.progress is :waiting) { return }
   for edit entry in @entries {
     if entry.progress is :done(outcome) and outcome.value is :inconclusive(_) {

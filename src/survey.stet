@@ -24,6 +24,7 @@ pub type Survey {
 
 pub fn Survey.new(articles: [Article], take unread: List<Text> = []) -> Survey {
   claim every article in articles { result.articles.has(article.id) }
+  claim every _, article in result.articles { articles.has(article) }
 
   var survey = Survey { unread }
   for article in articles { survey.add(article) }
