@@ -10,6 +10,7 @@ const style: Html = embed "style.html"
 pub data Heading { template: Text, written_at: Moment, is_live: Bool, problems: List<Text> }
 
 pub fn report_page(state: Board, rows: [Coverage], heading: Heading) -> Html {
+  written_at = time.format(heading.written_at).cut('.').0.replace("T", " ") + " UTC"
   refresh: Html = if heading.is_live { "<meta http-equiv='refresh' content='5'>" } else { "" }
   liveness = if heading.is_live {
     "While the previewer runs, it writes this page at least once a minute."
@@ -22,7 +23,7 @@ pub fn report_page(state: Board, rows: [Coverage], heading: Heading) -> Html {
     <!doctype html><meta charset="utf-8">{refresh}
     <title>{heading.template}: draft preview</title>{style}
     <h1>{heading.template}</h1>
-    <p class="note">{versions(state)}Written at {time.format(heading.written_at)}. {liveness}</p>
+    <p class="note">{versions(state)}Written at {written_at}. {liveness}</p>
     {warnings}
     <p><b>{report.summary(state, rows)}</b></p>
     {faults_section(state.entries)}

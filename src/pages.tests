@@ -36,6 +36,7 @@ test "the report says when it can't be trusted to be current" {
   state = board_of([])
   expect page_of(state).contains("refresh") and not page_of(state).contains("out of date")
   expect page_of(state, problems: ["no wiki"]).contains("This may be out of date: no wiki")
+  expect page_of(state).contains("Written at 1970-01-01 00:00:00 UTC.")
   stopped = page_of(state, is_live: false)
   expect stopped.contains("has stopped") and not stopped.contains("refresh")
 }
