@@ -19,3 +19,26 @@
 5. When the draft changes, work on the old one is canceled, and none of its results is shown as the
    new draft's.
 6. Identical differences are shown once, with every article that has them.
+
+## Other rules that a user would notice
+- Only pages in the main namespace are articles. A call by a redirect's name counts, and so does one
+  in a reference. One in a comment, or in a tag such as `<nowiki>`, doesn't.
+- Articles that use the template with no call in their own text share one pattern, "(through another
+  template)". What such calls supply isn't known, so they're never told apart.
+- An article whose text the wiki withholds is listed as unread, and is asked for again at each scan.
+- Each pick is the article whose uncovered patterns are used by the most articles. A tie goes to the
+  lowest page id. An inconclusive article isn't replaced by another with its patterns.
+- A fault is an error message, a stray `{{` or `}}` outside code, or the name of a missing template.
+  An article broke if the draft gives it some fault more often than the live template does.
+- A broken article goes first under every later draft and run, until a comparison finds it unbroken.
+  Such articles count toward `--articles`, but are all chosen even if they exceed it.
+- Any difference in the HTML is a change. Two differences are identical if they remove and add the
+  same text, wherever that is. The text shown around one comes from the first of its articles.
+- If a page's scripts time out with the live template, it's inconclusive. If they do only with the
+  draft, it broke. That's recognized by the English message, and is otherwise an ordinary fault.
+- Both sides are rendered afresh for each comparison. Edits to other templates don't start one.
+- Inconclusive articles are tried again each minute, once no other is waiting, except with `--once`.
+- While a poll is failing, the report keeps its results and warns that they may be out of date. With
+  `--once`, the run ends if the first poll of the templates or of the articles fails.
+- One run at a time may use an output folder. Each starts a new report, and removes older previews.
+  A damaged broken.json stops it from starting.
