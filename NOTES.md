@@ -8,6 +8,9 @@
   template's doesn't. A render that times out or is refused is no result, so it doesn't count.
 - **Is a blank parameter supplied?** A template can tell `|image=` from both a filled and an absent
   `image`, so each of the three makes a different pattern.
+- **How is a script's timeout told from its other errors, outside English?** Only the words differ,
+  so it isn't. An article that has such an error on both sides stays inconclusive until it's mended.
+  A timeout that a template hides, as `#iferror` can, leaves no sign in any language.
 - **How small is "a small set"?** 25 articles, unless the operator says otherwise.
 
 ## Rules that must always hold
@@ -35,7 +38,9 @@
 - Any difference in the HTML is a change. Two differences are identical if they remove and add the
   same text, wherever that is. The text shown around one comes from the first of its articles.
 - If a page's scripts time out with the live template, it's inconclusive. If they do only with the
-  draft, it broke. That's recognized by the English message, and is otherwise an ordinary fault.
+  draft, it broke. That's recognized by the English or the German message, outside code.
+- Any other script error may be a timeout too, unless it begins "Lua error". If the draft's page has
+  one, even in code, the article broke if it has a new fault, and is otherwise inconclusive.
 - Both sides are rendered afresh for each comparison. Edits to other templates don't start one.
 - Inconclusive articles are tried again each minute, once no other is waiting, except with `--once`.
 - While a poll is failing, the report keeps its results and warns that they may be out of date. With

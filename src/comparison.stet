@@ -43,6 +43,20 @@ pub fn compare(revision: Revision, take before: Attempt, take after: Attempt) ->
     old before is :rendered(live) and old after is :rendered(draft) and live.html == draft.html
   }
 
+  // Nor does a draft pass on a page whose own scripts may not have finished.
+  claim if result.verdict() is :changed | :unchanged {
+    old after is :rendered(draft) and not faults.may_have_timed_out(draft.html)
+  }
+
+  // Two finished renderings of the revision always get a verdict.
+  claim if old before is :rendered(live) and old after is :rendered(draft) {
+    result is :compared(_)
+      or live.revision != revision
+      or draft.revision != revision
+      or faults_of(live).any(fault => faults.is_script_timeout(fault))
+      or faults.may_have_timed_out(draft.html)
+  }
+
   live = usable(before, revision) catch e {
     return :inconclusive("with the live template, {e.why}")
   }
@@ -55,9 +69,14 @@ pub fn compare(revision: Revision, take before: Attempt, take after: Attempt) ->
     return :inconclusive("with the live template, the page's scripts timed out")
   }
 
+  new_faults = faults.introduced(old_faults, faults_of(draft))
+  if new_faults.is_empty() and faults.may_have_timed_out(draft.html) {
+    return :inconclusive("the page has a script error, which may be a timeout")
+  }
+
   :compared(Comparison {
     differences: differences.between(live.html, draft.html),
-    new_faults: faults.introduced(old_faults, faults_of(draft)),
+    new_faults,
     before: live,
     after: draft,
   })

@@ -1,3 +1,5 @@
+import ./samples { german_timeout, script_error }
+
 fn page(html: Str, revision: Int = 7) -> Attempt { :rendered(Rendering { revision, html }) }
 
 fn verdict(before: Attempt, after: Attempt) -> Verdict { compare(7, before, after).verdict() }
@@ -40,4 +42,43 @@ test "the reason says which side went wrong" {
 test "a timeout inside the page isn't unchanged either" {
   expect verdict(page(lua_timeout), page(lua_timeout)) == :inconclusive
   expect verdict(page("a"), page(lua_timeout)) == :broke
+}
+
+fn scripts_failed(message: Str, rest: Str = "") -> Attempt { page(script_error(message) + rest) }
+
+const english_timeout = "The time allocated for running scripts has expired."
+const french_timeout = "Le temps alloué pour l’exécution des scripts a expiré."
+
+test "a timeout on both sides is inconclusive in any language, whatever else changed" {
+  message =
+    each(german_timeout, french_timeout, "スクリプトの実行に割り当てた時間が終了しました。", "")
+  after = scripts_failed(message, each("", "<p>more</p>"))
+  expect verdict(scripts_failed(message), after) == :inconclusive
+}
+
+test "a timeout whose words are known needs no more markup than any error" {
+  timed_out = page("<b class='error'>{german_timeout}</b>")
+  expect verdict(timed_out, each(timed_out, page("a"))) == :inconclusive
+}
+
+test "a timeout is noticed inside code too" {
+  tag = each("code", "pre")
+  timed_out = page("<{tag}>{script_error(english_timeout)}</{tag}>")
+  expect verdict(each(timed_out, page("a")), timed_out) == :inconclusive
+}
+
+test "a script error that can't be understood doesn't hide what the draft breaks or mends" {
+  unknown = scripts_failed("Erreur Lua dans Module:Box")
+  expect verdict(page("a"), unknown) == :broke
+  expect verdict(unknown, scripts_failed("Erreur Lua dans Module:Box", `{{{name}}}`)) == :broke
+  expect verdict(unknown, page("a")) == :changed
+}
+
+test "an error that's plainly no timeout can be unchanged" {
+  flawed = each(
+    scripts_failed("Lua error in Module:Box at line 3: bad argument."),
+    page(`<span class="error mw-ext-cite-error">Referenzfehler: Ungültiges Tag</span>`),
+    page("<p>The class scribunto-error marks this: {english_timeout}</p>"),
+  )
+  expect verdict(flawed, flawed) == :unchanged
 }

@@ -11,7 +11,8 @@ pub shared type FakeWiki {
   pub latest: Map<Text, Int> = Map(),  // each page's revision, by its title
   pub renders: List<Render> = [],
   pub render_ms: Int = 2000,
-  pub hung: Set<Int> = Set(),  // the revisions whose renders take an hour
+  pub hung: Set<Int> = Set(),           // the revisions whose renders take an hour
+  pub footers: Map<Int, Text> = Map(),  // HTML that ends each rendering of a revision
 }
 
 pub fn FakeWiki.save(edit self, title: Str, text: Str) {
@@ -67,6 +68,8 @@ fn FakeWiki.render(edit self, form: Map<Text, Text>, at: Moment) -> FakeResponse
   if words[1..].any(name => @texts[revision].contains("|{name}=")) {
     html.add("<b class='error'>Lua error</b>")
   }
+
+  if @footers.get(revision) is some(footer) { html.add(footer) }
 
   FakeResponse {
     body: "\{\"parse\":{json.object().put("revid", revision).put("text", html).finish()}\}",

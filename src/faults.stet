@@ -2,7 +2,14 @@
 import html
 
 // The classes with which MediaWiki and its extensions mark an error message.
-const error_classes: List<Text> = ["error", "scribunto-error"]
+const script_error_class = "scribunto-error"
+const error_classes: List<Text> = ["error", script_error_class]
+
+// A wiki words this in its own language, so there are many more.
+const known_timeouts: List<Text> = [
+  "The time allocated for running scripts has expired",
+  "Die zum Ausführen von Skripten vorgesehene Zeit ist abgelaufen",
+]
 
 const stray_braces = "stray \{\{ or \}\} in the text"
 
@@ -36,12 +43,27 @@ pub fn introduced(before: [Text], after: [Text]) -> List<Text> {
 
 // A wiki that runs out of time for a page's Lua scripts still responds with a page.
 pub fn is_script_timeout(fault: Str) -> Bool {
-  fault.contains("The time allocated for running scripts has expired")
+  known_timeouts.any(message => fault.contains(message))
 }
 
-fn is_error(tag: html.Tag) -> Bool {
-  classes = tag.get("class") else return false
-  classes.words().any(class => error_classes.has(class))
+// Only its words tell a timeout from a script's other errors. So any of them may be one, unless it
+// says in English that it's something else.
+pub fn may_have_timed_out(page: Str) -> Bool {
+  var tokens = html.tokenizer(page)
+  while tokens.next() is some(token) {
+    if token is :start(tag) and has_class(tag, script_error_class) {
+      message = text_inside(tag, edit tokens)
+      if is_script_timeout(message) or not message.starts_with("Lua error") { return true }
+    }
+  }
+
+  false
+}
+
+fn is_error(tag: html.Tag) -> Bool { error_classes.any(class => has_class(tag, class)) }
+
+fn has_class(tag: html.Tag, class: Str) -> Bool {
+  tag.get("class") is some(classes) and classes.words().has(class)
 }
 
 // Reads to the end of the element that `tag` began.

@@ -5,6 +5,7 @@ import server/scenarios {
   set_disk_fault, set_peer, start_command, wait,
 }
 import ./fake_wiki { FakeWiki }
+import ./samples { german_timeout, script_error }
 
 with scenarios
 
@@ -73,6 +74,17 @@ test "a timeout is inconclusive, even for a draft that changes nothing" {
     expect last_line(run.stdout)
       .ends_with("2 unchanged, 1 inconclusive, 0 pending; 2 of 3 patterns represented")
     expect report_text().contains("the render timed out")
+  })
+}
+
+test "scripts that time out on a German wiki are inconclusive too" {
+  with_tool(() => {
+    Peers.save("Template:Box/sandbox", "Name")
+    Peers.footers[3] = script_error(german_timeout)
+    run = once()
+    expect run.exit_code == 3
+    expect last_line(run.stdout)
+      .ends_with("2 unchanged, 1 inconclusive, 0 pending; 2 of 3 patterns represented")
   })
 }
 

@@ -31,6 +31,13 @@ pub fn board_of(uses: [Str], limit: Int = 25) -> Board {
 
 pub const error_page = `<b class="error">Lua error</b>`
 
+pub const german_timeout = "Die zum Ausführen von Skripten vorgesehene Zeit ist abgelaufen."
+
+// What a wiki puts in place of a Lua script that failed.
+pub fn script_error(message: Str) -> Text {
+  "<strong class='error'><span class='scribunto-error'>{message}</span></strong>"
+}
+
 // Ends a job whose live side rendered as "same". If `after` is none, the draft's side timed out.
 pub fn finish(edit state: Board, job: Job, after: Str?) {
   revision = job.article.revision
