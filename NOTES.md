@@ -29,6 +29,7 @@
 - Articles that use the template with no call in their own text share one pattern, "(through another
   template)". What such calls supply isn't known, so they're never told apart.
 - An article whose text the wiki withholds is listed as unread, and is asked for again at each scan.
+  It's only rendered if it broke, and then it goes first like any other.
 - Each pick is the article whose uncovered patterns are used by the most articles. A tie goes to the
   lowest page id. An inconclusive article isn't replaced by another with its patterns.
 - A fault is an error message, a stray `{{` or `}}` outside code, or the name of a missing template.

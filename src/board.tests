@@ -65,6 +65,18 @@ test "an article that broke stays chosen when a better representative appears" {
   expect start_all(edit state) == [1]
 }
 
+test "an article that broke goes first after its text is withheld, and no other unread one is tried" {
+  var state = board_of(["a", "b"])
+  for after in ["same", error_page] { _ = run_next(edit state, after) }
+  state.set_survey(Frozen.of(Survey([
+    article(1, "a"),
+    article(2, "", revision: 2),
+    article(3, ""),
+  ])))
+  state.set_templates(draft(2))
+  expect start_all(edit state) == [2, 1]
+}
+
 test "articles that broke in the previous run go first" {
   var state = Board(25, Set.of([2, 9]))
   state.set_templates(draft(1))

@@ -12,6 +12,7 @@ pub shared type FakeWiki {
   pub renders: List<Render> = [],
   pub render_ms: Int = 2000,
   pub hung: Set<Int> = Set(),           // the revisions whose renders take an hour
+  pub withheld: Set<Int> = Set(),       // the revisions whose text isn't given
   pub footers: Map<Int, Text> = Map(),  // HTML that ends each rendering of a revision
 }
 
@@ -53,7 +54,7 @@ fn FakeWiki.page(self, title: Str, revision: Int) -> Text {
     .replace("ID", "{@latest.keys().find(title) else 0}")
     .replace("REV", "{revision}")
     .replace("TITLE", json.quote(title))
-    .replace("TEXT", json.quote(@texts[revision]))
+    .replace("TEXT", if @withheld.has(revision) { "null" } else { json.quote(@texts[revision]) })
 }
 
 // A template is a word that's shown, and then any parameters that it can't cope with.

@@ -88,6 +88,31 @@ test "scripts that time out on a German wiki are inconclusive too" {
   })
 }
 
+test "an article whose text is withheld is listed, and keeps a pass from succeeding" {
+  with_tool(() => {
+    Peers.withheld.add(4)
+    run = once()
+    expect run.exit_code == 3
+    expect last_line(run.stdout).ends_with("2 of 2 patterns represented; 1 article unread")
+    expect report_text().contains("Dee: its patterns are unknown and untested")
+    expect tried_with("Title").sorted() == [1, 3]
+  })
+}
+
+test "an article that broke goes first even if its text is withheld now" {
+  with_tool(() => {
+    Peers.save("Template:Box/sandbox", "A mouth")
+    expect once().exit_code == 1
+
+    Peers.save("Dee", `{{Box|name=Dee|mouth=Dee Estuary}}`)
+    Peers.withheld.add(8)
+    Peers.save("Template:Box/sandbox", "B mouth")
+    run = once("--jobs 1")
+    expect tried_with("B mouth") == [8, 1, 3]
+    expect run.exit_code == 1 and last_line(run.stdout).ends_with("1 article unread")
+  })
+}
+
 test "a single pass gives up if the draft is missing or the wiki is down" {
   with_tool(() => {
     missing = once("--draft Nothing")

@@ -45,7 +45,8 @@ test "nothing from the wiki becomes markup in the report" {
   var state = Board(25)
   state.set_templates(draft(1))
   hostile = Article { ..article(1, "a"), title: "<script>", patterns: [:direct("|<script>")] }
-  state.set_survey(Frozen.of(Survey([hostile], ["<script> unread"])))
+  withheld = Article { ..article(2, ""), title: "<script> unread" }
+  state.set_survey(Frozen.of(Survey([hostile, withheld])))
   _ = run_next(edit state, "<b class=error>&lt;script></b><script>")
   page = page_of(state, problems: ["<script>"])
   expect not page.contains("<script") and page.contains("&lt;script&gt; unread")

@@ -4,7 +4,7 @@ import ./comparison { Attempt, Rendering }
 import ./patterns { Pattern }
 import ./survey { Article, Survey }
 
-// Each letter of `uses` is a pattern.
+// Each letter of `uses` is a pattern. With none, the article is unread.
 pub fn article(id: Int, uses: Str, revision: Int = 1) -> Article {
   used = Set.of(uses.char_list().map(letter => Pattern.direct("|{letter}")))
   Article { id, title: "Article {id}", revision, patterns: used.keys() }

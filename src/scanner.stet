@@ -30,19 +30,10 @@ pub fn Scanner.scan(edit self, source: Wiki, template: Str) -> Survey {
     }
   }
 
-  var articles = List<Article>(), unread = List<Text>()
-  for listing in listed {
-    if @known.get(listing.revision) is some(patterns) {
-      articles.push(Article {
-        id: listing.id,
-        title: listing.title,
-        revision: listing.revision,
-        patterns,
-      })
-    } else {
-      unread.push(listing.title)
-    }
-  }
-
-  Survey(articles, unread)
+  Survey(listed.map(listing => Article {
+    id: listing.id,
+    title: listing.title,
+    revision: listing.revision,
+    patterns: @known.get(listing.revision) else [],
+  }))
 }

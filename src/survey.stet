@@ -7,10 +7,14 @@ pub type Revision = Int
 // One revision of an article, with each of its patterns once.
 pub data Article { id: PageId, title: Text, revision: Revision, patterns: List<Pattern> }
 
+// Whether the wiki withheld its text. An article that's been read has at least one pattern.
+pub fn Article.is_unread(self) -> Bool { @patterns.is_empty() }
+
 // How many articles have a pattern, and the title of one of them.
 pub data Usage { articles: Int, example: Text }
 
-// `unread` has the titles of articles that use the template, but whose text the wiki didn't give.
+// Every article that uses the template. One that's unread represents no pattern, but can still be
+// chosen because it broke. `unread` has the titles of those.
 pub type Survey {
   pub readonly articles: Map<PageId, Article> = Map(),
   pub readonly usage: Map<Pattern, Usage> = Map(),
@@ -21,18 +25,23 @@ pub type Survey {
   claim every _, article in @articles {
     every pattern in article.patterns { @usage.has(pattern) }
   }
+  claim every _, article in @articles {
+    if article.is_unread() { @unread.has(article.title) }
+  }
+  claim @unread.size == @articles.values().count(article => article.is_unread())
 
-pub fn Survey.new(articles: [Article], take unread: List<Text> = []) -> Survey {
+pub fn Survey.new(articles: [Article]) -> Survey {
   claim every article in articles { result.articles.has(article.id) }
   claim every _, article in result.articles { articles.has(article) }
 
-  var survey = Survey { unread }
+  var survey = Survey {}
   for article in articles { survey.add(article) }
   survey
 }
 
 fn Survey.add(edit self, article: Article) {
   if @articles.has(article.id) { return }
+  if article.is_unread() { @unread.push(article.title) }
   for pattern in article.patterns {
     @usage.get_or_insert(pattern, Usage { articles: 0, example: article.title }).articles += 1
   }
