@@ -29,6 +29,8 @@ pub fn coverage(state: Board) -> List<Coverage> {
     every pattern in article.patterns { result.any(row => row.pattern == pattern) }
   }
 
+  claim result.all_distinct(row => row.pattern)
+
   // A pattern is represented exactly when an article that has it has been compared.
   claim every row in result {
     match row.status {

@@ -2,16 +2,39 @@
 import ./names { Names, Title }
 import ./patterns { Pattern }
 import ./survey { Article, Revision, Survey }
-import ./wiki { Wiki }
+import ./wiki { Listing, Wiki }
 import ./wikitext
 
 // `known` has the patterns of each revision that's been read, for a template with these `titles`.
 pub type Scanner { titles: List<Title> = [], known: Map<Revision, List<Pattern>> = Map() }
+  claim every _, patterns in @known { patterns.size >= 1 }
 
 pub fn Scanner.new() -> Scanner { Scanner {} }
 
 // If this fails partway, the next scan doesn't fetch again what this one has read.
 pub fn Scanner.scan(edit self, source: Wiki, template: Str) -> Survey {
+  // A survey has exactly the articles that the wiki listed, each at a revision that it listed.
+  claim if succeeds { Wiki.articles_using returned _ }
+  claim if succeeds {
+    every Wiki.articles_using(_, _) returned listings {
+      (every listing in listings { result.articles.has(listing.id) })
+        and every id, article in result.articles {
+          listings.has(Listing { id, title: article.title, revision: article.revision })
+        }
+    }
+  }
+
+  // Each has the patterns that were read from that revision, or else it's listed as unread.
+  claim if succeeds {
+    every _, article in result.articles {
+      if @known.get(article.revision) is some(patterns) {
+        article.patterns == patterns and not article.is_unread()
+      } else {
+        article.is_unread() and result.unread.has(article.title)
+      }
+    }
+  }
+
   titles = source.titles_of(template)
   if titles != @titles {
     @known.clear()

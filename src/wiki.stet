@@ -41,14 +41,20 @@ data Slot { content: Text? }  // A revision that's been hidden has none.
 
 // Returns the pages from all the parts of a query's answer.
 fn Wiki.query(self, question: [(Str, Str)]) -> List<PageInfo> {
+  // It only succeeds once the wiki says that there's no more, and no part's pages are left out.
+  claim if succeeds {
+    last Wiki.query_part returned end and end.resume is none and end.batchcomplete
+  }
+
+  claim if succeeds {
+    every Wiki.query_part(_, _, _) returned each_part {
+      every page in each_part.query.pages { result.has(page) }
+    }
+  }
+
   var pages = List<PageInfo>(), resume = Map<Text, Text>(), asked = Set<List<Text>>()
   loop {
-    var fields: List<(Str, Str)> = [("action", "query")]
-    fields.extend(question)
-    for name, value in resume { fields.push((name, value)) }
-    reply = api.call(@client, fields).require_success(web.Request {}).parse_json<Reply>()
-    if reply.error is some(refusal) { fail error.other("the wiki refused: {refusal.code}") }
-
+    reply = @query_part(question, resume)
     pages.extend(reply.query.pages)
     resume = reply.resume else {
       if not reply.batchcomplete { fail error.other("the wiki's answer isn't complete") }
@@ -57,6 +63,16 @@ fn Wiki.query(self, question: [(Str, Str)]) -> List<PageInfo> {
 
     if not asked.add(resume.values()) { fail error.other("the wiki's answer never ends") }
   }
+}
+
+// `resume` is what the previous part said to go on from.
+fn Wiki.query_part(self, question: [(Str, Str)], resume: Map<Text, Text>) -> Reply {
+  var fields: List<(Str, Str)> = [("action", "query")]
+  fields.extend(question)
+  for name, value in resume { fields.push((name, value)) }
+  reply = api.call(@client, fields).require_success(web.Request {}).parse_json<Reply>()
+  if reply.error is some(refusal) { fail error.other("the wiki refused: {refusal.code}") }
+  reply
 }
 
 const with_text: [(Str, Str)] = [
@@ -107,6 +123,14 @@ pub data Listing { id: PageId, title: Text, revision: Revision }
 
 // Returns every article that uses the template, directly or not, with its latest revision.
 pub fn Wiki.articles_using(self, template: Str) -> List<Listing> {
+  claim if succeeds {
+    last Wiki.query returned answer and result.size == answer.size and every at, page in answer {
+      page.pageid == result[at].id
+        and page.lastrevid == result[at].revision
+        and page.title == result[at].title
+    }
+  }
+
   pages = @query([
     ("generator", "embeddedin"),
     ("geititle", template),
