@@ -25,6 +25,10 @@ pub type Outcome = compared(Comparison) | inconclusive(Text)
 pub type Verdict = broke | changed | unchanged | inconclusive
 
 pub fn Outcome.verdict(self) -> Verdict {
+  // The other claims lean on this one.
+  claim (result is :inconclusive) == (self is :inconclusive(_))
+  claim if self is :compared(sides) { (result is :broke) == (sides.new_faults.size > 0) }
+
   :compared(pair) = self else return :inconclusive
   if not pair.new_faults.is_empty() { return :broke }
   if pair.before.html == pair.after.html { :unchanged } else { :changed }

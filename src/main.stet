@@ -49,12 +49,26 @@ table Exit      | code: u8 {
   incomplete    | 3
 }
 
-fn exit_for(state: Board) -> Exit {
-  // Success is never reported for an article that timed out, or that's still to be rendered.
-  claim if result is :nothing_broke {
-    state.is_surveyed
-      and every entry in state.entries { report.verdict_of(entry) is some(:changed | :unchanged) }
+spec fn has_broken_article(state: Board) -> Bool {
+  any entry in state.entries {
+    entry.progress is :done(outcome)
+      and outcome.value is :compared(pair)
+      and pair.new_faults.size > 0
   }
+}
+
+// This is false if an article timed out, is still to be rendered or couldn't be read.
+spec fn has_passed(state: Board) -> Bool {
+  state.templates is not none
+    and state.is_surveyed
+    and (every _, article in state.survey.articles { not article.is_unread() })
+    and every entry in state.entries { report.verdict_of(entry) is some(:changed | :unchanged) }
+}
+
+fn exit_for(state: Board) -> Exit {
+  claim (result.code == 0) == has_passed(state)
+  claim (result.code == 1) == has_broken_article(state)
+  claim result.code is 0 | 1 | 3
 
   if report.count(state, :broke) > 0 { return :broke }
   is_complete = state.is_settled()
@@ -68,6 +82,10 @@ fn full_title(title: Str) -> Text {
 }
 
 fn run(options: Options) -> Exit {
+  claim if succeeds {
+    last previewer.run returned state and result == exit_for(state)
+  }
+
   wiki_url = settings.parse_url(options.wiki.setting())
     else fail error.other("--wiki must be an http or https URL")
   renderer_url = if options.renderer is some(given) {
@@ -93,6 +111,11 @@ fn run(options: Options) -> Exit {
 }
 
 fn main() -> u8 {
+  // A run's answer is the exit code, and no failure is passed off as an answer.
+  claim every run(_) returned exit { result == exit.code }
+  claim if run failed _ { result == 2 }
+  claim if result == 1 { run returned :broke }
+
   options = cli.read<Options>("previewer") catch e { return cli.report(e) }
   (code, received) = sockets.until_signal([:int, :term, :hup], 10s, () => {
     run(options).code catch e { io.report(Exit.cannot_run.code, "previewer: {e}") }

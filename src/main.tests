@@ -65,6 +65,16 @@ test "a draft that breaks an article exits with 1" {
   })
 }
 
+test "a broken article exits with 1 even if another timed out" {
+  with_tool(() => {
+    Peers.save("Template:Box/sandbox", "Name mouth")
+    Peers.hung.add(3)
+    run = once()
+    expect run.exit_code == 1
+    expect last_line(run.stdout).contains("1 broke, 0 changed, 1 unchanged, 1 inconclusive")
+  })
+}
+
 test "a timeout is inconclusive, even for a draft that changes nothing" {
   with_tool(() => {
     Peers.save("Template:Box/sandbox", "Name")
