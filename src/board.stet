@@ -29,6 +29,19 @@ pub type Board {
       and @survey.articles.get(entry.job.article.id) == entry.job.article
   }
   claim every entry in @entries { is_of_its_revision(entry) }
+  // No article is chosen twice, and no step can drop one that has to go first.
+  claim @entries.all_distinct(entry => entry.job.article.id)
+  claim if @templates is not none {
+    every id in @suspects {
+      if @survey.articles.has(id) { @entries.any(entry => entry.job.article.id == id) }
+    }
+  }
+  // An article that's shown as broken is remembered for the next draft.
+  claim every entry in @entries {
+    if entry.progress is :done(outcome) and outcome.verdict() is :broke {
+      @broken.has(entry.job.article.id)
+    }
+  }
 
 pub spec fn is_of_its_revision(entry: Entry) -> Bool {
   if entry.progress is :done(outcome) and outcome.value is :compared(pair) {
@@ -63,10 +76,24 @@ pub fn Board.set_templates(edit self, take templates: Frozen<Templates>) {
 }
 
 pub fn Board.set_survey(edit self, take survey: Frozen<Survey>) {
-  claim @survey == old survey
+  claim @survey == old survey and @is_surveyed and @templates == old @templates
   claim @broken == old @broken and @suspects == old @suspects
   claim if @templates is not none {
     every id in @suspects {
+      if @survey.articles.has(id) { @entries.any(entry => entry.job.article.id == id) }
+    }
+  }
+
+  // An article that's still chosen, and hasn't been edited, keeps its result or its work in hand.
+  claim every entry in old @entries {
+    every kept in @entries {
+      if kept.job == entry.job { kept == entry }
+    }
+  }
+
+  // A broken article is always still chosen, so a scan can't hide it.
+  claim if @templates is not none {
+    every id in @broken {
       if @survey.articles.has(id) { @entries.any(entry => entry.job.article.id == id) }
     }
   }
@@ -112,6 +139,13 @@ pub fn Board.start_next(edit self) -> Job? {
   claim (result is none) == (old @entries).all(entry => entry.progress is not :waiting)
   claim if result is some(job) { (old @entries).has(Entry { job, progress: :waiting }) }
 
+  // That job's entry is the only one that changes.
+  claim @entries.size == old @entries.size
+  claim every index, entry in old @entries {
+    @entries[index]
+      == if result == entry.job { Entry { ..entry, progress: :rendering } } else { entry }
+  }
+
   // No other article starts while one that broke under the previous draft is waiting.
   claim if result is some(job) and not @suspects.has(job.article.id) {
     every entry in old @entries {
@@ -127,7 +161,12 @@ pub fn Board.start_next(edit self) -> Job? {
 }
 
 // Whether a job that was started should go on.
-pub fn Board.is_wanted(self, job: Job) -> Bool { @find_started(job) is not none }
+pub fn Board.is_wanted(self, job: Job) -> Bool {
+  claim result == @entries.has(Entry { job, progress: :rendering })
+  claim if result { @templates == job.templates }
+
+  @find_started(job) is not none
+}
 
 fn Board.find_started(self, job: Job) -> Int? {
   @entries.find_where(entry => entry.progress is :rendering and entry.job == job)
@@ -138,6 +177,19 @@ pub fn Board.finish(edit self, job: Job, take before: Attempt, take after: Attem
   claim if old @templates != job.templates
       or old @survey.articles.get(job.article.id) != job.article {
     identical(self, old self)
+  }
+
+  // A job that's still wanted gets its result, and every other entry is left alone.
+  claim identical(self, Board { ..old self, entries: @entries, broken: @broken })
+  claim @entries.size == old @entries.size
+  claim every index, entry in old @entries {
+    if entry == (Entry { job, progress: :rendering }) {
+      @entries[index].job == job
+        and @entries[index].progress is :done(recorded)
+        and recorded.value == comparison.compare(job.article.revision, old before, old after)
+    } else {
+      @entries[index] == entry
+    }
   }
 
   // A new comparison is this job's, and is of these two renderings.
@@ -165,6 +217,12 @@ pub fn Board.finish(edit self, job: Job, take before: Attempt, take after: Attem
       or (id == job.article.id and old before is :rendered(_) and old after is :rendered(_))
   }
 
+  claim every id in old @broken {
+    @broken.has(id)
+      or comparison.compare(job.article.revision, old before, old after).verdict() is :changed
+        | :unchanged
+  }
+
   at = @find_started(job) else return
   outcome = comparison.compare(job.article.revision, before, after)
   match outcome.verdict() {
@@ -176,10 +234,26 @@ pub fn Board.finish(edit self, job: Job, take before: Attempt, take after: Attem
   @entries[at].progress = :done(Frozen.of(outcome))
 }
 
+spec fn is_inconclusive(entry: Entry) -> Bool {
+  entry.progress is :done(outcome) and outcome.value is :inconclusive(_)
+}
+
 // Queues the inconclusive articles again. It waits until every article has had its turn, or a few
 // that always time out could keep the others from ever starting.
 pub fn Board.retry(edit self) {
   claim identical(self, Board { ..old self, entries: @entries })
+
+  // Each inconclusive article is queued, and no article or comparison is lost.
+  claim @entries.size == old @entries.size
+  claim every index, earlier in old @entries {
+    @entries[index]
+      == if is_inconclusive(earlier)
+          and (old @entries).all(other => other.progress is not :waiting) {
+            Entry { ..earlier, progress: :waiting }
+          } else {
+            earlier
+          }
+  }
 
   if @entries.any(entry => entry.progress is :waiting) { return }
   for edit entry in @entries {

@@ -53,6 +53,7 @@ fn Survey.add(edit self, article: Article) {
 // even if that exceeds the limit.
 pub fn Survey.choose(self, first: [PageId], limit: Int) -> List<Article> {
   claim every article in result { @articles.get(article.id) == article }
+  claim result.all_distinct(article => article.id)
   claim every id in first {
     if @articles.has(id) { result.has(@articles[id]) }
   }
@@ -65,14 +66,17 @@ pub fn Survey.choose(self, first: [PageId], limit: Int) -> List<Article> {
 
   var chosen = List<Article>()
   for id in first {
+    invariant every earlier in chosen {
+      @articles.get(earlier.id) == earlier and first.has(earlier.id)
+    }
+
+    invariant chosen.all_distinct(earlier => earlier.id)
+
     if @articles.get(id) is some(article) { chosen.push_unique(article) }
   }
 
-  for article in @representatives(chosen, limit - chosen.size) {
-    if not first.has(article.id) { chosen.push(article) }
-  }
-
-  chosen
+  others = @representatives(chosen, limit - chosen.size)
+  chosen + others.filter(article => not first.has(article.id))
 }
 
 // `gain` is what the article would have added when it was last looked at.
@@ -86,6 +90,7 @@ fn is_better(a: Candidate, b: Candidate) -> Bool {
 // there's no room. A gain can only fall, so only the leading candidate's is worked out again.
 fn Survey.representatives(self, already: [Article], room: Int) -> List<Article> {
   claim every article in result { @articles.get(article.id) == article }
+  claim result.all_distinct(article => article.id)
 
   var covered = Set.of(already.flat_map(article => article.patterns))
   var candidates = Heap<Candidate>(), picked = List<Article>()
@@ -94,6 +99,13 @@ fn Survey.representatives(self, already: [Article], room: Int) -> List<Article> 
   }
 
   while picked.size < room and candidates.pop(is_better) is some(best) and best.gain > 0 {
+    invariant every earlier in picked {
+      @articles.get(earlier.id) == earlier
+        and every pattern in earlier.patterns { covered.has(pattern) }
+    }
+
+    invariant picked.all_distinct(earlier => earlier.id)
+
     article = @articles[best.id]
     gain = @gain(article, covered)
     if gain < best.gain {
@@ -108,5 +120,7 @@ fn Survey.representatives(self, already: [Article], room: Int) -> List<Article> 
 }
 
 fn Survey.gain(self, article: Article, covered: Set<Pattern>) -> Int {
+  claim if every pattern in article.patterns { covered.has(pattern) } { result == 0 }
+
   article.patterns.sum(pattern => if covered.has(pattern) { 0 } else { @usage[pattern].articles })
 }
