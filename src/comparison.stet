@@ -18,6 +18,9 @@ pub type Comparison {
 }
   // Both sides of a comparison use the same article revision.
   claim @before.revision == @after.revision
+  // Nothing is found twice in one article.
+  claim @differences.all_distinct(difference => difference.change)
+  claim @new_faults.all_distinct(fault => fault)
 
 // `inconclusive` holds the reason, for an editor to read.
 pub type Outcome = compared(Comparison) | inconclusive(Text)
@@ -40,6 +43,8 @@ pub fn compare(revision: Revision, take before: Attempt, take after: Attempt) ->
     old before == :rendered(pair.before)
       and old after == :rendered(pair.after)
       and pair.before.revision == revision
+      and pair.differences == differences.between(pair.before.html, pair.after.html)
+      and pair.new_faults == faults.introduced(faults_of(pair.before), faults_of(pair.after))
   }
 
   // A timeout never counts as unchanged, and nor does anything but two equal pages.

@@ -12,10 +12,14 @@ pub data Difference { change: Change, lead: Text, trail: Text }
 
 // A change that's made in several places is returned once, with the first of them.
 pub fn between(before: Str, after: Str) -> List<Difference> {
+  claim result.all_distinct(difference => difference.change)
+
   var found = Map<Change, Difference>(), change = Change { removed: "", added: "" }, lead = ""
 
   // The empty segment ends a change that reaches the end of the page.
   for segment in diff.words(before, after) + [diff.Segment { kind: :same, text: "" }] {
+    invariant every key, difference in found { difference.change == key }
+
     match segment.kind {
       :removed => change.removed.add(segment.text)
       :added => change.added.add(segment.text)

@@ -35,9 +35,26 @@ pub fn in_html(page: Str) -> List<Text> {
 
 // Returns the faults that `after` has more often than `before` does, each once.
 pub fn introduced(before: [Text], after: [Text]) -> List<Text> {
+  claim result.all_distinct(fault => fault)
+  claim every fault: Text {
+    result.has(fault) == (after.count_of(fault) > before.count_of(fault))
+  }
+
   var increase = Map<Text, Int>()
-  for fault in after { increase.get_or_insert(fault, 0) += 1 }
-  for fault in before { increase.get_or_insert(fault, 0) -= 1 }
+  for at, fault in after {
+    invariant every other: Text { (increase.get(other) else 0) == after[..at].count_of(other) }
+
+    increase.get_or_insert(fault, 0) += 1
+  }
+
+  for at, fault in before {
+    invariant every other: Text {
+      (increase.get(other) else 0) == after.count_of(other) - before[..at].count_of(other)
+    }
+
+    increase.get_or_insert(fault, 0) -= 1
+  }
+
   increase.filter_map((fault, count) => if count > 0 { copy fault } else { none })
 }
 
