@@ -41,6 +41,10 @@ fn State.announce(edit self) {
 }
 
 fn State.set_templates(edit self, take templates: Frozen<Templates>) {
+  // A new draft always reaches the board, and wakes the workers so that they drop the old one.
+  claim @board.templates == old templates
+  claim if old @board.templates != old templates { State.announce called }
+
   had_problem = @problems.swap_remove(:templates) is not none
   if @board.templates == templates and not had_problem { return }
   @board.set_templates(templates)

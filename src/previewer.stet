@@ -82,6 +82,13 @@ fn poll_articles(plan: Plan, source: Wiki) {
 
 // Renders one job after another. A job's requests are dropped as soon as it's out of date.
 fn work(service: Renderer) {
+  // The board is only told what the service answered for that job, with the sides in their order.
+  claim before Live.finish(finished, live_side, draft_side) {
+    any Renderer.render_both(_, rendered) returned sides {
+      rendered == finished and sides.0 == live_side and sides.1 == draft_side
+    }
+  }
+
   while not tasks.is_canceled() and changed.wait_for_item(() => Live.start_next()) is :ok(job) {
     tasks.cancel_when(
       () => {

@@ -18,6 +18,19 @@ pub fn Renderer.new(url: Url, time_limit: Duration) -> Renderer {
 // The live side isn't cached from one draft to the next, and it goes the same way as the draft's.
 // Otherwise a change to the date or to some other template would look like the draft's doing.
 pub fn Renderer.render_both(self, job: Job) -> (Attempt, Attempt) {
+  // Both sides ask for the job's revision, and their answers aren't swapped.
+  claim before Renderer.render(_, revision, template, _) {
+    revision == job.article.revision and template == job.templates.live.title
+  }
+
+  claim any Renderer.render(_, _, _, text) returned attempt {
+    text == job.templates.live.text and attempt == result.0
+  }
+
+  claim any Renderer.render(_, _, _, text) returned attempt {
+    text == job.templates.draft.text and attempt == result.1
+  }
+
   live = job.templates.live
   tasks.all(
     () => @render(job.article.revision, live.title, live.text),
