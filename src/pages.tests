@@ -1,4 +1,5 @@
-import ./samples { article, board_of, draft, error_page, run_next }
+import ./model { Answer, Letter, Model, Name }
+import ./samples { article, board_of, draft, error_page, finish, run_next }
 import ./survey { Article, Survey }
 
 fn page_of(state: Board, is_live: Bool = true, problems: [Text] = []) -> Text {
@@ -50,4 +51,134 @@ test "nothing from the wiki becomes markup in the report" {
   _ = run_next(edit state, "<b class=error>&lt;script></b><script>")
   page = page_of(state, problems: ["<script>"])
   expect not page.contains("<script") and page.contains("&lt;script&gt; unread")
+}
+
+// ## Against a model
+
+// `answer` says which of the unanswered jobs it's for, and that may be an outdated one.
+type Step =
+  | save_draft
+  | save_article(Name, List<Letter>)
+  | unlist(Name)
+  | start
+  | answer(u8, Answer)
+  | run(Answer)
+  | retry
+
+// `current` has those of the `unanswered` jobs that are still up to date.
+type Trial {
+  state: Board,
+  model: Model = Model {},
+  unanswered: List<Job> = [],
+  current: List<Job> = [],
+}
+
+fn Trial.poll(edit self) {
+  @state.set_templates(draft(@model.draft))
+  listed = @model.articles.map((id, saved) => article(id, saved.uses, saved.revision))
+  @state.set_survey(Frozen.of(Survey(listed)))
+
+  // Which articles are chosen is checked in survey.tests.
+  chosen = @state.entries.map(entry => entry.job.article.id)
+  @model.keep_only(chosen)
+  @current = @current.filter(
+    job => job.templates.draft.revision == @model.draft
+      and listed.has(job.article)
+      and chosen.has(job.article.id)
+  )
+}
+
+fn Trial.start(edit self) -> Job? {
+  job = try @state.start_next()
+  expect @model.may_start(job.article.id, @current.map(other => other.article.id))
+  @current.push(job)
+  job
+}
+
+fn Trial.answer(edit self, job: Job, answer: Answer) {
+  expect @state.is_wanted(job) == @current.has(job)
+  finish(edit @state, job, answer.html)
+  if @current.has(job) { @model.record(job.article.id, answer) }
+  @current.retain(other => other != job)
+}
+
+fn Trial.apply(edit self, step: Step) {
+  match step {
+    :save_draft => @model.save_draft()
+    :save_article(name, letters) =>
+      @model.save_article(Int(name), letters.map(letter => letter.name).join(""))
+    :unlist(name) => @model.articles.swap_remove(Int(name))
+    :start => if @start() is some(job) { @unanswered.push(job) }
+    :answer(which, answer) => if not @unanswered.is_empty() {
+      job = @unanswered.remove(which % @unanswered.size)
+      @answer(job, answer)
+    }
+    :run(answer) => if @start() is some(job) { @answer(job, answer) }
+    :retry => {
+      answered = @model.articles.count((_, saved) => saved.answer is not none)
+      if answered + @current.size == @state.entries.size { @model.forget_timeouts() }
+      @state.retry()
+    }
+  }
+
+  if step is :save_draft | :save_article(_, _) | :unlist(_) { @poll() }
+}
+
+fn section_or_nothing(page: Str, heading: Str) -> Str {
+  if page.contains("<h2>{heading}") { after(page, heading) } else { "" }
+}
+
+// The articles that are named in the paragraph after `finding`.
+fn listed_under(page: Str, finding: Str) -> List<Int> {
+  rest = page.cut_text(finding).1 else return []
+  names = rest.cut_text("</p>").0.split_text(">Article ").list()
+  names[1..].map(name => name.cut('<').0.to_int() else panic("a bad title")).sorted()
+}
+
+fn check_page(page: Str, expected: Model) {
+  for letter in Letter.all {
+    users = expected.users_of(letter).size
+    expect page.count("<code>|{letter.name}</code>") == min(users, 1)
+    heading = if expected.is_represented(letter) { "Represented" } else { "Untested" }
+    if users > 0 {
+      expect after(page, heading).contains("|{letter.name}</code></td><td>{users}<")
+    }
+  }
+
+  for answer in Answer.all {
+    added = answer.added else continue
+    expect page.count("<ins>{added}</ins>") == min(expected.answered(answer).size, 1)
+    expect listed_under(page, "<ins>{added}</ins>") == expected.answered(answer)
+  }
+
+  expect listed_under(page, "What the draft breaks") == expected.answered(:braces)
+  for id, saved in expected.articles {
+    expect page.contains("Article {id}: its patterns are unknown") == saved.uses.is_empty()
+    row = section_or_nothing(page, "Chosen")
+        .lines()
+        .first_where(line => line.contains("Article {id}<"))
+      else ""
+    if saved.answer is some(answer) {
+      expect row.contains(">{answer.verdict}<") and row.contains("<td>{saved.revision}</td>")
+    } else {
+      expect row.is_empty() or row.contains("class='pending'")
+    }
+  }
+}
+
+type Limit = Int where 1 <= it <= 3
+
+test "after each step, the page says what a plain model does" (
+  limit: Limit,
+  first: [Answer; 3],
+  steps: List<Step>,
+) {
+  var trial = Trial { state: Board(limit) }
+  for id, uses in ["ab", "ac", "d"] { trial.model.save_article(id, uses) }
+  trial.poll()
+  for step in first.map(answer => Step.run(answer)) + steps {
+    trial.apply(step)
+    check_page(page_of(trial.state), trial.model)
+    expect trial.state.broken == trial.model.broken
+  }
 }

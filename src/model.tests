@@ -1,0 +1,80 @@
+// A plain account of what editors should be told, written from the rules in NOTES.md. It shares no
+// code with the program.
+
+pub type Name = avon | bure | cam
+pub type Letter = a | b | c | d
+
+// What the draft's side came back as. The live side is always "same", and `added` is what differs.
+pub table Answer | html: Str? | added: Str? | verdict: Str {
+  same           | "same"     | none        | "unchanged"
+  louder         | "same!"    | "!"         | "changed"
+  doubtful       | "same?"    | "?"         | "changed"
+  braces         | `same}}`   | `}}`        | "broke"
+  timeout        | none       | none        | "inconclusive"
+}
+
+// `uses` has a letter for each pattern, and is empty if the text is withheld. `answer` is for this
+// revision and the current draft.
+pub data ModelArticle { revision: Int, uses: Text, answer: Answer? = none }
+
+pub data Model {
+  draft: Int = 1,
+  last_revision: Int = 0,
+  articles: Map<Int, ModelArticle> = Map(),
+  broken: Set<Int> = Set(),
+  suspects: Set<Int> = Set(),  // those that were broken when the draft arrived
+}
+
+pub fn Model.save_draft(edit self) {
+  @draft += 1
+  @suspects = @broken
+  for id in @articles.keys() { @articles[id].answer = none }
+}
+
+pub fn Model.save_article(edit self, id: Int, uses: Str) {
+  @last_revision += 1
+  @articles[id] = ModelArticle { revision: @last_revision, uses }
+}
+
+// An article that's no longer chosen loses its result.
+pub fn Model.keep_only(edit self, chosen: [Int]) {
+  for id in @articles.keys() {
+    if not chosen.has(id) { @articles[id].answer = none }
+  }
+}
+
+pub fn Model.may_start(self, id: Int, rendering: [Int]) -> Bool {
+  @suspects.has(id)
+    or @articles.all(
+      (other, article) => not @suspects.has(other)
+        or rendering.has(other)
+        or article.answer is not none
+    )
+}
+
+pub fn Model.record(edit self, id: Int, answer: Answer) {
+  @articles[id].answer = answer
+  match answer {
+    :braces => @broken.add(id)
+    :same | :louder | :doubtful => @broken.swap_remove(id)
+    :timeout => {}
+  }
+}
+
+pub fn Model.forget_timeouts(edit self) {
+  for id in @articles.keys() {
+    if @articles[id].answer is some(:timeout) { @articles[id].answer = none }
+  }
+}
+
+pub fn Model.users_of(self, letter: Letter) -> List<ModelArticle> {
+  @articles.values().filter(article => article.uses.contains(letter.name))
+}
+
+pub fn Model.is_represented(self, letter: Letter) -> Bool {
+  @users_of(letter).any(article => article.answer is some(answer) and answer is not :timeout)
+}
+
+pub fn Model.answered(self, answer: Answer) -> List<Int> {
+  @articles.keys().filter(id => @articles[id].answer == answer).sorted()
+}
