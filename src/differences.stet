@@ -54,3 +54,25 @@ test "there's a difference exactly when the pages differ" (before: Text, after: 
   expect between(before, after).is_empty() == (before == after)
   expect between(before, before).is_empty()
 }
+
+table Cell | text: Str {
+  empty    | ""
+  born     | "Born"
+  died     | "Died"
+  year     | "1815"
+}
+
+type Edits = List<(Cell, Cell)> where it.size <= 20
+
+test "each edited cell of a table is a change, and nothing else is" (edits: Edits) {
+  var before = "", after = "", expected = List<Change>()
+  for at, (live, draft) in edits {
+    before.add("<td id=cell{at}>{live.text}</td>")
+    after.add("<td id=cell{at}>{draft.text}</td>")
+    if live != draft {
+      expected.push_unique(Change { removed: live.text, added: draft.text })
+    }
+  }
+
+  expect between(before, after).map(found => found.change) == expected
+}

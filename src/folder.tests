@@ -30,6 +30,17 @@ test "broken articles outlast a power cut" {
   expect open_out().broken == Set.of([2])
 }
 
+test "an article that's been mended is no longer broken after a restart" {
+  var out = open_out(), state = board_of(["a"])
+  _ = run_next(edit state, error_page)
+  out.publish(state, "report")
+  state.set_templates(draft(2))
+  _ = run_next(edit state, "same")
+  out.publish(state, "report")
+  _ = take out
+  expect open_out().broken.is_empty()
+}
+
 test "a folder that's in use, or whose saved file is damaged, is refused" {
   first = open_out()
   expect open_out() fails error.Error { .. }

@@ -214,6 +214,8 @@ test "an edit to the live template renews the previews too" {
     expect shows(process, 10s, "draft 6: 0 broke, 3 changed")
     Peers.save("Template:Box", "Title")
     expect shows(process, 15s, "draft 6: 0 broke, 0 changed, 3 unchanged")
+    before = read_file("out/previews/article3-live7-draft6.before.html") else ""
+    expect before.contains("<th>Title") and not report_text().contains("-live5-")
     stop(process)
   })
 }

@@ -33,6 +33,21 @@ test "every pattern is in one of the two tables, and a timeout says so" {
   expect after(page, "Chosen articles").contains("</span>: with the draft, the render timed out")
 }
 
+test "a pattern links to the article that represents it" {
+  var state = board_of(["a", "b"])
+  for _ in 0..2 { _ = run_next(edit state, "same") }
+  page = page_of(state)
+  rows = after(page, "Represented").lines()
+  expect rows.any(row => row.contains("|a<") and row.contains("Article 1</a>"))
+  expect rows.any(row => row.contains("|b<") and row.contains("Article 2</a>"))
+}
+
+test "a preview puts each side under its own heading" {
+  page = preview_page(Job { article: article(1, "a"), templates: draft(1) }).into_text()
+  side = each("Before", "After")
+  expect after(page, side).contains("article1-live100-draft1.{side.lower_ascii()}.html")
+}
+
 test "the report says when it can't be trusted to be current" {
   state = board_of([])
   expect page_of(state).contains("refresh") and not page_of(state).contains("out of date")
