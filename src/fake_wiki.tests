@@ -11,6 +11,7 @@ pub shared type FakeWiki {
   pub latest: Map<Text, Int> = Map(),  // each page's revision, by its title
   pub renders: List<Render> = [],
   pub render_ms: Int = 2000,
+  pub refuses_listing: Bool = false,
   pub hung: Set<Int> = Set(),           // the revisions whose renders take an hour
   pub withheld: Set<Int> = Set(),       // the revisions whose text isn't given
   pub footers: Map<Int, Text> = Map(),  // HTML that ends each rendering of a revision
@@ -31,7 +32,12 @@ pub FakeWiki is Peers {
 
     if form["action"] == "parse" { return @render(form, request.at) }
 
+    if form.has("generator") and @refuses_listing {
+      return FakeResponse { body: `{"error":{"code":"ratelimited"}}` }
+    }
+
     pages = if form.has("generator") {
+      expect form["geititle"] == "Template:Box" and form["geinamespace"] == "0"
       @latest.keys()
         .filter(title => not title.contains(":"))
         .map(title => @page(title, @latest[title]))
@@ -60,6 +66,7 @@ fn FakeWiki.page(self, title: Str, revision: Int) -> Text {
 // A template is a word that's shown, and then any parameters that it can't cope with.
 fn FakeWiki.render(edit self, form: Map<Text, Text>, at: Moment) -> FakeResponse {
   expect form["templatesandboxtitle"] == "Template:Box"
+  expect form["prop"] == "text|revid|templates" and form.has("disablelimitreport")
   revision = form["oldid"].to_int() else panic("a bad revision")
   template = form["templatesandboxtext"]
   @renders.push(Render { revision, template, at })

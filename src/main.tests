@@ -133,6 +133,29 @@ test "a single pass gives up if the draft is missing or the wiki is down" {
   })
 }
 
+test "a single pass gives up if only the articles can't be listed" {
+  with_tool(() => {
+    Peers.refuses_listing = true
+    run = once()
+    expect run.exit_code == 3 and run.stderr.contains("the wiki refused: ratelimited")
+  })
+}
+
+test "a single pass tries each article once, however long it takes" {
+  with_tool(() => {
+    Peers.hung.extend([1, 3, 4])
+    expect once("--timeout 45s").exit_code == 3
+    expect tried_with("Title").sorted() == [1, 3, 4]
+  })
+}
+
+test "the wiki renders unless another service is named" {
+  with_tool(() => {
+    expect run_command("Template:Box --wiki {peer_address("wiki")} --out out --once").exit_code == 0
+    expect tried_with("Title").sorted() == [1, 3, 4]
+  })
+}
+
 test "a wrong command line exits with 2" {
   with_tool(() => {
     expect run_command("Box --wiki ftp://wiki --out out").exit_code == 2

@@ -60,3 +60,22 @@ test "a new redirect has the articles read again" {
     expect scanner.labels() == ["|a"]
   }
 }
+
+test "the articles are those of the page that the template redirects to" {
+  var scanner = Scanner(), http = answering([titles(), listing([])])
+  with Http = edit http {
+    _ = scanner.scan(Wiki("https://wiki.example/w/api.php"), "Template:Crate")
+  }
+
+  expect http.sent[1].body.contains("geititle=Template%3ABox&")
+}
+
+test "articles that don't fit in one request are read by the next" {
+  revisions = List.filled_by(51, at => at + 1)
+  first_batch = pages(revisions[..50].map(revision => text(revision, `{{Box|a=1}}`)))
+  var scanner = Scanner()
+  with Http =
+      answering([titles(), listing(revisions), first_batch, pages([text(51, `{{Box|b=1}}`)])]) {
+    expect scanner.labels() == ["|a", "|b"]
+  }
+}

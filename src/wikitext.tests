@@ -54,6 +54,12 @@ test "what only looks like a call isn't one" {
   expect labels(article) == no_call
 }
 
+test "a tag that holds code or data hides a call, but one with a longer name doesn't" {
+  tag = each("syntaxhighlight", "source", "templatedata", "math", "mapframe")
+  expect labels("<{tag}>\{\{Box\}\}</{tag}>") == no_call
+  expect labels("<{tag}2>\{\{Box\}\}</{tag}>") == ["(no parameters)"]
+}
+
 table Piece | text: Str {
   call      | `{{Box`
   open      | `{{`
