@@ -25,12 +25,23 @@ pub fn Names.new(titles: [Title]) -> Names {
 
 pub fn Names.has(self, written: Str) -> Bool { @keys.has(key_of(written)) }
 
-// A wiki ignores the case of a namespace and of a name's first letter, takes underscores for
-// spaces, and drops a #fragment.
+// A wiki ignores the case of a namespace and of a name's first letter, and drops a #fragment.
 fn key_of(written: Str) -> Text {
-  spaced = written.cut('#').0.replace("_", " ").words().list().join(" ")
+  spaced = with_plain_spaces(written.cut('#').0).words().list().join(" ")
   (prefix, some(name)) = spaced.cut(':') else return capitalized(spaced)
   "{unicode.lower(prefix.trim())}:{capitalized(name.trim())}"
+}
+
+// A wiki takes underscores and Unicode's spaces for plain ones, and ignores direction marks.
+fn with_plain_spaces(name: Str) -> Text {
+  if name.is_ascii() { return name.replace("_", " ") }
+  var plain = ""
+  for letter in name.chars {
+    if letter is '\u{200E}' | '\u{200F}' | '\u{202A}'..='\u{202E}' { continue }
+    plain.push_char(if letter == '_' or letter.is_space() { ' ' } else { letter })
+  }
+
+  plain
 }
 
 fn capitalized(name: Str) -> Text {
@@ -47,4 +58,12 @@ test "a template answers to each spelling of its title and its redirects" {
   expect names.has(each("Über uns", " über_ uns\n", "vorlage : über uns", "TEMPLATE:Über uns#a"))
   expect names.has("benutzer:Ann/box") and names.has(":box")
   expect not names.has(each("Über Uns", "Über", "Ann/box", "Box", "Hilfe:Über uns", ""))
+}
+
+test "a name that was pasted with a direction mark or an odd space is the same name" {
+  names = Names([Title { text: "Template:Info box", namespace: 10 }])
+  expect names.has(
+    each("Info box\u{200E}", "\u{200F}info box \u{202C}\n", "Info\u{A0}box", "Info\u{3000} box")
+  )
+  expect not names.has("Info\u{200E}box")
 }
