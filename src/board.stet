@@ -217,10 +217,12 @@ pub fn Board.finish(edit self, job: Job, take before: Attempt, take after: Attem
       or (id == job.article.id and old before is :rendered(_) and old after is :rendered(_))
   }
 
+  // Nor is it forgiven by a page that still breaks, or whose scripts may have timed out.
   claim every id in old @broken {
-    @broken.has(id)
-      or comparison.compare(job.article.revision, old before, old after).verdict() is :changed
+    if not @broken.has(id) {
+      comparison.compare(job.article.revision, old before, old after).verdict() is :changed
         | :unchanged
+    }
   }
 
   at = @find_started(job) else return
@@ -246,13 +248,11 @@ pub fn Board.retry(edit self) {
   // Each inconclusive article is queued, and no article or comparison is lost.
   claim @entries.size == old @entries.size
   claim every index, earlier in old @entries {
-    @entries[index]
-      == if is_inconclusive(earlier)
-          and (old @entries).all(other => other.progress is not :waiting) {
-            Entry { ..earlier, progress: :waiting }
-          } else {
-            earlier
-          }
+    if is_inconclusive(earlier) and (old @entries).all(other => other.progress is not :waiting) {
+      @entries[index] == Entry { ..earlier, progress: :waiting }
+    } else {
+      @entries[index] == earlier
+    }
   }
 
   if @entries.any(entry => entry.progress is :waiting) { return }

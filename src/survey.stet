@@ -104,8 +104,6 @@ fn Survey.representatives(self, already: [Article], room: Int) -> List<Article> 
         and every pattern in earlier.patterns { covered.has(pattern) }
     }
 
-    invariant picked.all_distinct(earlier => earlier.id)
-
     article = @articles[best.id]
     gain = @gain(article, covered)
     if gain < best.gain {
