@@ -46,6 +46,7 @@
 - Both sides are rendered afresh for each comparison. Edits to other templates don't start one.
 - Inconclusive articles are tried again each minute, once no other is waiting, except with `--once`.
 - While a poll is failing, the report keeps its results and warns that they may be out of date. With
-  `--once`, the run ends if the first poll of the templates or of the articles fails.
+  `--once`, the run ends if the first poll of the templates or of the articles fails. A later
+  poll's failure doesn't change the exit code.
 - One run at a time may use an output folder. Each starts a new report, and removes older previews.
   A damaged broken.json stops it from starting.
