@@ -1,4 +1,5 @@
-import ./samples { board_of, draft, error_page, run_next }
+import ./comparison { Rendering }
+import ./samples { board_of, draft, error_page, run_next, start }
 
 fn statuses(state: Board) -> List<(Text, Status)> {
   coverage(state).map(row => (row.pattern.label(), row.status))
@@ -39,4 +40,19 @@ test "identical faults are grouped" {
   var state = board_of(["a", "b", "c"])
   for after in [error_page, "other", "Ann" + error_page] { _ = run_next(edit state, after) }
   expect fault_groups(state.entries) == [Group { finding: "Lua error", entries: [0, 2] }]
+}
+
+test "a row that the draft adds is one difference, whatever follows it in each article" {
+  var state = board_of(["a", "b", "c"])
+  row = "<tr><th>Status</th><td>Draft</td></tr>"
+  for rest in ["", "<tr><th>Died</th><td>1852</td></tr>", "<tr><td colspan=2>Map</td></tr>"] {
+    state.finish(
+      start(edit state),
+      :rendered(Rendering { revision: 1, html: "<table>{rest}</table>" }),
+      :rendered(Rendering { revision: 1, html: "<table>{row}{rest}</table>" }),
+    )
+  }
+
+  expect difference_groups(state.entries).map(group => (group.finding.change, group.entries))
+    == [(Change { removed: "", added: row }, [0, 1, 2])]
 }
