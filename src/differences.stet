@@ -76,3 +76,47 @@ test "each edited cell of a table is a change, and nothing else is" (edits: Edit
 
   expect between(before, after).map(found => found.change) == expected
 }
+
+// These share their tags and some of their words with each other, and with `Addition`'s.
+table Row | html: Str {
+  born    | "<tr><th>Born</th><td>1815</td></tr>"
+  status  | "<tr><th>Status</th><td><a href=x>Countess</a></td></tr>"
+  map     | "<tr><td colspan=2><img src=x></td></tr>"
+  note    | "<tr><td>Draft</td></tr>"
+  nested  | "<tr><td><table><tr><th>Status</th></tr></table></td></tr>"
+}
+
+table Addition | html: Str {
+  labeled      | "<tr><th>Status</th><td>Draft</td></tr>"
+  linked       | "<tr><td><a href=x>Edit</a><br></td></tr>"
+  two_rows     | "<tr><th>More</th></tr><tr><td>1815</td></tr>"
+}
+
+fn changes(before: Str, after: Str) -> List<Change> {
+  between(before, after).map(found => found.change)
+}
+
+test "rows that are added or removed are the same change among any other rows" (
+  above: List<Row>,
+  addition: Addition,
+  below: List<Row>,
+  has_line_breaks: Bool,
+) {
+  separator = if has_line_breaks { "\n" } else { "" }
+  top = above.map(row => row.html)
+  bottom = below.map(row => row.html)
+
+  // The page differs at both ends too, so that more is needed than trimming what's the same.
+  short = "<p>a</p><table>{(top + bottom).join(separator)}</table><p>a</p>"
+  long = "<p>b</p><table>{(top + [addition.html] + bottom).join(separator)}</table><p>b</p>"
+  expect changes(short, long)
+    == [Change { removed: "a", added: "b" }, Change { removed: "", added: addition.html }]
+  expect changes(long, short)
+    == [Change { removed: "b", added: "a" }, Change { removed: addition.html, added: "" }]
+}
+
+test "a wrapper is the same change around any value" {
+  value = each("Ada", "<a href=x>Ada</a>", "<b>Ada</b> L.", "A. <b>L.</b>", "<br>")
+  expect changes("<td>{value}</td>", "<td><b>{value}</b></td>")
+    == [Change { removed: "", added: "<b>" }, Change { removed: "", added: "</b>" }]
+}
