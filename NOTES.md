@@ -38,7 +38,8 @@
 - A broken article goes first under every later draft and run, until a comparison finds it unbroken.
   Such articles count toward `--articles`, but are all chosen even if they exceed it.
 - Any difference in the HTML is a change. Two differences are identical if they remove and add the
-  same text, wherever that is. The text shown around one comes from the first of its articles.
+  same text, wherever that is, apart from line breaks around its outer tags. An added or removed row
+  is shown whole. The text shown around a difference is from its first article's live rendering.
 - If a page's scripts time out with the live template, it's inconclusive. If they do only with the
   draft, it broke. That's recognized by the English or the German message, outside code.
 - Any other script error may be a timeout too, unless it begins "Lua error". If the draft's page has

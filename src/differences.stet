@@ -1,5 +1,5 @@
 // What changed between two renderings.
-import diff
+import ./alignment
 
 const context_bytes = 60
 
@@ -7,38 +7,34 @@ const context_bytes = 60
 // same change is equal from one article to the next.
 pub data Change { removed: Text, added: Text }
 
-// A change, and the HTML on each side of it in one article.
+// A change, and the HTML on each side of it in one article's live rendering.
 pub data Difference { change: Change, lead: Text, trail: Text }
 
 // A change that's made in several places is returned once, with the first of them.
 pub fn between(before: Str, after: Str) -> List<Difference> {
   claim result.all_distinct(difference => difference.change)
 
-  var found = Map<Change, Difference>(), change = Change { removed: "", added: "" }, lead = ""
-
-  // The empty segment ends a change that reaches the end of the page.
-  for segment in diff.words(before, after) + [diff.Segment { kind: :same, text: "" }] {
+  var found = Map<Change, Difference>()
+  for step in alignment.edits(before, after) {
     invariant every key, difference in found { difference.change == key }
 
-    match segment.kind {
-      :removed => change.removed.add(segment.text)
-      :added => change.added.add(segment.text)
-      :same | :collapsed => {
-        if change.removed != change.added and not found.has(change) {
-          found[change] = Difference {
-            change,
-            lead,
-            trail: segment.text.first_bytes(context_bytes),
-          }
-        }
-
-        change = Change { removed: "", added: "" }
-        lead = segment.text.last_bytes(context_bytes)
-      }
+    change = Change { removed: trim_markup(step.removed), added: trim_markup(step.added) }
+    if found.has(change) { continue }
+    found[change] = Difference {
+      change,
+      lead: before[..step.at].last_bytes(context_bytes),
+      trail: before[step.at + step.removed.size..].first_bytes(context_bytes),
     }
   }
 
   found.values()
+}
+
+// A new row comes with a line break, which is after it at the top of a table and before it at the
+// bottom. That doesn't make it another change.
+fn trim_markup(text: Str) -> Str {
+  inner = text.trim_chars("\n")
+  if inner.starts_with("<") and inner.ends_with(">") { inner } else { text }
 }
 
 test "a change is the same in different articles, and is listed once" {
