@@ -15,6 +15,11 @@ test "two pages are unchanged, changed or broken" {
   expect verdict(page(lua_error), page("a")) == :changed
 }
 
+// A line that begins with a space is enough to put a template's output in a <pre>.
+test "an error breaks a page even inside preformatted text" {
+  expect verdict(page("<pre>5 km</pre>"), page("<pre>{lua_error} km</pre>")) == :broke
+}
+
 test "a link to a missing template breaks the page" {
   after = Rendering {
     revision: 7,
