@@ -114,3 +114,13 @@ test "leftover braces are a fault, except in styles and code" {
 test "a fault that the article already had isn't the draft's, unless there are more of it" {
   expect introduced(["a", "b", "c"], ["b", "a", "b", "d", "d"]) == ["b", "d"]
 }
+
+type Element = div | td | code | pre | math
+
+test "an error counts inside any elements, and braces count outside code" (path: List<Element>) {
+  var page = `{{<b class="error">Oops</b>`
+  for element in path { page = "<{element.name}>{page}</{element.name}>" }
+  is_code = path.any(element => element is :code | :pre | :math)
+  expect in_html(page + `}}`)
+    == if is_code { ["Oops", stray_braces] } else { [stray_braces, "Oops", stray_braces] }
+}
