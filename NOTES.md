@@ -41,9 +41,9 @@
   same text, wherever that is, apart from line breaks around its outer tags. An added or removed row
   is shown whole. The text shown around a difference is from its first article's live rendering.
 - If a page's scripts time out with the live template, it's inconclusive. If they do only with the
-  draft, it broke. That's recognized by the English or the German message, outside code.
+  draft, it broke. That's recognized by the English or the German message.
 - Any other script error may be a timeout too, unless it begins "Lua error". If the draft's page has
-  one, even in code, the article broke if it has a new fault, and is otherwise inconclusive.
+  one, the article broke if it has a new fault, and is otherwise inconclusive.
 - Both sides are rendered afresh for each comparison. Edits to other templates don't start one.
 - Inconclusive articles are tried again each minute, once no other is waiting, except with `--once`.
 - While a poll is failing, the report keeps its results and warns that they may be out of date. With

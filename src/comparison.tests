@@ -69,7 +69,8 @@ test "a timeout whose words are known needs no more markup than any error" {
 test "a timeout is noticed inside code too" {
   tag = each("code", "pre")
   timed_out = page("<{tag}>{script_error(english_timeout)}</{tag}>")
-  expect verdict(each(timed_out, page("a")), timed_out) == :inconclusive
+  expect verdict(timed_out, timed_out) == :inconclusive
+  expect verdict(page("a"), timed_out) == :broke
 }
 
 test "a script error that can't be understood doesn't hide what the draft breaks or mends" {

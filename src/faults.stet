@@ -15,23 +15,26 @@ const stray_braces = "stray \{\{ or \}\} in the text"
 
 // Returns each error message in the page, and an entry for each leftover pair of braces.
 pub fn in_html(page: Str) -> List<Text> {
-  var faults = List<Text>(), tokens = html.tokenizer(page)
+  var faults = List<Text>(), tokens = html.tokenizer(page), code_depth = 0
   while tokens.next() is some(token) {
     match token {
       :start(tag) if is_error(tag) => {
         message = text_inside(tag, edit tokens).words().list().join(" ")
         faults.push(if message.is_empty() { "an error with no message" } else { message })
       }
-      // Braces are at home in styles and in code.
-      :start(tag) if tag.name is "style" | "code" | "pre" | "math" =>
-        _ = text_inside(tag, edit tokens)
-      :text(text) => faults.grow_by(text.count("\{\{") + text.count("\}\}"), stray_braces)
-      :start(_) | :end(_) | :comment(_) => {}
+      :start(tag) => if may_hold_braces(tag.name) { code_depth += 1 }
+      :end(name) => if may_hold_braces(name) and code_depth > 0 { code_depth -= 1 }
+      :text(text) => if code_depth == 0 {
+        faults.grow_by(text.count("\{\{") + text.count("\}\}"), stray_braces)
+      }
+      :comment(_) => {}
     }
   }
 
   faults
 }
+
+fn may_hold_braces(element: Str) -> Bool { element is "style" | "code" | "pre" | "math" }
 
 // Returns the faults that `after` has more often than `before` does, each once.
 pub fn introduced(before: [Text], after: [Text]) -> List<Text> {
