@@ -1,4 +1,4 @@
-import ./samples { german_timeout, script_error }
+import ./samples { german_timeout, omitted_template, script_error }
 
 fn page(html: Str, revision: Int = 7) -> Attempt { :rendered(Rendering { revision, html }) }
 
@@ -71,6 +71,23 @@ test "a timeout is noticed inside code too" {
   timed_out = page("<{tag}>{script_error(english_timeout)}</{tag}>")
   expect verdict(timed_out, timed_out) == :inconclusive
   expect verdict(page("a"), timed_out) == :broke
+}
+
+test "a script that the wiki killed isn't unchanged" {
+  // Signal 24 is for running out of CPU time.
+  killed = scripts_failed(
+    each(
+      `Lua error: Internal error: The interpreter has terminated with signal "24".`,
+      "Lua error: not enough memory.",
+    )
+  )
+  expect verdict(killed, killed) == :inconclusive
+}
+
+test "a page that's too large for its templates to be expanded isn't unchanged" {
+  cut = page("<a>Template:Box</a>{omitted_template}")
+  expect verdict(cut, cut) == :inconclusive
+  expect verdict(page("a"), cut) == :broke
 }
 
 test "a script error that can't be understood doesn't hide what the draft breaks or mends" {

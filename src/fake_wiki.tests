@@ -15,6 +15,7 @@ pub shared type FakeWiki {
   pub hung: Set<Int> = Set(),           // the revisions whose renders take an hour
   pub withheld: Set<Int> = Set(),       // the revisions whose text isn't given
   pub footers: Map<Int, Text> = Map(),  // HTML that ends each rendering of a revision
+  pub out_of_time: Set<Int> = Set(),    // the revisions whose scripts use all of their time
 }
 
 pub fn FakeWiki.save(edit self, title: Str, text: Str) {
@@ -66,7 +67,9 @@ fn FakeWiki.page(self, title: Str, revision: Int) -> Text {
 // A template is a word that's shown, and then any parameters that it can't cope with.
 fn FakeWiki.render(edit self, form: Map<Text, Text>, at: Moment) -> FakeResponse {
   expect form["templatesandboxtitle"] == "Template:Box"
-  expect form["prop"] == "text|revid|templates" and form.has("disablelimitreport")
+  wanted = form["prop"].split('|').list()
+  expect ["text", "revid", "templates"].all(name => wanted.has(name))
+  expect form.has("disablelimitreport")
   revision = form["oldid"].to_int() else panic("a bad revision")
   template = form["templatesandboxtext"]
   @renders.push(Render { revision, template, at })
@@ -79,8 +82,21 @@ fn FakeWiki.render(edit self, form: Map<Text, Text>, at: Moment) -> FakeResponse
 
   if @footers.get(revision) is some(footer) { html.add(footer) }
 
+  var fields = "\"revid\":{revision},\"text\":{json.quote(html)}"
+  if wanted.has("limitreportdata") {
+    fields.add("," + limit_report(if @out_of_time.has(revision) { "10.021" } else { "9.500" }))
+  }
+
   FakeResponse {
-    body: "\{\"parse\":{json.object().put("revid", revision).put("text", html).finish()}\}",
+    body: `{"parse":{` + fields + `}}`,
     delay_ms: if @hung.has(revision) { 3_600_000 } else { @render_ms },
   }
+}
+
+// The scripts are allowed 10 seconds.
+fn limit_report(seconds: Str) -> Text {
+  `"limitreportdata":[{"name":"limitreport-cputime","0":"11.2"},{"name":"limitreport-expansiondepth","0":100,"1":100},{"name":"scribunto-limitreport-timeusage","0":"USED","1":"10.000"},{"name":"scribunto-limitreport-profile","0":["?",20,0.2]}]`.replace(
+    "USED",
+    seconds,
+  )
 }

@@ -98,6 +98,17 @@ test "scripts that time out on a German wiki are inconclusive too" {
   })
 }
 
+test "scripts that time out are inconclusive even if a template hides the error" {
+  with_tool(() => {
+    Peers.save("Template:Box/sandbox", "Name")
+    Peers.out_of_time.add(3)
+    run = once()
+    expect run.exit_code == 3
+    expect last_line(run.stdout)
+      .ends_with("2 unchanged, 1 inconclusive, 0 pending; 2 of 3 patterns represented")
+  })
+}
+
 test "an article whose text is withheld is listed, and keeps a pass from succeeding" {
   with_tool(() => {
     Peers.withheld.add(4)

@@ -33,6 +33,9 @@ pub const error_page = `<b class="error">Lua error</b>`
 
 pub const german_timeout = "Die zum Ausführen von Skripten vorgesehene Zeit ist abgelaufen."
 
+pub const omitted_template =
+  "<!-- WARNING: template omitted, post-expand include size too large -->"
+
 // What a wiki puts in place of a Lua script that failed.
 pub fn script_error(message: Str) -> Text {
   "<strong class='error'><span class='scribunto-error'>{message}</span></strong>"
