@@ -5,7 +5,15 @@ import ./faults
 import ./survey { Revision }
 
 // `revision` is the one that the service says it rendered.
-pub data Rendering { revision: Revision, html: Text, missing_templates: List<Text> = [] }
+pub data Rendering {
+  revision: Revision,
+  html: Text,
+  missing_templates: List<Text> = [],
+  is_out_of_script_time: Bool = false,
+}
+
+// A wiki writes this in English, whatever its language.
+const omission_mark = "<!-- WARNING: template omitted"
 
 pub type Attempt = rendered(Rendering) | timed_out | failed(Text)
 
@@ -55,6 +63,15 @@ pub fn compare(revision: Revision, take before: Attempt, take after: Attempt) ->
   // Nor does a draft pass on a page whose own scripts may not have finished.
   claim if result.verdict() is :changed | :unchanged {
     old after is :rendered(draft) and not faults.may_have_timed_out(draft.html)
+  }
+
+  // Nor if the wiki says that it gave up on part of either page, whatever readers would see.
+  claim if result.verdict() is :changed | :unchanged {
+    old before is :rendered(live)
+      and old after is :rendered(draft)
+      and every side in [live, draft] {
+        not side.is_out_of_script_time and not side.html.contains(omission_mark)
+      }
   }
 
   // Two finished renderings of the revision always get a verdict.

@@ -105,3 +105,8 @@ test "an error that's plainly no timeout can be unchanged" {
   )
   expect verdict(flawed, flawed) == :unchanged
 }
+
+test "no script error is unchanged unless it names the line that it came from" (words: Text) {
+  failed = scripts_failed(each("Lua error: ", "Script error: ") + words.replace("<", "&lt;"))
+  expect verdict(failed, failed) == :inconclusive
+}
