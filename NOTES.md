@@ -10,7 +10,7 @@
   `image`, so each of the three makes a different pattern.
 - **How is a script's timeout told from its other errors, outside English?** Only the words differ,
   so it isn't. An article that has such an error on both sides stays inconclusive until it's mended.
-  A timeout that a template hides, as `#iferror` can, leaves no sign in any language.
+  A timeout that a template hides, as `#iferror` can, is only seen if the wiki gives a limit report.
 - **How small is "a small set"?** 25 articles, unless the operator says otherwise.
 
 ## Rules that must always hold
@@ -41,8 +41,9 @@
   same text, wherever that is, apart from line breaks around its outer tags. An added or removed row
   is shown whole. The text shown around a difference is from its first article's live rendering.
 - If a page's scripts time out with the live template, it's inconclusive. If they do only with the
-  draft, it broke. That's recognized by the English or the German message.
-- Any other script error may be a timeout too, unless it begins "Lua error". If the draft's page has
+  draft, it broke. That's recognized by the wiki's limit report, or by the English or the German
+  message. The same goes for a page that's so large that the wiki leaves templates out.
+- Any other script error may be a timeout too, unless it begins "Lua error in". If the draft's page has
   one, the article broke if it has a new fault, and is otherwise inconclusive.
 - Both sides are rendered afresh for each comparison. Edits to other templates don't start one.
 - Inconclusive articles are tried again each minute, once no other is waiting, except with `--once`.

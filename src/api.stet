@@ -5,6 +5,11 @@ import web
 // The API reports most failures with this, in a response whose status is 200.
 pub data Refusal is Json { code: Text, info: Text = "" }
 
+// The API writes some values as strings in one answer, and as numbers in another.
+pub fn text_of(value: json.RawJson) -> Text {
+  json.try_decode<Text>(value.text()) else value.text()
+}
+
 // MediaWiki stops filling a response at about 12 MB, which JSON's escapes can multiply.
 const max_response_bytes = 128 << 20
 

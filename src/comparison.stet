@@ -15,6 +15,13 @@ pub data Rendering {
 // A wiki writes this in English, whatever its language.
 const omission_mark = "<!-- WARNING: template omitted"
 
+// Says which of the wiki's limits kept it from finishing the page, if it reported one.
+fn Rendering.limit_reached(self) -> Str? {
+  if @is_out_of_script_time { return "the page's scripts ran out of time" }
+  if @html.contains(omission_mark) { return "the page is too large to expand all its templates" }
+  none
+}
+
 pub type Attempt = rendered(Rendering) | timed_out | failed(Text)
 
 // Only `compare` makes one of these.
@@ -81,6 +88,8 @@ pub fn compare(revision: Revision, take before: Attempt, take after: Attempt) ->
       or draft.revision != revision
       or faults_of(live).any(fault => faults.is_script_timeout(fault))
       or faults.may_have_timed_out(draft.html)
+      or live.limit_reached() is not none
+      or draft.limit_reached() is not none
   }
 
   live = usable(before, revision) catch e {
@@ -89,15 +98,19 @@ pub fn compare(revision: Revision, take before: Attempt, take after: Attempt) ->
 
   draft = usable(after, revision) catch e { return :inconclusive("with the draft, {e.why}") }
 
-  // If scripts time out only with the draft, that's a new fault like any other.
+  // If only the draft's page is cut short, that's a new fault like any other.
+  if live.limit_reached() is some(why) { return :inconclusive("with the live template, {why}") }
   old_faults = faults_of(live)
   if old_faults.any(fault => faults.is_script_timeout(fault)) {
     return :inconclusive("with the live template, the page's scripts timed out")
   }
 
   new_faults = faults.introduced(old_faults, faults_of(draft))
-  if new_faults.is_empty() and faults.may_have_timed_out(draft.html) {
-    return :inconclusive("the page has a script error, which may be a timeout")
+  if new_faults.is_empty() {
+    if draft.limit_reached() is some(why) { return :inconclusive("with the draft, {why}") }
+    if faults.may_have_timed_out(draft.html) {
+      return :inconclusive("the page has a script error, which may be a timeout")
+    }
   }
 
   :compared(Comparison {
@@ -128,5 +141,7 @@ fn usable(take attempt: Attempt, revision: Revision) -> Rendering {
 fn faults_of(rendering: Rendering) -> List<Text> {
   shown = html.unescape(rendering.html)
   missing = rendering.missing_templates.filter(title => shown.contains(title))
-  faults.in_html(rendering.html) + missing.map(title => "{title} doesn't exist")
+  var found = faults.in_html(rendering.html) + missing.map(title => "{title} doesn't exist")
+  if rendering.limit_reached() is some(limit) { found.push(limit) }
+  found
 }

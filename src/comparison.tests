@@ -90,6 +90,12 @@ test "a page that's too large for its templates to be expanded isn't unchanged" 
   expect verdict(page("a"), cut) == :broke
 }
 
+test "a hidden timeout breaks a page if only the draft has it, and is otherwise inconclusive" {
+  hidden = Attempt.rendered(Rendering { revision: 7, html: "a", is_out_of_script_time: true })
+  expect verdict(page("a"), hidden) == :broke
+  expect verdict(hidden, each(hidden, page("a"))) == :inconclusive
+}
+
 test "a script error that can't be understood doesn't hide what the draft breaks or mends" {
   unknown = scripts_failed("Erreur Lua dans Module:Box")
   expect verdict(page("a"), unknown) == :broke

@@ -67,13 +67,13 @@ pub fn is_script_timeout(fault: Str) -> Bool {
 }
 
 // Only its words tell a timeout from a script's other errors. So any of them may be one, unless it
-// says in English that it's something else.
+// says in English which line of the script it came from.
 pub fn may_have_timed_out(page: Str) -> Bool {
   var tokens = html.tokenizer(page)
   while tokens.next() is some(token) {
     if token is :start(tag) and has_class(tag, script_error_class) {
       message = text_inside(tag, edit tokens)
-      if is_script_timeout(message) or not message.starts_with("Lua error") { return true }
+      if is_script_timeout(message) or not message.starts_with("Lua error in ") { return true }
     }
   }
 

@@ -42,17 +42,42 @@ fn Renderer.render(self, revision: Revision, template: Str, text: Str) -> Attemp
   attempt_from(api.call(@client, [
     ("action", "parse"),
     ("oldid", "{revision}"),
-    ("prop", "text|revid|templates"),
+    ("prop", "text|revid|templates|limitreportdata"),
     ("templatesandboxtitle", template),
     ("templatesandboxtext", text),
-    ("disablelimitreport", "1"),  // Its timings would differ in every rendering.
+    ("disablelimitreport", "1"),  // In the HTML, its timings would differ every time.
     ("disableeditsection", "1"),
   ]))
 }
 
 data Reply is Json { error: api.Refusal?, warnings: json.RawJson?, parse: Parsed? }
-data Parsed { revid: Revision, text: Text, templates: List<Included> = [] }
+
+data Parsed {
+  revid: Revision,
+  text: Text,
+  templates: List<Included> = [],
+  limitreportdata: List<Measure> = [],
+}
+
 data Included { title: Text, exists: Bool = true }
+
+// A line of the limit report. What its values are depends on its name.
+data Measure { name: Text, used: json.RawJson?, allowed: json.RawJson? }
+
+Measure is Json {
+  used as "0"
+  allowed as "1"
+}
+
+// This shows a timeout in any language, and even if a template hides the error.
+fn is_script_time_spent(measure: Measure) -> Bool {
+  measure.name == "scribunto-limitreport-timeusage"
+    and seconds(measure.used) is some(used)
+    and seconds(measure.allowed) is some(allowed)
+    and used >= allowed
+}
+
+fn seconds(value: json.RawJson?) -> F64? { api.text_of(try value).to_float() }
 
 fn attempt_from(answer: web.SendResult) -> Attempt {
   // A page only ever comes from a response that arrived with status 200.
@@ -80,5 +105,10 @@ fn attempt_from(answer: web.SendResult) -> Attempt {
 
   page = reply.parse else return :failed("the service's answer had no page")
   missing_templates = page.templates.filter(used => not used.exists).map(used => copy used.title)
-  :rendered(Rendering { revision: page.revid, html: page.text, missing_templates })
+  :rendered(Rendering {
+    revision: page.revid,
+    html: page.text,
+    missing_templates,
+    is_out_of_script_time: page.limitreportdata.any(measure => is_script_time_spent(measure)),
+  })
 }

@@ -41,3 +41,10 @@ test "a service that ignores the draft isn't believed" {
   harmless = `"warnings":{"parse":{"warnings":"Something is deprecated."}}`
   expect answer("\{{harmless},{page}\}") is :rendered(_)
 }
+
+test "the scripts are out of time once they've used all that they're allowed" {
+  (used, is_out) = each((`"9.999"`, false), (`"10.000"`, true), (`10.5`, true))
+  report = `[{"name":"scribunto-limitreport-timeusage","0":` + used + `,"1":"10.000"}]`
+  expect answer(`{"parse":{"revid":7,"text":"a","limitreportdata":` + report + `}}`)
+    == :rendered(Rendering { revision: 7, html: "a", is_out_of_script_time: is_out })
+}
