@@ -36,6 +36,13 @@ test "a listing is followed to its end" {
   expect http.sent[1].body.contains("geicontinue=0%7C2")
 }
 
+test "articles that are too large for one answer are read to the end" {
+  first = `{"continue":{"rvcontinue":8,"continue":"||"},"query":{"pages":[]}}`
+  with Http = answering([first, page_reply("B", 8)]) {
+    expect example().texts([7, 8]).keys() == [8]
+  }
+}
+
 test "a bad answer isn't taken for a template that nothing uses" {
   reply = each(
     `{}`,
