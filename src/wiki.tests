@@ -43,6 +43,20 @@ test "articles that are too large for one answer are read to the end" {
   }
 }
 
+type Place = text(Text) | number(Int)
+
+test "the next part is asked for from exactly where the wiki said" (place: Place) {
+  (written, meant) = match place {
+    :text(text) => (json.quote(text), copy text)
+    :number(number) => ("{number}", "{number}")
+  }
+
+  var http = answering([`{"continue":{"from":` + written + `}}`, `{"batchcomplete":true}`])
+  with Http = edit http { _ = example().texts([7]) }
+  sent = http.sent[1].body.cut_bytes("&from=").1 else panic("it wasn't sent")
+  expect sent.cut('&').0.utf8_lossy().replace("+", " ").percent_decode() == meant
+}
+
 test "a bad answer isn't taken for a template that nothing uses" {
   reply = each(
     `{}`,
