@@ -17,7 +17,7 @@ pub fn Wiki.new(url: Url) -> Wiki { Wiki { client: api.client(url, 30s) } }
 data Reply {
   error: api.Refusal?,
   batchcomplete: Bool = false,
-  resume: Map<Text, Text>?,
+  resume: Map<Text, json.RawJson>?,
   query: Query = Query {},
 }
 
@@ -56,11 +56,12 @@ fn Wiki.query(self, question: [(Str, Str)]) -> List<PageInfo> {
   loop {
     reply = @query_part(question, resume)
     pages.extend(reply.query.pages)
-    resume = reply.resume else {
+    next = reply.resume else {
       if not reply.batchcomplete { fail error.other("the wiki's answer isn't complete") }
       return pages
     }
 
+    resume = Map.of_pairs(next.map((name, value) => (copy name, api.text_of(value))))
     if not asked.add(resume.values()) { fail error.other("the wiki's answer never ends") }
   }
 }
