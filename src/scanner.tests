@@ -61,6 +61,15 @@ test "a new redirect has the articles read again" {
   }
 }
 
+test "a call by one of the wiki's aliases for the namespace is found" {
+  aliases = `"namespacealiases":[{"id":4,"alias":"WP"},{"id":10,"alias":"TM"}],"pages"`
+  article = pages([text(1, `{{TM:Box|a=1}} {{WP:Box|b=1}}`)])
+  var scanner = Scanner()
+  with Http = answering([titles().replace(`"pages"`, aliases), listing([1]), article]) {
+    expect scanner.labels() == ["|a"]
+  }
+}
+
 test "the articles are those of the page that the template redirects to" {
   var scanner = Scanner(), http = answering([titles(), listing([])])
   with Http = edit http {

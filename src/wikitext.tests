@@ -60,6 +60,20 @@ test "a tag that holds code or data hides a call, but one with a longer name doe
   expect labels("<{tag}2>\{\{Box\}\}</{tag}>") == ["(no parameters)"]
 }
 
+test "a call is found under each name that the wiki accepts" {
+  name = each(":Template:Box", "safesubst:Box", "msg:Box", "B&#111;x")
+  expect labels(`{{` + name + `|a=1}}`) == ["|a"]
+}
+
+test "a parameter that's only for the article itself is supplied" {
+  expect labels(`{{Box<noinclude>|a=1</noinclude>}}`) == ["|a"]
+}
+
+test "a heading, a section mark or a language variant doesn't name or split a parameter" {
+  value = each("\n== \{\{Lang\}\} ==\n", `<section begin=x />`, `-{R|a}-`)
+  expect labels(`{{Box|` + value + `}}`) == ["|1"]
+}
+
 table Piece | text: Str {
   call      | `{{Box`
   open      | `{{`
