@@ -91,6 +91,9 @@ table Piece | text: Str {
   ref_start | `<ref `
   ref_end   | `</ref>`
   end_start | `</`
+  variant   | `-{`
+  heading   | "\n=="
+  ignored   | `<noinclude `
 }
 
 test "a call is found whatever comes after it" (pieces: List<Piece>) {
@@ -100,4 +103,80 @@ test "a call is found whatever comes after it" (pieces: List<Piece>) {
 test "markup that's repeated or never closed doesn't make the scan slow" {
   article = each(Piece.all).text.repeat(50_000) + each(`</ref>`, `}}`.repeat(50_000))
   _ = tasks.isolated(limits: tasks.Limits { cpu: :total(3s) }, () => labels(article))
+}
+
+// ## Calls that are written from a known pattern
+
+table Prefix | text: Str {
+  bare       | ""
+  namespace  | "template : "
+  colon      | ":Template:"
+  safesubst  | "SAFESUBST:"
+  msg        | "msg:Template:"
+  all_three  | "safesubst:msg:raw:"
+}
+
+table Spelling | text: Str {
+  plain        | "Box"
+  lower        | "box_"
+  entity       | "B&#111;x&nbsp;"
+  fragment     | "Box#top"
+}
+
+// The wiki drops these before it reads a call.
+table Noise   | text: Str {
+  space       | " "
+  comment     | "<!-- |=}} -->"
+  includeonly | "<includeonly>|x=</includeonly>"
+  noinclude   | "<noinclude>"
+  onlyinclude | "</OnlyInclude >"
+}
+
+// What a value is made of. The bars and equals signs in it are its own.
+table Wrapper | open: Str                 | close: Str {
+  link        | "[[A|b="                  | "]]"
+  call        | `{{Other|b=`              | `}}`
+  parameter   | `{{{b|c=`                 | `}}}`
+  variant     | `-{R|b=>`                 | `}-`
+  heading     | "\n== a|b "               | " == <!-- c -->\n"
+  section     | "<section begin=a/>"      | "<section end=a />"
+  styles      | "<templatestyles src=a/>" | ""
+  inputbox    | "<inputbox>a=b|"          | "</inputbox>"
+}
+
+type Key = a | b
+
+// A parameter with no value is blank.
+type Written { key: Key?, value: List<Wrapper>?, noise: Noise }
+
+fn Written.text(self) -> Text {
+  var value = if @value is none { "" } else { "x" }
+  for wrapper in @value else [] {
+    // Neither of these can be inside another of its kind.
+    if wrapper is :heading | :inputbox and value.contains(wrapper.open) { continue }
+    value = "{wrapper.open}{value}{wrapper.close}"
+  }
+
+  name = if @key is some(key) { "{key.name}{@noise.text}=" } else { "" }
+  "|{@noise.text}{name}{value}"
+}
+
+type Parameters = List<Written> where it.size <= 9  // So that positions sort as text does.
+
+test "a call has the pattern that it was written from, however it's written" (
+  prefix: Prefix,
+  spelling: Spelling,
+  noise: Noise,
+  parameters: Parameters,
+) {
+  var supplied = Map<Text, Text>(), position = 0
+  for parameter in parameters {
+    if parameter.key is none { position += 1 }
+    name = parameter.key.map(key => copy key.name) else "{position}"
+    supplied[name] = if parameter.value is none { "|{name}=" } else { "|{name}" }
+  }
+
+  rest = parameters.map(parameter => parameter.text()).join("")
+  expect labels("\{\{{noise.text}{prefix.text}{spelling.text}{noise.text}{rest}\}\}")
+    == [if supplied.is_empty() { "(no parameters)" } else { supplied.values().sorted().join("") }]
 }
