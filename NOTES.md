@@ -27,6 +27,7 @@
 - Only pages in the main namespace are articles. A call by a redirect's name counts, and so does one
   in a reference. One in a comment, or in a tag such as `<nowiki>`, doesn't.
 - In a call's name, a no-break or other Unicode space is a space, and direction marks are ignored.
+  The name may have a leading colon, an alias for its namespace, or `safesubst:`, `msg:` or `raw:`.
 - Articles that use the template with no call in their own text share one pattern, "(through another
   template)". What such calls supply isn't known, so they're never told apart.
 - An article whose text the wiki withholds is listed as unread, and is asked for again at each scan.

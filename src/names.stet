@@ -1,4 +1,5 @@
 // The names by which an article can call a template.
+import html
 import unicode
 
 const template_namespace = 10
@@ -12,22 +13,40 @@ pub type Names { keys: Set<Text> }
 pub fn Names.new(titles: [Title]) -> Names {
   var keys = Set<Text>()
   for title in titles {
-    // A name with no prefix means a template, so a page in the main namespace needs its colon.
-    keys.add(key_of(if title.namespace == 0 { ":{title.text}" } else { title.text }))
+    var full: List<Text> = [title.text]
     if title.namespace == template_namespace and title.text.cut(':').1 is some(bare) {
       keys.add(key_of(bare))
-      keys.add(key_of("Template:{bare}"))  // Wikis in every language accept the English prefix.
+      full.push("Template:{bare}")  // Wikis in every language accept the English prefix.
+    }
+
+    // A name with no prefix means a template, so a page in the main namespace needs its colon.
+    for name in full {
+      keys.add(":{key_of(name)}")
+      if title.namespace != 0 { keys.add(key_of(name)) }
     }
   }
 
   Names { keys }
 }
 
-pub fn Names.has(self, written: Str) -> Bool { @keys.has(key_of(written)) }
+// These may come before a name, in this order, and it's still an ordinary call.
+const modifiers: [Str] = ["safesubst:", "msg:", "raw:"]
+
+pub fn Names.has(self, written: Str) -> Bool {
+  var name = written.trim()
+  for modifier in modifiers {
+    if name.first_bytes(modifier.size).equals_no_case_ascii(modifier) {
+      name = name[modifier.size..]
+    }
+  }
+
+  @keys.has(if name.strip_prefix(":") is some(full) { ":{key_of(full)}" } else { key_of(name) })
+}
 
 // A wiki ignores the case of a namespace and of a name's first letter, and drops a #fragment.
 fn key_of(written: Str) -> Text {
-  spaced = with_plain_spaces(written.cut('#').0).words().list().join(" ")
+  decoded = html.unescape(written)
+  spaced = with_plain_spaces(decoded.cut('#').0).words().list().join(" ")
   (prefix, some(name)) = spaced.cut(':') else return capitalized(spaced)
   "{unicode.lower(prefix.trim())}:{capitalized(name.trim())}"
 }

@@ -65,9 +65,9 @@ test "a call by one of the wiki's aliases for the namespace is found" {
   aliases = `"namespacealiases":[{"id":4,"alias":"WP"},{"id":10,"alias":"TM"}],"pages"`
   article = pages([text(1, `{{TM:Box|a=1}} {{WP:Box|b=1}}`)])
   var scanner = Scanner()
-  with Http = answering([titles().replace(`"pages"`, aliases), listing([1]), article]) {
-    expect scanner.labels() == ["|a"]
-  }
+  var http = answering([titles().replace(`"pages"`, aliases), listing([1]), article])
+  with Http = edit http { expect scanner.labels() == ["|a"] }
+  expect http.sent[0].body.contains("&meta=siteinfo&siprop=namespacealiases&")
 }
 
 test "the articles are those of the page that the template redirects to" {

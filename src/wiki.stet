@@ -23,7 +23,10 @@ data Reply {
 
 Reply is Json { resume as "continue" }
 
-data Query { pages: List<PageInfo> = [] }
+data Query { pages: List<PageInfo> = [], namespacealiases: List<Alias> = [] }
+
+// Another prefix for the namespace `id`, as TM is for Template on the English Wikipedia.
+data Alias { id: Int, alias: Text }
 
 // Which of these fields are there depends on the question, and on whether the page exists.
 data PageInfo {
@@ -39,8 +42,8 @@ data RevisionInfo { revid: Revision, slots: Slots? }
 data Slots { main: Slot }
 data Slot { content: Text? }  // A revision that's been hidden has none.
 
-// Returns the pages from all the parts of a query's answer.
-fn Wiki.query(self, question: [(Str, Str)]) -> List<PageInfo> {
+// Returns all the parts of a query's answer, put together.
+fn Wiki.query(self, question: [(Str, Str)]) -> Query {
   // It only succeeds once the wiki says that there's no more, and no part's pages are left out.
   claim if succeeds {
     last Wiki.query_part returned end and end.resume is none and end.batchcomplete
@@ -48,17 +51,18 @@ fn Wiki.query(self, question: [(Str, Str)]) -> List<PageInfo> {
 
   claim if succeeds {
     every Wiki.query_part(_, _, _) returned each_part {
-      every page in each_part.query.pages { result.has(page) }
+      every page in each_part.query.pages { result.pages.has(page) }
     }
   }
 
-  var pages = List<PageInfo>(), resume = Map<Text, Text>(), asked = Set<List<Text>>()
+  var whole = Query {}, resume = Map<Text, Text>(), asked = Set<List<Text>>()
   loop {
     reply = @query_part(question, resume)
-    pages.extend(reply.query.pages)
+    whole.pages.extend(reply.query.pages)
+    whole.namespacealiases.extend(reply.query.namespacealiases)
     next = reply.resume else {
       if not reply.batchcomplete { fail error.other("the wiki's answer isn't complete") }
-      return pages
+      return whole
     }
 
     resume = Map.of_pairs(next.map((name, value) => (copy name, api.text_of(value))))
@@ -84,7 +88,7 @@ const with_text: [(Str, Str)] = [
 
 // Returns the latest revision of a page, or of the page that it redirects to.
 fn Wiki.page(self, title: Str) -> Page {
-  for page in @query(with_text + [("titles", title), ("redirects", "1")]) {
+  for page in @query(with_text + [("titles", title), ("redirects", "1")]).pages {
     if page.revisions.first() is some(latest) and latest.slots?.main.content is some(text) {
       return Page { title: page.title, revision: latest.revid, text }
     }
@@ -99,20 +103,29 @@ pub fn Wiki.templates(self, template: Str, draft: Str?) -> Templates {
   Templates { draft: @page(draft else "{live.title}/sandbox"), live }
 }
 
-// Returns the template's own title, and then those that redirect to it.
+// Returns the template's own title, and then the others that lead to it: those of its redirects,
+// and each title under its namespace's aliases.
 pub fn Wiki.titles_of(self, template: Str) -> List<Title> {
   claim if succeeds { result.size > 0 }
 
-  var titles = List<Title>()
-  for page in @query([
+  answer = @query([
+    ("meta", "siteinfo"),
+    ("siprop", "namespacealiases"),
     ("prop", "redirects"),
     ("rdlimit", "max"),
     ("titles", template),
     ("redirects", "1"),
-  ]) {
+  ])
+
+  var titles = List<Title>()
+  for page in answer.pages {
     if page.pageid is none { continue }
     for named in [page] + page.redirects {
       titles.push_unique(Title { text: named.title, namespace: named.ns })
+      bare = named.title.cut(':').1 else continue
+      for other in answer.namespacealiases.filter(other => other.id == named.ns) {
+        titles.push_unique(Title { text: "{other.alias}:{bare}", namespace: named.ns })
+      }
     }
   }
 
@@ -125,21 +138,23 @@ pub data Listing { id: PageId, title: Text, revision: Revision }
 // Returns every article that uses the template, directly or not, with its latest revision.
 pub fn Wiki.articles_using(self, template: Str) -> List<Listing> {
   claim if succeeds {
-    last Wiki.query returned answer and result.size == answer.size and every at, page in answer {
-      page.pageid == result[at].id
-        and page.lastrevid == result[at].revision
-        and page.title == result[at].title
-    }
+    last Wiki.query returned answer
+      and result.size == answer.pages.size
+      and every at, page in answer.pages {
+        page.pageid == result[at].id
+          and page.lastrevid == result[at].revision
+          and page.title == result[at].title
+      }
   }
 
-  pages = @query([
+  listed = @query([
     ("generator", "embeddedin"),
     ("geititle", template),
     ("geinamespace", "0"),
     ("geilimit", "max"),
     ("prop", "info"),
   ])
-  pages.map(page => {
+  listed.pages.map(page => {
     (some(id), some(revision)) = (page.pageid, page.lastrevid)
       else fail error.other("the wiki listed {page.title} with no revision")
     Listing { id, title: page.title, revision }
@@ -152,7 +167,7 @@ pub fn Wiki.texts(self, revisions: [Revision]) -> Map<Revision, Text> {
 
   wanted = revisions.map(revision => "{revision}").join("|")
   var texts = Map<Revision, Text>()
-  for page in @query(with_text + [("revids", wanted)]) {
+  for page in @query(with_text + [("revids", wanted)]).pages {
     for revision in page.revisions {
       if revision.slots?.main.content is some(text) { texts[revision.revid] = text }
     }

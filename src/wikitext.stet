@@ -19,17 +19,20 @@ pub fn patterns_in(article: Str, template: Names) -> List<Pattern> {
 // Stands for something nested, such as another call, whose text only the wiki can work out.
 const nested = "…"
 
-const punctuation = ascii_set("\{\}[]|=<\n")
+const punctuation = ascii_set("\{\}[]|=<\n-")
 const tag_name = ascii_set_where(byte => byte.is_letter())
 
-// What a tag does with the text inside it. None of them lets that text end or split a call.
-type Contents = wikitext | literal | dropped
+// What a tag does with the text inside it. Only an `ignored` one lets that text end or split a
+// call.
+type Contents = wikitext | literal | dropped | ignored
 
 table contents_of(tag: Str) -> Contents? {
   "ref" or "references" or "gallery" or "poem" or "indicator" or "imagemap" => :wikitext
   "nowiki" or "pre" or "math" or "chem" or "ce" or "score" or "hiero" => :literal
   "syntaxhighlight" or "source" or "timeline" or "templatedata" => :literal
   "mapframe" or "maplink" or "graph" => :literal
+  "section" or "templatestyles" or "inputbox" or "categorytree" or "charinsert" => :literal
+  "noinclude" or "/noinclude" or "onlyinclude" or "/onlyinclude" => :ignored
   "includeonly"                      => :dropped
   else                               => none
 }
@@ -37,8 +40,11 @@ table contents_of(tag: Str) -> Contents? {
 // What lies between two bars of a call.
 type Part { name: Text? = none, text: Text = "" }
 
-// A run of `count` opening brackets or braces that hasn't been closed yet.
-type Opening { bracket: u8, count: Int, earlier: List<Part> = [], part: Part = Part {} }
+// A `variant` is text for the wiki's language converter, between -{ and }-.
+type Bracket = brace | square | variant | heading
+
+// Something that hasn't been closed yet. `count` is how many brackets or braces began it.
+type Opening { bracket: Bracket, count: Int = 1, earlier: List<Part> = [], part: Part = Part {} }
 
 type Scanner {
   text: Str,
@@ -60,6 +66,7 @@ fn Scanner.run(edit self, template: Names, edit found: Set<Pattern>, edit passag
       '<' => if @skip_markup() is some(passage) { passages.push(passage) }
       '|' => @next_part()
       '=' => @end_name()
+      '-' => @open_variant()
       else => @start_line()
     }
   }
@@ -86,14 +93,34 @@ fn Scanner.run_length(self, most: Int) -> Int {
 fn Scanner.open_brackets(edit self) {
   count = @run_length(@text.size)
   if count < 2 { return @keep(1) }
-  @open.push(Opening { bracket: @text[@at], count })
+  @open.push(Opening { bracket: if @text[@at] == '{' { :brace } else { :square }, count })
   @at += count
+}
+
+fn Scanner.open_variant(edit self) {
+  rest = @text[@at..]
+  if not rest.starts_with("-\{") or rest.starts_with("-\{\{") { return @keep(1) }
+  @open.push(Opening { bracket: :variant })
+  @at += 2
+}
+
+// Ends the innermost opening if it's of this kind, and returns whether it was.
+fn Scanner.close(edit self, bracket: Bracket) -> Bool {
+  if @open.last()?.bracket != bracket { return false }
+  _ = @open.pop()
+  @add(nested)
+  true
 }
 
 // Returns the parts of the call that ends here, if one does. Three braces make a parameter instead.
 fn Scanner.close_brackets(edit self) -> List<Part>? {
+  if @text[@at..].starts_with("\}-") and @close(:variant) {
+    @at += 2
+    return none
+  }
+
   is_brace = @text[@at] == '}'
-  bracket: u8 = if is_brace { '{' } else { '[' }
+  bracket: Bracket = if is_brace { :brace } else { :square }
   count = if @open.last() is some(opening) and opening.bracket == bracket {
     @run_length(min(opening.count, if is_brace { 3 } else { 2 }))
   } else {
@@ -130,12 +157,11 @@ fn Scanner.end_name(edit self) {
   }
 }
 
-// The = signs of a heading don't name an argument.
+// A heading lasts to the end of its line, and its bars and = signs are its own.
 fn Scanner.start_line(edit self) {
+  _ = @close(:heading)
   @keep(1)
-  if not @text[@at..].starts_with("==") { return }
-  line = @text[@at..].cut('\n').0
-  if line.trim_end().ends_with("=") and not line.contains("\{\{") { @keep(line.size) }
+  if @text[@at..].starts_with("==") { @open.push(Opening { bracket: :heading }) }
 }
 
 // Passes over a comment, or a tag that hides its contents. Returns those if they're wikitext.
@@ -152,13 +178,13 @@ fn Scanner.skip_markup(edit self) -> Str? {
   }
 
   @at += size
-  if contents is not :dropped { @add(nested) }
+  if contents is :wikitext | :literal { @add(nested) }
   if contents is :wikitext { inside } else { none }
 }
 
 // If `rest` begins with such a tag, returns its kind, its contents and its whole size.
 fn Scanner.element(edit self, rest: Str) -> (Contents, Str, Int)? {
-  name_end = rest.skip(1, tag_name)
+  name_end = rest.skip(if rest.starts_with("</") { 2 } else { 1 }, tag_name)
   name = rest[1..name_end].lower_ascii()
   contents = try contents_of(name)
   next = try rest.get(name_end)
@@ -166,7 +192,7 @@ fn Scanner.element(edit self, rest: Str) -> (Contents, Str, Int)? {
 
   start_end = try rest[1..].find_in(ascii_set("<>"))
   if rest[start_end + 1] == '<' { return none }
-  if rest[start_end] == '/' { return (contents, "", start_end + 2) }
+  if rest[start_end] == '/' or contents is :ignored { return (contents, "", start_end + 2) }
   if @unclosed.has(name) { return none }
 
   body = rest[start_end + 2..]
