@@ -228,6 +228,24 @@ test "articles that broke are tried first under the next draft, and after a rest
   })
 }
 
+test "an article that a draft broke is tried first under the next, even if that draft went live" {
+  with_tool(() => {
+    Peers.save("Template:Box/sandbox", "A mouth")
+    process = start_command(command("--jobs 1"))
+    expect shows(process, 20s, "draft 7: 1 broke")
+
+    // Dee is now broken on both sides, so it's unchanged, in this run and in the next.
+    Peers.save("Template:Box", "A mouth")
+    expect shows(process, 20s, "draft 7: 0 broke, 0 changed, 3 unchanged")
+    stop(process)
+    expect once().exit_code == 0
+
+    Peers.save("Template:Box/sandbox", "Mended")
+    expect once("--jobs 1").exit_code == 0
+    expect tried_with("Mended") == [4, 1, 3]
+  })
+}
+
 test "an article that's edited during its render is done again, with both sides at the new revision" {
   with_tool(() => {
     Peers.hung.add(3)
