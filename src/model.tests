@@ -22,12 +22,14 @@ pub data Model {
   last_revision: Int = 0,
   articles: Map<Int, ModelArticle> = Map(),
   broken: Set<Int> = Set(),
+  victims: Set<Int> = Set(),  // those that this draft has ever broken
   suspects: Set<Int> = Set(),  // those that were broken when the draft arrived
 }
 
 pub fn Model.save_draft(edit self) {
   @draft += 1
   @suspects = @broken
+  @victims.clear()
   for id in @articles.keys() { @articles[id].answer = none }
 }
 
@@ -55,8 +57,11 @@ pub fn Model.may_start(self, id: Int, rendering: [Int]) -> Bool {
 pub fn Model.record(edit self, id: Int, answer: Answer) {
   @articles[id].answer = answer
   match answer {
-    :braces => @broken.add(id)
-    :same | :louder | :doubtful => @broken.swap_remove(id)
+    :braces => {
+      @broken.add(id)
+      @victims.add(id)
+    }
+    :same | :louder | :doubtful => if not @victims.has(id) { @broken.swap_remove(id) }
     :timeout => {}
   }
 }
