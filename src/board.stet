@@ -11,6 +11,9 @@ pub data Job { article: Article, templates: Frozen<Templates> }
 pub type Progress = waiting | rendering | done(Frozen<Outcome>)
 pub data Entry { job: Job, progress: Progress }
 
+// The articles that broke, each with the revision of the latest draft that broke it.
+pub type Broken = Map<PageId, Revision>
+
 pub type Board {
   pub readonly limit: Int,
   pub readonly templates: Frozen<Templates>? = none,
@@ -18,8 +21,8 @@ pub type Board {
   pub readonly is_surveyed: Bool = false,
   // The chosen articles.
   pub readonly entries: List<Entry> = [],
-  // The articles that broke in their latest comparison, under whichever draft that was.
-  pub readonly broken: Set<PageId>,
+  // An article stays here until it passes under some other draft.
+  pub readonly broken: Broken,
   // Those that were broken when this draft arrived.
   pub readonly suspects: Set<PageId> = Set(),
 }
@@ -39,7 +42,7 @@ pub type Board {
   // An article that's shown as broken is remembered for the next draft.
   claim every entry in @entries {
     if entry.progress is :done(outcome) and outcome.verdict() is :broke {
-      @broken.has(entry.job.article.id)
+      @broken.get(entry.job.article.id) == entry.job.templates.draft.revision
     }
   }
 
@@ -52,7 +55,7 @@ pub spec fn is_of_its_revision(entry: Entry) -> Bool {
 }
 
 // `broken` comes from the previous run.
-pub fn Board.new(limit: Int, take broken: Set<PageId> = Set()) -> Board { Board { limit, broken } }
+pub fn Board.new(limit: Int, take broken: Broken = Map()) -> Board { Board { limit, broken } }
 
 pub fn Board.set_templates(edit self, take templates: Frozen<Templates>) {
   claim @templates == old templates
@@ -61,7 +64,7 @@ pub fn Board.set_templates(edit self, take templates: Frozen<Templates>) {
 
   // Under a new draft, each article that's broken is waiting for its turn as a suspect.
   claim if old @templates != old templates {
-    every id in old @broken {
+    every id, _ in old @broken {
       @suspects.has(id)
         and if @survey.articles.has(id) {
           @entries.any(entry => entry.job.article.id == id and entry.progress is :waiting)
@@ -70,7 +73,7 @@ pub fn Board.set_templates(edit self, take templates: Frozen<Templates>) {
   }
 
   if @templates == templates { return }
-  @suspects = @broken
+  @suspects = Set.of(@broken.keys())
   @entries = plan(templates, @survey, @suspects.keys(), @limit, [])
   @templates = templates
 }
@@ -93,7 +96,7 @@ pub fn Board.set_survey(edit self, take survey: Frozen<Survey>) {
 
   // A broken article is always still chosen, so a scan can't hide it.
   claim if @templates is not none {
-    every id in @broken {
+    every id, _ in @broken {
       if @survey.articles.has(id) { @entries.any(entry => entry.job.article.id == id) }
     }
   }
@@ -212,24 +215,30 @@ pub fn Board.finish(edit self, job: Job, take before: Attempt, take after: Attem
   }
 
   // An article is only forgiven by being rendered, and never by a timeout.
-  claim every id in old @broken {
+  claim every id, _ in old @broken {
     @broken.has(id)
       or (id == job.article.id and old before is :rendered(_) and old after is :rendered(_))
   }
 
   // Nor is it forgiven by a page that still breaks, or whose scripts may have timed out.
-  claim every id in old @broken {
+  claim every id, _ in old @broken {
     if not @broken.has(id) {
       comparison.compare(job.article.revision, old before, old after).verdict() is :changed
         | :unchanged
     }
   }
 
+  // Nothing that happens under the draft that broke it costs it its place under the next one.
+  claim every id, draft in old @broken {
+    if draft == job.templates.draft.revision { @broken.get(id) == draft }
+  }
+
   at = @find_started(job) else return
+  (article, this_draft) = (job.article.id, job.templates.draft.revision)
   outcome = comparison.compare(job.article.revision, before, after)
   match outcome.verdict() {
-    :broke => @broken.add(job.article.id)
-    :changed | :unchanged => @broken.swap_remove(job.article.id)
+    :broke => @broken[article] = this_draft
+    :changed | :unchanged => if @broken.get(article) != this_draft { @broken.swap_remove(article) }
     :inconclusive => {}
   }
 

@@ -4,20 +4,23 @@ import error
 import io
 import json { Json }
 import markup
-import ./board { Board }
+import ./board { Board, Broken }
 import ./pages
 import ./report
-import ./survey { PageId }
+import ./survey { PageId, Revision }
 
-data Saved { broken_articles: List<PageId> }
+// `drafts` has the draft that broke each article. A file from an earlier version doesn't say.
+data Saved { broken_articles: List<PageId>, drafts: Map<PageId, Revision> = Map() }
 Saved is Json { is_saved = true }
+
+const unknown_draft = 0  // A wiki's revisions are numbered from 1.
 
 pub type Folder {
   path: Path,
   wiki: Url,
   _lock: io.Lock,
-  pub readonly broken: Set<PageId>,  // as broken.json has them
-  previews: Set<Text> = Set(),       // the names of those that this run has written
+  pub readonly broken: Broken,  // as broken.json has them
+  previews: Set<Text> = Set(),  // the names of those that this run has written
 }
 
 pub fn open(path: Path, wiki: Url) -> Folder {
@@ -29,20 +32,21 @@ pub fn open(path: Path, wiki: Url) -> Folder {
   Folder { broken: read_broken("{path}/broken.json"), path, wiki, _lock: lock }
 }
 
-fn read_broken(file: Path) -> Set<PageId> {
-  contents = io.read(file) catch io.Error { reason: :missing, .. } { return Set() }
+fn read_broken(file: Path) -> Broken {
+  contents = io.read(file) catch io.Error { reason: :missing, .. } { return Map() }
   saved = json.decode_saved<Saved>(contents) catch e {
     fail error.other("{file.display()} is damaged, so mend or remove it: {e}")
   }
 
-  Set.of(saved.broken_articles)
+  Map.of(saved.broken_articles, id => (id, saved.drafts.get(id) else unknown_draft))
 }
 
 // The order matters. Whatever the report shows as broken has been saved by then, and whatever it
 // links to exists. The pages aren't synced, since every run writes them again.
 pub fn Folder.publish(edit self, state: Board, report_page: Html) {
   if state.broken != @broken {
-    io.save("{@path}/broken.json", json.encode(Saved { broken_articles: state.broken.keys() }))
+    saved = Saved { broken_articles: state.broken.keys(), drafts: state.broken }
+    io.save("{@path}/broken.json", json.encode(saved))
     @broken = state.broken
   }
 

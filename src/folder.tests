@@ -27,7 +27,7 @@ test "broken articles outlast a power cut" {
   out.publish(state, "report")
   _ = take out
   Disk.restart(each(0..9))
-  expect open_out().broken == Set.of([2])
+  expect open_out().broken == Map.of_pairs([(2, 1)])
 }
 
 test "an article that's been mended is no longer broken after a restart" {
@@ -39,6 +39,12 @@ test "an article that's been mended is no longer broken after a restart" {
   out.publish(state, "report")
   _ = take out
   expect open_out().broken.is_empty()
+}
+
+test "a saved file that doesn't name the drafts still has its broken articles" {
+  io.make_folders("out")
+  io.save("out/broken.json", `{"broken_articles":[2,9]}`)
+  expect open_out().broken.keys() == [2, 9]
 }
 
 test "a folder that's in use, or whose saved file is damaged, is refused" {

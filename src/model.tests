@@ -22,7 +22,7 @@ pub data Model {
   last_revision: Int = 0,
   articles: Map<Int, ModelArticle> = Map(),
   broken: Set<Int> = Set(),
-  victims: Set<Int> = Set(),  // those that this draft has ever broken
+  victims: Set<Int> = Set(),   // those that this draft has ever broken
   suspects: Set<Int> = Set(),  // those that were broken when the draft arrived
 }
 

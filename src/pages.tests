@@ -194,6 +194,6 @@ test "after each step, the page says what a plain model does" (
   for step in first.map(answer => Step.run(answer)) + steps {
     trial.apply(step)
     check_page(page_of(trial.state), trial.model)
-    expect trial.state.broken == trial.model.broken
+    expect Set.of(trial.state.broken.keys()) == trial.model.broken
   }
 }
