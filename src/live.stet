@@ -52,6 +52,9 @@ fn State.set_templates(edit self, take templates: Frozen<Templates>) {
 }
 
 fn State.set_survey(edit self, take survey: Frozen<Survey>) {
+  // So does a new survey.
+  claim @board.survey == old survey and State.announce called
+
   @problems.swap_remove(:articles)
   @board.set_survey(survey)
   @announce()
@@ -72,6 +75,12 @@ fn State.start_next(edit self) -> Job? {
 fn State.is_wanted(self, job: Job) -> Bool { @board.is_wanted(job) }
 
 fn State.finish(edit self, job: Job, take before: Attempt, take after: Attempt) {
+  // The board gets that job's two sides, in their order.
+  claim Board.finish called
+  claim before Board.finish(_, finished, live_side, draft_side) {
+    finished == job and live_side == old before and draft_side == old after
+  }
+
   @board.finish(job, before, after)
   @announce()
 }

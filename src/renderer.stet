@@ -39,6 +39,9 @@ pub fn Renderer.render_both(self, job: Job) -> (Attempt, Attempt) {
 }
 
 fn Renderer.render(self, revision: Revision, template: Str, text: Str) -> Attempt {
+  // A page only ever comes from a response to this call.
+  claim last api.call returned answer and result == attempt_from(answer)
+
   attempt_from(api.call(@client, [
     ("action", "parse"),
     ("oldid", "{revision}"),
