@@ -6,11 +6,25 @@
   wiki. The program has only met fakes of that API, written from memory, and never a real wiki.
 - **What is "broke"?** It's taken to mean that the draft's rendering has a fault that the live
   template's doesn't. A render that times out or is refused is no result, so it doesn't count.
+  A missing template counts once if its name is anywhere in the HTML, even inside a longer name. That
+  errs toward "broke", but a second link to one that the live side already shows is only a change.
 - **Is a blank parameter supplied?** A template can tell `|image=` from both a filled and an absent
   `image`, so each of the three makes a different pattern.
 - **How is a script's timeout told from its other errors, outside English?** Only the words differ,
   so it isn't. An article that has such an error on both sides stays inconclusive until it's mended.
   A timeout that a template hides, as `#iferror` can, is only seen if the wiki gives a limit report.
+- **Do calls through other templates need their own patterns?** Only an article's own text is read.
+  All the articles with no call there share one pattern, "(through another template)", which one of
+  them represents, whatever their calls supply. The alternative is to read the templates in between,
+  or never to call that pattern represented.
+- **Should an edit to a template or module that the draft uses renew the previews?** It doesn't, so
+  they stay as they were until the draft, the template or the article is edited. Polling those
+  pages too would cost more requests.
+- **Should `--once` exit with 3 if a later poll fails?** It exits by the results for the draft that it
+  last read, so it can exit with 0 while the report warns that it may be out of date. Exiting with 3
+  would be stricter, and would let a brief outage fail a finished pass.
+- **How alike are "identical differences"?** They have the same text. Where a draft edits two rows that
+  are neighbors in only some articles, those can be cut differently and land in separate groups.
 - **How small is "a small set"?** 25 articles, unless the operator says otherwise.
 
 ## Rules that must always hold
@@ -24,12 +38,12 @@
 6. Identical differences are shown once, with every article that has them.
 
 ## Other rules that a user would notice
+- A title on the command line that has a colon is taken as it is, so a template whose name has one
+  needs its `Template:` prefix.
 - Only pages in the main namespace are articles. A call by a redirect's name counts, and so does one
   in a reference. One in a comment, or in a tag such as `<nowiki>`, doesn't.
 - In a call's name, a no-break or other Unicode space is a space, and direction marks are ignored.
   The name may have a leading colon, an alias for its namespace, or `safesubst:`, `msg:` or `raw:`.
-- Articles that use the template with no call in their own text share one pattern, "(through another
-  template)". What such calls supply isn't known, so they're never told apart.
 - An article whose text the wiki withholds is listed as unread, and is asked for again at each scan.
   It's only rendered if it broke, and then it goes first like any other.
 - Each pick is the article whose uncovered patterns are used by the most articles. A tie goes to the
@@ -49,7 +63,6 @@
 - Both sides are rendered afresh for each comparison. Edits to other templates don't start one.
 - Inconclusive articles are tried again each minute, once no other is waiting, except with `--once`.
 - While a poll is failing, the report keeps its results and warns that they may be out of date. With
-  `--once`, the run ends if the first poll of the templates or of the articles fails. A later
-  poll's failure doesn't change the exit code.
+  `--once`, the run ends if the first poll of the templates or of the articles fails.
 - One run at a time may use an output folder. Each starts a new report, and removes older previews.
   A damaged broken.json stops it from starting.

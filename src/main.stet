@@ -15,7 +15,7 @@ import ./wiki { Wiki }
 
 // Keeps before-and-after previews of a wiki template's draft current.
 data Options {
-  template: Title,         // such as "Infobox river". With no prefix, Template: is added
+  template: Title,         // such as "Infobox river". If it has no colon, Template: is added
   wiki: cli.Setting,       // the address of the wiki's api.php
   out: cli.File,           // where to keep report.html and the previews
   draft: Title?,           // the draft's page, if it isn't the template's /sandbox
