@@ -51,7 +51,8 @@
 - A fault is an error message, a stray `{{` or `}}` outside code, or the name of a missing template.
   An article broke if the draft gives it some fault more often than the live template does.
 - A broken article goes first under every later draft and run, until it passes under another draft
-  than the one that broke it. Such articles count toward `--articles`, but are all chosen even if they exceed it.
+  than the one that broke it. Such articles count toward `--articles`, but are all chosen even if
+  they exceed it.
 - Any difference in the HTML is a change. Two differences are identical if they remove and add the
   same text, wherever that is, apart from line breaks around its outer tags. An added or removed row
   is shown whole. The text shown around a difference is from its first article's live rendering.
