@@ -57,6 +57,21 @@ test "patterns over the limit are listed as untested" {
   })
 }
 
+// Leaves the wiki with just these articles, at revisions from 7, and a draft that changes nothing.
+fn set_articles(texts: [Str]) {
+  Peers.latest.retain((title, _) => title.contains(":"))
+  for at, text in texts { Peers.save("Article {at + 1}", text) }
+  Peers.save("Template:Box/sandbox", "Name unused")
+}
+
+test "a < in a tag's attribute doesn't add a parameter" {
+  with_tool(() => {
+    set_articles([`{{Box|name=Avon<ref name="a<b">Atlas|page=3</ref>}}`])
+    expect last_line(once().stdout).ends_with("1 of 1 pattern represented")
+    expect report_text().contains("<code>|name</code>")
+  })
+}
+
 test "a draft that breaks an article exits with 1" {
   with_tool(() => {
     Peers.save("Template:Other", "Name mouth")
