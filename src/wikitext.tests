@@ -100,8 +100,19 @@ test "a call is found whatever comes after it" (pieces: List<Piece>) {
   expect labels(`{{Box|first=1}} ` + pieces.map(piece => piece.text).join("")).has("|first")
 }
 
+test "an opening tag ends at its first >, whatever comes before that" (pieces: List<Piece>) {
+  attributes = pieces.map(piece => piece.text).join("").replace(">", "")
+  element = each(
+    "<ref {attributes} >x>|b=1</ref>",
+    "<nowiki {attributes} >|b=1</nowiki>",
+    "<ref {attributes}/>",
+    "<noinclude {attributes}>",
+  )
+  expect labels("\{\{Box|a=1{element}|y=1{element}|z=>\}\}") == ["|a|y|z"]
+}
+
 test "markup that's repeated or never closed doesn't make the scan slow" {
-  article = each(Piece.all).text.repeat(50_000) + each(`</ref>`, `}}`.repeat(50_000))
+  article = each(Piece.all).text.repeat(50_000) + each(`</ref>`, `>`, `}}`.repeat(50_000))
   _ = tasks.isolated(limits: tasks.Limits { cpu: :total(3s) }, () => labels(article))
 }
 
