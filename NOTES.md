@@ -42,6 +42,7 @@
   needs its `Template:` prefix.
 - Only pages in the main namespace are articles. A call by a redirect's name counts, and so does one
   in a reference. One in a comment, or in a tag such as `<nowiki>`, doesn't.
+- An opening tag ends at its first `>`, whatever its attributes hold. No article makes reading slow.
 - In a call's name, a no-break or other Unicode space is a space, and direction marks are ignored.
   The name may have a leading colon, an alias for its namespace, or `safesubst:`, `msg:` or `raw:`.
 - An article whose text the wiki withholds is listed as unread, and is asked for again at each scan.

@@ -52,6 +52,8 @@ type Scanner {
   open: List<Opening> = [],
   // Tags that are known to have no end tag further on, so that the search isn't repeated.
   unclosed: Set<Text> = Set(),
+  // Where the latest search for a > stopped, so that it isn't repeated either.
+  searched_to: Int = 0,
 }
 
 // Adds the calls to `found`, and the insides of tags such as <ref> to `passages`.
@@ -190,18 +192,23 @@ fn Scanner.element(edit self, rest: Str) -> (Contents, Str, Int)? {
   next = try rest.get(name_end)
   if not (next.is_space() or next is '/' | '>') { return none }
 
-  start_end = try rest[1..].find_in(ascii_set("<>"))
-  if rest[start_end + 1] == '<' { return none }
-  if rest[start_end] == '/' or contents is :ignored { return (contents, "", start_end + 2) }
+  start_end = try @distance_to_tag_end()
+  if rest[start_end - 1] == '/' or contents is :ignored { return (contents, "", start_end + 1) }
   if @unclosed.has(name) { return none }
 
-  body = rest[start_end + 2..]
+  body = rest[start_end + 1..]
   (end, after) = find_end_tag(body, name) else {
     @unclosed.add(name)
     return none
   }
 
-  (contents, body[..end], start_end + 2 + after)
+  (contents, body[..end], start_end + 1 + after)
+}
+
+// An opening tag ends at its first >, even if that's in an attribute or after a <.
+fn Scanner.distance_to_tag_end(edit self) -> Int? {
+  if @searched_to <= @at { @searched_to = @at + @text[@at..].find_or_end('>') }
+  if @searched_to < @text.size { @searched_to - @at } else { none }
 }
 
 // Returns where the end tag starts and ends.
