@@ -1,4 +1,5 @@
 // These tests run the real main against a fake wiki, on a simulated network, disk and clock.
+import html
 import sim
 import server/scenarios {
   CommandResult, HostProcess, Peers, becomes_true, peer_address, read_file, run_command,
@@ -69,6 +70,20 @@ test "a < in a tag's attribute doesn't add a parameter" {
     set_articles([`{{Box|name=Avon<ref name="a<b">Atlas|page=3</ref>}}`])
     expect last_line(once().stdout).ends_with("1 of 1 pattern represented")
     expect report_text().contains("<code>|name</code>")
+  })
+}
+
+test "calls through other templates are untested, even once one of their articles is compared" {
+  with_tool(() => {
+    set_articles([`{{Box|name=x}}`, `{{Infobox stream}}`, `{{Infobox canal|locks=2}}`])
+    Peers.save("Template:Box/sandbox", "Name locks")
+    run = once()
+    expect run.exit_code == 0 and tried_with("Name locks").sorted() == [7, 8]
+    expect last_line(run.stdout)
+      .ends_with("2 unchanged, 0 inconclusive, 0 pending; 1 of 2 patterns represented")
+    untested = html.unescape(report_text().cut_text("Untested patterns (1)").1 else "")
+    expect untested.contains("(through another template)</code></td><td>2</td>")
+      and untested.contains("<td>its calls can't be read</td>")
   })
 }
 
