@@ -16,8 +16,10 @@ pub table Reason | text: Str {
 
 pub data Coverage { pattern: Pattern, usage: Usage, status: Status }
 
+// Only a `direct` pattern comes from a call that was read.
 spec fn represents(entry: Entry, pattern: Pattern) -> Bool {
-  entry.job.article.patterns.has(pattern)
+  pattern is :direct(_)
+    and entry.job.article.patterns.has(pattern)
     and entry.progress is :done(outcome)
     and outcome.value is :compared(_)
 }
@@ -31,7 +33,7 @@ pub fn coverage(state: Board) -> List<Coverage> {
 
   claim result.all_distinct(row => row.pattern)
 
-  // A pattern is represented exactly when an article that has it has been compared.
+  // A pattern is represented exactly when a compared article's own text has a call with it.
   claim every row in result {
     match row.status {
       :represented(at) =>
