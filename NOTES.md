@@ -13,10 +13,6 @@
 - **How is a script's timeout told from its other errors, outside English?** Only the words differ,
   so it isn't. An article that has such an error on both sides stays inconclusive until it's mended.
   A timeout that a template hides, as `#iferror` can, is only seen if the wiki gives a limit report.
-- **Do calls through other templates need their own patterns?** Only an article's own text is read.
-  All the articles with no call there share one pattern, "(through another template)", which one of
-  them represents, whatever their calls supply. The alternative is to read the templates in between,
-  or never to call that pattern represented.
 - **Should an edit to a template or module that the draft uses renew the previews?** It doesn't, so
   they stay as they were until the draft, the template or the article is edited. Polling those
   pages too would cost more requests.
@@ -29,7 +25,8 @@
 
 ## Rules that must always hold
 1. Every way that articles use the template is either represented by an article that really was
-   compared, or is listed as untested.
+   compared, or is listed as untested. A pattern is represented only if a compared article's own text
+   has a call with it.
 2. Both sides of a comparison use the same article revision.
 3. Articles that broke under the previous draft are tried first.
 4. A timeout never counts as unchanged, and nor does any other render that didn't finish.
@@ -45,6 +42,8 @@
 - An opening tag ends at its first `>`, whatever its attributes hold. No article makes reading slow.
 - In a call's name, a no-break or other Unicode space is a space, and direction marks are ignored.
   The name may have a leading colon, an alias for its namespace, or `safesubst:`, `msg:` or `raw:`.
+- Articles with no call in their own text share the pattern "(through another template)". It counts
+  in choosing articles, but is always listed as untested, because "its calls can't be read".
 - An article whose text the wiki withholds is listed as unread, and is asked for again at each scan.
   It's only rendered if it broke, and then it goes first like any other.
 - Each pick is the article whose uncovered patterns are used by the most articles. A tie goes to the

@@ -12,6 +12,7 @@ pub table Reason | text: Str {
   not_chosen     | "over the limit on articles"
   pending        | "not rendered yet"
   inconclusive   | "its comparison was inconclusive"
+  unreadable     | "its calls can't be read"
 }
 
 pub data Coverage { pattern: Pattern, usage: Usage, status: Status }
@@ -42,12 +43,19 @@ pub fn coverage(state: Board) -> List<Coverage> {
     }
   }
 
+  // No further render could test calls that can't be read, so no other reason is given for them.
+  claim every row in result {
+    if row.pattern is :indirect { row.status is :untested(:unreadable) }
+  }
+
   compared = representatives(state.entries)
   reasons = reasons_among(state.entries)
   var rows = List<Coverage>()
   for pattern, usage in state.survey.usage {
     status: Status = if compared.get(pattern) is some(at) {
       :represented(at)
+    } else if pattern is :indirect {
+      :untested(:unreadable)
     } else {
       :untested(reasons.get(pattern) else :not_chosen)
     }
@@ -59,7 +67,7 @@ pub fn coverage(state: Board) -> List<Coverage> {
   rows
 }
 
-// Finds the first compared entry that has each pattern.
+// Finds the first compared entry that has a call with each pattern.
 fn representatives(entries: [Entry]) -> Map<Pattern, Int> {
   claim every pattern, at in result { 0 <= at < entries.size and represents(entries[at], pattern) }
   claim every entry in entries {
@@ -72,7 +80,7 @@ fn representatives(entries: [Entry]) -> Map<Pattern, Int> {
   for at, entry in entries {
     if comparison_of(entry) is none { continue }
     for pattern in entry.job.article.patterns {
-      if not found.has(pattern) { found[pattern] = at }
+      if pattern is :direct(_) and not found.has(pattern) { found[pattern] = at }
     }
   }
 
