@@ -12,10 +12,12 @@ pub shared type FakeWiki {
   pub renders: List<Render> = [],
   pub render_ms: Int = 2000,
   pub refuses_listing: Bool = false,
-  pub hung: Set<Int> = Set(),           // the revisions whose renders take an hour
-  pub withheld: Set<Int> = Set(),       // the revisions whose text isn't given
-  pub footers: Map<Int, Text> = Map(),  // HTML that ends each rendering of a revision
-  pub out_of_time: Set<Int> = Set(),    // the revisions whose scripts use all of their time
+  pub hung: Set<Int> = Set(),               // the revisions whose renders take an hour
+  pub withheld: Set<Int> = Set(),           // the revisions whose text isn't given
+  pub footers: Map<Int, Text> = Map(),      // HTML that ends each rendering of a revision
+  pub out_of_time: Set<Int> = Set(),        // the revisions whose scripts use all of their time
+  pub markup: Map<Text, Text> = Map(),      // HTML that a template adds, by its text
+  pub uses: Map<Text, List<Text>> = Map(),  // the pages that a template uses, by its text
 }
 
 pub fn FakeWiki.save(edit self, title: Str, text: Str) {
@@ -81,8 +83,13 @@ fn FakeWiki.render(edit self, form: Map<Text, Text>, at: Moment) -> FakeResponse
   }
 
   if @footers.get(revision) is some(footer) { html.add(footer) }
+  if @markup.get(template) is some(markup) { html.add(markup) }
 
   var fields = "\"revid\":{revision},\"text\":{json.quote(html)}"
+  listed = (@uses.get(template) else []).map(
+    title => json.object().put("title", title).put("exists", @latest.has(title)).finish()
+  )
+  fields.add(",\"templates\":[{listed.join(",")}]")
   if wanted.has("limitreportdata") {
     fields.add("," + limit_report(if @out_of_time.has(revision) { "10.021" } else { "9.500" }))
   }

@@ -87,6 +87,32 @@ test "calls through other templates are untested, even once one of their article
   })
 }
 
+test "a missing template doesn't break an article that only has its name inside another" {
+  with_tool(() => {
+    set_articles([`{{Box}}`])
+    for side in ["Name", "Name unused"] {
+      Peers.markup[side] = `<a title="Template:Flags of Europe">v</a>`
+    }
+
+    Peers.uses["Name unused"] = ["Template:Flag"]
+    run = once()
+    expect run.exit_code == 0 and last_line(run.stdout).contains("1 unchanged")
+  })
+}
+
+test "a second link to a missing template breaks an article" {
+  with_tool(() => {
+    set_articles([`{{Box}}`])
+    for at, side in ["Name", "Name unused"] {
+      Peers.markup[side] = `<a class="new">Template:Flag</a>`.repeat(at + 1)
+      Peers.uses[side] = ["Template:Flag"]
+    }
+
+    expect once().exit_code == 1
+    expect html.unescape(report_text()).contains(">Template:Flag doesn't exist<")
+  })
+}
+
 test "a draft that breaks an article exits with 1" {
   with_tool(() => {
     Peers.save("Template:Other", "Name mouth")
