@@ -116,3 +116,47 @@ test "no script error is unchanged unless it names the line that it came from" (
   failed = scripts_failed(each("Lua error: ", "Script error: ") + words.replace("<", "&lt;"))
   expect verdict(failed, failed) == :inconclusive
 }
+
+// ## Pages that are written with a known number of links
+
+table Linked | title: Str                 | markup: Str {
+  flag       | "Template:Flag"            | "Template:Flag"
+  flags      | "Template:Flags of Europe" | "Template:Flags of Europe"
+  escaped    | "Template:Q&A"             | "Template:Q&amp;A"
+}
+
+table Mention   | open: Str                 | close: Str   | is_link: Bool {
+  link          | "<a class='new'>"         | "</a>"       | true
+  bold_link     | "<A><b>"                  | "</b></A>"   | true
+  link_in_code  | "<pre><a>"                | "</a></pre>" | true
+  link_in_error | "<b class='error'>No <a>" | "</a></b>"   | true
+  longer_link   | "<a>"                     | "/doc</a>"   | false
+  worded_link   | "<a>See <b>"              | "</b></a>"   | false
+  attribute     | "<a title='"              | "'>v</a>"    | false
+  prose         | "<abbr>"                  | "</abbr>"    | false
+  comment       | "<!-- <a>"                | "</a> -->"   | false
+}
+
+type Side { mentions: List<(Linked, Mention)>, missing: List<Linked> }
+
+fn Side.attempt(self) -> Attempt {
+  pieces = @mentions.map(((linked, mention)) => "{mention.open}{linked.markup}{mention.close}")
+  missing_templates = @missing.map(linked => copy linked.title)
+  :rendered(Rendering { revision: 7, html: pieces.join(""), missing_templates })
+}
+
+fn Side.links_to(self, wanted: Linked) -> Int {
+  @mentions.count(((linked, mention)) => linked == wanted and mention.is_link)
+}
+
+test "a missing template is a new fault exactly when the draft has more links to it" (
+  live: Side,
+  draft: Side,
+) {
+  :compared(pair) = compare(7, live.attempt(), draft.attempt()) else panic("it wasn't compared")
+  for linked in Linked.all {
+    is_missing = live.missing.has(linked) or draft.missing.has(linked)
+    expect pair.new_faults.has("{linked.title} doesn't exist")
+      == (is_missing and draft.links_to(linked) > live.links_to(linked))
+  }
+}
