@@ -6,8 +6,6 @@
   wiki. The program has only met fakes of that API, written from memory, and never a real wiki.
 - **What is "broke"?** It's taken to mean that the draft's rendering has a fault that the live
   template's doesn't. A render that times out or is refused is no result, so it doesn't count.
-  A missing template counts once if its name is anywhere in the HTML, even inside a longer name. That
-  errs toward "broke", but a second link to one that the live side already shows is only a change.
 - **Is a blank parameter supplied?** A template can tell `|image=` from both a filled and an absent
   `image`, so each of the three makes a different pattern.
 - **How is a script's timeout told from its other errors, outside English?** Only the words differ,
@@ -33,6 +31,8 @@
 5. When the draft changes, work on the old one is canceled, and none of its results is shown as the
    new draft's.
 6. Identical differences are shown once, with every article that has them.
+7. A missing template breaks a compared article exactly when the draft's side has more links to it
+   than the live side.
 
 ## Other rules that a user would notice
 - A title on the command line that has a colon is taken as it is, so a template whose name has one
@@ -48,8 +48,10 @@
   It's only rendered if it broke, and then it goes first like any other.
 - Each pick is the article whose uncovered patterns are used by the most articles. A tie goes to the
   lowest page id. An inconclusive article isn't replaced by another with its patterns.
-- A fault is an error message, a stray `{{` or `}}` outside code, or the name of a missing template.
+- A fault is an error message, a stray `{{` or `}}` outside code, or a link to a missing template.
   An article broke if the draft gives it some fault more often than the live template does.
+- A link to a missing template is one whose whole text is a title that either render lists as
+  missing. Each counts once on its side, and that name anywhere else doesn't count.
 - A broken article goes first under every later draft and run, until it passes under another draft
   than the one that broke it. Such articles count toward `--articles`, but are all chosen even if
   they exceed it.

@@ -1,5 +1,4 @@
 // The verdict on one article, from the two attempts to render it.
-import html
 import ./differences { Difference }
 import ./faults
 import ./survey { Revision }
@@ -59,7 +58,7 @@ pub fn compare(revision: Revision, take before: Attempt, take after: Attempt) ->
       and old after == :rendered(pair.after)
       and pair.before.revision == revision
       and pair.differences == differences.between(pair.before.html, pair.after.html)
-      and pair.new_faults == faults.introduced(faults_of(pair.before), faults_of(pair.after))
+      and pair.new_faults == faults_added(pair.before, pair.after)
   }
 
   // A timeout never counts as unchanged, and nor does anything but two equal pages.
@@ -100,12 +99,11 @@ pub fn compare(revision: Revision, take before: Attempt, take after: Attempt) ->
 
   // If only the draft's page is cut short, that's a new fault like any other.
   if live.limit_reached() is some(why) { return :inconclusive("with the live template, {why}") }
-  old_faults = faults_of(live)
-  if old_faults.any(fault => faults.is_script_timeout(fault)) {
+  if faults_of(live).any(fault => faults.is_script_timeout(fault)) {
     return :inconclusive("with the live template, the page's scripts timed out")
   }
 
-  new_faults = faults.introduced(old_faults, faults_of(draft))
+  new_faults = faults_added(live, draft)
   if new_faults.is_empty() {
     if draft.limit_reached() is some(why) { return :inconclusive("with the draft, {why}") }
     if faults.may_have_timed_out(draft.html) {
@@ -137,11 +135,39 @@ fn usable(take attempt: Attempt, revision: Revision) -> Rendering {
   }
 }
 
-// Scripts often look for optional pages, so a missing one only counts if readers see its name.
+// The faults that a page shows by itself.
 fn faults_of(rendering: Rendering) -> List<Text> {
-  shown = html.unescape(rendering.html)
-  missing = rendering.missing_templates.filter(title => shown.contains(title))
-  var found = faults.in_html(rendering.html) + missing.map(title => "{title} doesn't exist")
+  var found = faults.in_html(rendering.html)
   if rendering.limit_reached() is some(limit) { found.push(limit) }
   found
+}
+
+fn faults_added(live: Rendering, draft: Rendering) -> List<Text> {
+  claim result.all_distinct(fault => fault)
+  claim every fault: Text {
+    result.has(fault)
+      == (faults_of(draft).count_of(fault) > faults_of(live).count_of(fault)
+        or missing_and_linked_more(live, draft).any(title => fault == missing_fault(title)))
+  }
+
+  var added = Set.of(faults.introduced(faults_of(live), faults_of(draft)))
+  added.extend(missing_and_linked_more(live, draft).map(title => missing_fault(title)))
+  added.keys()
+}
+
+fn missing_fault(title: Str) -> Text { "{title} doesn't exist" }
+
+// Scripts often look for optional pages, so a missing one only counts where readers see its link.
+fn missing_and_linked_more(live: Rendering, draft: Rendering) -> List<Text> {
+  claim every title: Text {
+    result.has(title)
+      == ((live.missing_templates.has(title) or draft.missing_templates.has(title))
+        and faults.link_texts(draft.html).count_of(title)
+          > faults.link_texts(live.html).count_of(title))
+  }
+
+  missing = Set.of(live.missing_templates + draft.missing_templates)
+  if missing.is_empty() { return [] }
+  faults.introduced(faults.link_texts(live.html), faults.link_texts(draft.html))
+    .filter(title => missing.has(title))
 }

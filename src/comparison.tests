@@ -31,6 +31,11 @@ test "a link to a missing template breaks the page" {
     and pair.new_faults == ["Template:Q&A doesn't exist"]
 }
 
+test "a message with the same words doesn't excuse a new link to a missing template" {
+  after = Rendering { revision: 7, html: "<a>Template:A</a>", missing_templates: ["Template:A"] }
+  expect verdict(page("<b class=error>Template:A doesn't exist</b>"), :rendered(after)) == :broke
+}
+
 test "there's no verdict unless both sides rendered the revision that was asked for" {
   bad = each(Attempt.timed_out, Attempt.failed("refused"), page("a", revision: 8))
   expect verdict(bad, page("a")) == :inconclusive

@@ -36,6 +36,24 @@ pub fn in_html(page: Str) -> List<Text> {
 
 fn may_hold_braces(element: Str) -> Bool { element is "style" | "code" | "pre" | "math" }
 
+// Returns the whole text of each link. One that isn't closed ends where the next begins.
+pub fn link_texts(page: Str) -> List<Text> {
+  var texts = List<Text>(), tokens = html.tokenizer(page), is_in_link = false
+  while tokens.next() is some(token) {
+    match token {
+      :start(tag) => if tag.name == "a" {
+        texts.push("")
+        is_in_link = true
+      }
+      :end(name) => if name == "a" { is_in_link = false }
+      :text(text) => if is_in_link { texts[texts.size - 1].add(text) }
+      :comment(_) => {}
+    }
+  }
+
+  texts
+}
+
 // Returns the faults that `after` has more often than `before` does, each once.
 pub fn introduced(before: [Text], after: [Text]) -> List<Text> {
   claim result.all_distinct(fault => fault)
@@ -112,6 +130,10 @@ test "error messages are read whole, and once" {
 test "leftover braces are a fault, except in styles and code" {
   expect in_html(`<td>{{{name}}}</td>`) == [stray_braces, stray_braces]
   expect in_html(`<style>@media print{a{color:red}}</style><code>{{Box}}</code> {a}`).is_empty()
+}
+
+test "a link that's left open doesn't hide the next" {
+  expect link_texts(`<a id="top"><a>A <i>b</i></a> c <a>d`) == ["", "A b", "d"]
 }
 
 test "a fault that the article already had isn't the draft's, unless there are more of it" {
