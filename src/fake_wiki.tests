@@ -18,6 +18,7 @@ pub shared type FakeWiki {
   pub out_of_time: Set<Int> = Set(),        // the revisions whose scripts use all of their time
   pub markup: Map<Text, Text> = Map(),      // HTML that a template adds, by its text
   pub uses: Map<Text, List<Text>> = Map(),  // the pages that a template uses, by its text
+  pub only_for: Map<Text, Int> = Map(),     // the one article revision that such a page is used for
 }
 
 pub fn FakeWiki.save(edit self, title: Str, text: Str) {
@@ -46,14 +47,18 @@ pub FakeWiki is Peers {
         .map(title => @page(title, @latest[title]))
     } else if form.get("revids") is some(wanted) {
       wanted.split('|').map(id => @page("Any", id.to_int() else panic("a bad revision")))
-    } else if @latest.get(form["titles"]) is some(revision) {
-      [@page(form["titles"], revision)]
     } else {
-      [json.object().put("title", form["titles"]).put("missing", true).finish()]
+      form["titles"].split('|').map(title => @latest_page(title))
     }
 
     FakeResponse { body: `{"batchcomplete":true,"query":{"pages":[` + pages.join(",") + `]}}` }
   }
+}
+
+fn FakeWiki.latest_page(self, title: Str) -> Text {
+  revision =
+    @latest.get(title) else return json.object().put("title", title).put("missing", true).finish()
+  @page(title, revision)
 }
 
 // Has the fields for every kind of query.
@@ -66,7 +71,8 @@ fn FakeWiki.page(self, title: Str, revision: Int) -> Text {
     .replace("TEXT", if @withheld.has(revision) { "null" } else { json.quote(@texts[revision]) })
 }
 
-// A template is a word that's shown, and then any parameters that it can't cope with.
+// A template is a word that's shown, and then any parameters that it can't cope with. Each page
+// that it uses names more of those.
 fn FakeWiki.render(edit self, form: Map<Text, Text>, at: Moment) -> FakeResponse {
   expect form["templatesandboxtitle"] == "Template:Box"
   wanted = form["prop"].split('|').list()
@@ -76,7 +82,13 @@ fn FakeWiki.render(edit self, form: Map<Text, Text>, at: Moment) -> FakeResponse
   template = form["templatesandboxtext"]
   @renders.push(Render { revision, template, at })
 
-  words = template.words().list()
+  used =
+    (@uses.get(template) else []).filter(title => (@only_for.get(title) else revision) == revision)
+  var words = template.words().list()
+  for title in used {
+    if @latest.get(title) is some(latest) { words.extend(@texts[latest].words().list()) }
+  }
+
   var html = "<p>Revision {revision}</p><th>{words[0]}</th>"
   if words[1..].any(name => @texts[revision].contains("|{name}=")) {
     html.add("<b class='error'>Lua error</b>")
@@ -86,9 +98,8 @@ fn FakeWiki.render(edit self, form: Map<Text, Text>, at: Moment) -> FakeResponse
   if @markup.get(template) is some(markup) { html.add(markup) }
 
   var fields = "\"revid\":{revision},\"text\":{json.quote(html)}"
-  listed = (@uses.get(template) else []).map(
-    title => json.object().put("title", title).put("exists", @latest.has(title)).finish()
-  )
+  listed =
+    used.map(title => json.object().put("title", title).put("exists", @latest.has(title)).finish())
   fields.add(",\"templates\":[{listed.join(",")}]")
   if wanted.has("limitreportdata") {
     fields.add("," + limit_report(if @out_of_time.has(revision) { "10.021" } else { "9.500" }))

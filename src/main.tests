@@ -375,6 +375,53 @@ test "it stops if it can't keep the report current" {
   })
 }
 
+// ## The draft's other pages
+
+const module_draft = "Module:River/sandbox"
+const all_unchanged = "draft 9: 0 broke, 0 changed, 3 unchanged, 0 inconclusive, 0 pending"
+
+// The draft, at revision 9, differs from the live template only in the module that it uses.
+fn use_modules() {
+  Peers.save("Module:River", "")
+  Peers.save(module_draft, "")
+  Peers.save("Template:Box/sandbox", "Name unused")
+  Peers.uses["Name"] = ["Template:Shared", "Module:River"]
+  Peers.uses["Name unused"] = ["Template:Shared", module_draft]
+}
+
+// The draft's side of the preview that the report links to.
+fn draft_preview(revision: Int) -> Text {
+  rest = report_text().cut_text("previews/article{revision}-").1 else panic("there's no link")
+  read_file("out/previews/article{revision}-{rest.cut('.').0}.after.html")
+    else panic("there's no preview")
+}
+
+fn has_saved(broken: Str) -> Bool {
+  (read_file("out/broken.json") else "").contains("\"broken_articles\":[{broken}]")
+}
+
+test "an edit to the draft's module makes a new draft" {
+  with_tool(() => {
+    use_modules()
+    process = start_command(command("--jobs 1"))
+    expect shows(process, 20s, all_unchanged)
+    Peers.renders.clear()
+    wait(20s)
+    expect Peers.renders.is_empty()
+
+    Peers.save(module_draft, "mouth")
+    expect shows(process, 20s, "draft 9: 1 broke, 0 changed, 2 unchanged")
+    expect draft_preview(4).contains("Lua error") and has_saved("3")
+
+    Peers.renders.clear()
+    Peers.save(module_draft, "")
+    expect shows(process, 20s, all_unchanged)
+    expect tried_with("Name unused") == [4, 1, 3] and has_saved("")
+    expect report_text().contains(module_draft)
+    stop(process)
+  })
+}
+
 // ## When things fail
 
 test "whatever fails, a change is never called unchanged, and a later run is complete" {
