@@ -422,6 +422,49 @@ test "an edit to the draft's module makes a new draft" {
   })
 }
 
+table Module | title: Str {
+  common     | "Module:River/sandbox"
+  for_cam    | "Module:Image"
+}
+
+// `save` with no text deletes the page.
+type Edit = save(Module, Flaw?) | save_draft | save_live
+type Flaw = nothing | image | mouth
+type Pause = Int where 0 <= it < 16
+type Edits = List<(Pause, Edit)> where it.size <= 6
+
+test "whenever the draft's pages are edited, the report settles on what they now hold" (
+  edits: Edits,
+) {
+  with_tool(() => {
+    use_modules()
+    Peers.uses["Name unused"].push(Module.for_cam.title)
+    Peers.only_for[Module.for_cam.title] = 3
+    Peers.render_ms = 1000
+    process = start_command(command("--poll 1500ms"))
+    var flaws = Map<Module, Flaw?>()
+    for (pause, change) in edits {
+      wait(300ms * (pause + 1))
+      match change {
+        :save(page, some(flaw)) => Peers.save(page.title, flaw.name)
+        :save(page, none) => Peers.latest.swap_remove(page.title)
+        :save_draft => Peers.save("Template:Box/sandbox", "Name unused")
+        :save_live => Peers.save("Template:Box", "Name")
+      }
+
+      if change is :save(page, flaw) { flaws[page] = flaw }
+    }
+
+    wait(8s)
+    Peers.renders.clear()
+    wait(4s)
+    expect Peers.renders.is_empty() and not draft_preview(1).contains("Lua error")
+    expect draft_preview(3).contains("Lua error") == flaws.any((_, flaw) => flaw is some(:image))
+    expect draft_preview(4).contains("Lua error") == (flaws.get(:common) is some(some(:mouth)))
+    stop(process)
+  })
+}
+
 // ## When things fail
 
 test "whatever fails, a change is never called unchanged, and a later run is complete" {
