@@ -7,6 +7,7 @@ import ./survey { Revision }
 pub data Rendering {
   revision: Revision,
   html: Text,
+  templates: List<Text> = [],  // all the templates and modules that it used or looked for
   missing_templates: List<Text> = [],
   is_out_of_script_time: Bool = false,
 }
@@ -22,6 +23,19 @@ fn Rendering.limit_reached(self) -> Str? {
 }
 
 pub type Attempt = rendered(Rendering) | timed_out | failed(Text)
+
+// The pages that are listed for the draft's side and not for the live one. It takes both to tell.
+pub fn only_in_draft(before: Attempt, after: Attempt) -> List<Text> {
+  claim every title: Text {
+    result.has(title)
+      == (before is :rendered(live) and after is :rendered(draft) and draft.templates.has(title) and not live.templates.has(title))
+  }
+
+  :rendered(live) = before else return []
+  :rendered(draft) = after else return []
+  in_live = Set.of(live.templates)
+  draft.templates.filter(title => not in_live.has(title))
+}
 
 // Only `compare` makes one of these.
 pub type Comparison {

@@ -111,6 +111,7 @@ fn attempt_from(answer: web.SendResult) -> Attempt {
   :rendered(Rendering {
     revision: page.revid,
     html: page.text,
+    templates: page.templates.map(used => copy used.title),
     missing_templates,
     is_out_of_script_time: page.limitreportdata.any(measure => is_script_time_spent(measure)),
   })

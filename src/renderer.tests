@@ -10,8 +10,13 @@ test "both sides name the same revision, and stand in for the live template" {
   var http = web.FakeHttp { replies: [web.reply(200, "\{{page}\}"), web.reply(200, "\{{page}\}")] }
   with Http = edit http {
     job = Job { article: article(1, "a", revision: 7), templates: draft(2) }
-    rendered =
-      Attempt.rendered(Rendering { revision: 7, html: "<p>a</p>", missing_templates: ["B"] })
+    rendered = Attempt.rendered(Rendering {
+      revision: 7,
+      html: "<p>a</p>",
+      templates: ["A", "B"],
+      missing_templates: ["B"],
+    })
+
     expect Renderer("https://wiki.example/w/api.php", 1m).render_both(job) == (rendered, rendered)
   }
 

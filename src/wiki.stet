@@ -5,9 +5,10 @@ import web
 import ./api
 import ./board { Page, Templates }
 import ./names { Title }
+import ./parts { Sighting }
 import ./survey { PageId, Revision }
 
-// The most revisions that the API gives in answer to one request.
+// The most pages or revisions that the API gives in answer to one request.
 pub const batch_size = 50
 
 pub type Wiki { client: web.Client }
@@ -23,7 +24,14 @@ data Reply {
 
 Reply is Json { resume as "continue" }
 
-data Query { pages: List<PageInfo> = [], namespacealiases: List<Alias> = [] }
+data Query {
+  pages: List<PageInfo> = [],
+  namespacealiases: List<Alias> = [],
+  normalized: List<Respelling> = [],
+}
+
+// A title as it was asked for, and as the answer has it.
+data Respelling { from: Text, to: Text }
 
 // Another prefix for the namespace `id`, as TM is for Template on the English Wikipedia.
 data Alias { id: Int, alias: Text }
@@ -32,6 +40,8 @@ data Alias { id: Int, alias: Text }
 data PageInfo {
   title: Text,
   ns: Int = 0,
+  missing: Bool = false,
+  invalid: Bool = false,  // No page can have this title.
   pageid: PageId?,
   lastrevid: Revision?,
   redirects: List<PageInfo> = [],
@@ -60,6 +70,7 @@ fn Wiki.query(self, question: [(Str, Str)]) -> Query {
     reply = @query_part(question, resume)
     whole.pages.extend(reply.query.pages)
     whole.namespacealiases.extend(reply.query.namespacealiases)
+    whole.normalized.extend(reply.query.normalized)
     next = reply.resume else {
       if not reply.batchcomplete { fail error.other("the wiki's answer isn't complete") }
       return whole
@@ -101,6 +112,28 @@ fn Wiki.page(self, title: Str) -> Page {
 pub fn Wiki.templates(self, template: Str, draft: Str?) -> Templates {
   live = @page(template)
   Templates { draft: @page(draft else "{live.title}/sandbox"), live }
+}
+
+// Redirects aren't followed, since a render lists a redirect as well as its target, and either can
+// be edited.
+pub fn Wiki.look_at(self, titles: [Text]) -> Map<Text, Sighting> {
+  require titles.size <= batch_size
+
+  wanted = titles.join("|")
+  answer = @query([("prop", "revisions"), ("rvprop", "ids"), ("titles", wanted)])
+  Map.of(titles, title => (copy title, answer.sighting_of(title)))
+}
+
+// An answer that came in several parts can have a page more than once.
+fn Query.sighting_of(self, asked: Str) -> Sighting {
+  title = @normalized.first_where(spelling => spelling.from == asked)?.to else asked
+  for page in @pages {
+    if page.title != title { continue }
+    if page.missing or page.invalid { return :missing }
+    if page.revisions.first() is some(latest) { return :at(latest.revid) }
+  }
+
+  :unanswered
 }
 
 // Returns the template's own title, and then the others that lead to it: those of its redirects,

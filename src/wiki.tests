@@ -78,3 +78,15 @@ test "a missing template is a failure" {
     expect example().titles_of("Template:X") fails error.Error { .. }
   }
 }
+
+test "many pages are looked at in one request, and only the wiki's word makes one missing" {
+  reply = `{"batchcomplete":true,"query":{"normalized":[{"from":"a","to":"A"}],"pages":[{"title":"B","missing":true},{"title":"<","invalid":true},{"title":"C","pageid":3},{"title":"A","pageid":1,"revisions":[{"revid":7}]}]}}`
+  var http = answering([reply])
+  with Http = edit http {
+    expect example().look_at(["a", "B", "<", "C", "D"]).values()
+      == [:at(7), :missing, :missing, :unanswered, :unanswered]
+  }
+
+  expect http.sent[0].body.contains("&rvprop=ids&titles=a%7CB%7C%3C%7CC%7CD&")
+  expect not http.sent[0].body.contains("redirects")
+}
