@@ -1,12 +1,17 @@
 // All that the previewer knows, and the rules for what to render next. It uses no ports.
 import ./comparison { Attempt, Outcome }
+import ./parts { Parts, Sighting }
 import ./survey { Article, PageId, Revision, Survey }
 
 pub data Page { title: Text, revision: Revision, text: Text }
 pub data Templates { live: Page, draft: Page }
 
 // All that a comparison depends on. If any of it changes, the comparison is out of date.
-pub data Job { article: Article, templates: Frozen<Templates> }
+pub data Job {
+  article: Article,
+  templates: Frozen<Templates>,
+  parts_version: Int = 0,  // as it was when the job last started
+}
 
 pub type Progress = waiting | rendering | done(Frozen<Outcome>)
 pub data Entry { job: Job, progress: Progress }
@@ -14,9 +19,13 @@ pub data Entry { job: Job, progress: Progress }
 // The articles that broke, each with the revision of the latest draft that broke it.
 pub type Broken = Map<PageId, Revision>
 
+// Stands for a draft that can't be the current one. A wiki's revisions are numbered from 1.
+pub const earlier_draft = 0
+
 pub type Board {
   pub readonly limit: Int,
   pub readonly templates: Frozen<Templates>? = none,
+  pub readonly parts: Parts = Parts(earlier_draft),
   pub readonly survey: Frozen<Survey> = Frozen.of(Survey([])),
   pub readonly is_surveyed: Bool = false,
   // The chosen articles.
@@ -32,6 +41,9 @@ pub type Board {
       and @survey.articles.get(entry.job.article.id) == entry.job.article
   }
   claim every entry in @entries { is_of_its_revision(entry) }
+  // Nor is a comparison that began before the latest sighting of a part of the draft that it used.
+  claim every entry in @entries { is_of_these_parts(entry, @parts) }
+  claim if @templates is some(templates) { @parts.draft == templates.draft.revision }
   // No article is chosen twice, and no step can drop one that has to go first.
   claim @entries.all_distinct(entry => entry.job.article.id)
   claim if @templates is not none {
@@ -54,6 +66,16 @@ pub spec fn is_of_its_revision(entry: Entry) -> Bool {
   }
 }
 
+pub spec fn is_of_these_parts(entry: Entry, known: Parts) -> Bool {
+  if entry.progress is :done(outcome) and outcome.value is :compared(pair) {
+    entry.job.parts_version <= known.version and every title in pair.after.templates {
+      pair.before.templates.has(title) or known.was_seen_by(title, entry.job.parts_version)
+    }
+  } else {
+    true
+  }
+}
+
 // `broken` comes from the previous run.
 pub fn Board.new(limit: Int, take broken: Broken = Map()) -> Board { Board { limit, broken } }
 
@@ -62,25 +84,60 @@ pub fn Board.set_templates(edit self, take templates: Frozen<Templates>) {
   claim @broken == old @broken
   claim if old @templates == old templates { identical(self, old self) }
 
-  // Under a new draft, each article that's broken is waiting for its turn as a suspect.
-  claim if old @templates != old templates {
-    every id, _ in old @broken {
-      @suspects.has(id)
-        and if @survey.articles.has(id) {
-          @entries.any(entry => entry.job.article.id == id and entry.progress is :waiting)
-        }
-    }
-  }
+  claim if old @templates != old templates { @has_started_over() }
+
+  // A page stays a part of the draft until the draft's own page changes.
+  claim if old @parts.draft == old templates.draft.revision { identical(@parts, old @parts) }
 
   if @templates == templates { return }
+  if @parts.draft != templates.draft.revision { @parts = Parts(templates.draft.revision) }
   @suspects = Set.of(@broken.keys())
   @entries = plan(templates, @survey, @suspects.keys(), @limit, [])
   @templates = templates
 }
 
+// Under a new draft, there's no result and no work in hand, and each article that's broken is
+// waiting for its turn as a suspect.
+pub spec fn Board.has_started_over(self) -> Bool {
+  @entries.all(entry => entry.progress is :waiting) and every id, _ in @broken {
+    @suspects.has(id)
+      and if @survey.articles.has(id) { @entries.any(entry => entry.job.article.id == id) }
+  }
+}
+
+pub fn Board.see_parts(edit self, sightings: Map<Text, Sighting>) {
+  claim @templates == old @templates and @survey == old @survey
+  claim every title: Text { @parts.pages.has(title) == (old @parts).pages.has(title) }
+  claim every id: PageId { @broken.has(id) == (old @broken).has(id) }
+
+  // An edit to any part makes a new draft, which can forgive any article. Nothing else does that.
+  claim if any title, now in sightings { (old @parts).news(title, now) is :edited } {
+    (@templates is none or @has_started_over())
+      and every _, draft in @broken { draft == earlier_draft }
+  } else {
+    @broken == old @broken
+  }
+
+  // A quiet wiki costs no work, and nor does the first look at a page.
+  claim if every title, now in sightings {
+    (old @parts).news(title, now) is :nothing | :first_sighting
+  } {
+    @entries == old @entries and @suspects == old @suspects
+  }
+
+  is_edited = sightings.any((title, now) => @parts.news(title, now) is :edited)
+  is_in_doubt = sightings.any((title, now) => @parts.news(title, now) is :perhaps_edited)
+  @parts.record(sightings)
+  if is_edited { @broken = Map.of(@broken.keys(), id => (id, earlier_draft)) }
+  if (is_edited or is_in_doubt) and @templates is some(templates) {
+    @suspects = Set.of(@broken.keys())
+    @entries = plan(templates, @survey, @suspects.keys(), @limit, [])
+  }
+}
+
 pub fn Board.set_survey(edit self, take survey: Frozen<Survey>) {
   claim @survey == old survey and @is_surveyed and @templates == old @templates
-  claim @broken == old @broken and @suspects == old @suspects
+  claim @broken == old @broken and @suspects == old @suspects and identical(@parts, old @parts)
   claim if @templates is not none {
     every id in @suspects {
       if @survey.articles.has(id) { @entries.any(entry => entry.job.article.id == id) }
@@ -90,7 +147,7 @@ pub fn Board.set_survey(edit self, take survey: Frozen<Survey>) {
   // An article that's still chosen, and hasn't been edited, keeps its result or its work in hand.
   claim every entry in old @entries {
     every kept in @entries {
-      if kept.job == entry.job { kept == entry }
+      if kept.job.article == entry.job.article { kept == entry }
     }
   }
 
@@ -128,25 +185,30 @@ fn plan(
   }
 
   survey.choose(first, limit).map(article => {
-    job = Job { article, templates }
-    if earlier.first_where(entry => entry.job == job) is some(kept) {
-      kept
-    } else {
-      Entry { job, progress: :waiting }
-    }
+    earlier.first_where(entry => entry.job.article == article and entry.job.templates == templates)
+      else Entry { job: Job { article, templates }, progress: :waiting }
   })
 }
 
 pub fn Board.start_next(edit self) -> Job? {
   claim identical(self, Board { ..old self, entries: @entries })
-  claim (result is none) == (old @entries).all(entry => entry.progress is not :waiting)
-  claim if result is some(job) { (old @entries).has(Entry { job, progress: :waiting }) }
+  claim (result is none)
+    == (@parts.has_unasked() or (old @entries).all(entry => entry.progress is not :waiting))
+  claim if result is some(job) {
+    job.parts_version == @parts.version
+      and (old @entries).any(
+        entry => entry.job.article == job.article and entry.progress is :waiting
+      )
+  }
 
   // That job's entry is the only one that changes.
   claim @entries.size == old @entries.size
   claim every index, entry in old @entries {
-    @entries[index]
-      == if result == entry.job { Entry { ..entry, progress: :rendering } } else { entry }
+    if result is some(job) and job.article == entry.job.article {
+      @entries[index] == Entry { job, progress: :rendering }
+    } else {
+      @entries[index] == entry
+    }
   }
 
   // No other article starts while one that broke under the previous draft is waiting.
@@ -156,9 +218,13 @@ pub fn Board.start_next(edit self) -> Job? {
     }
   }
 
+  // A render that used a page before the first look at it would only have to be done again.
+  if @parts.has_unasked() { return none }
+
   at = @entries.find_where(
     entry => entry.progress is :waiting and @suspects.has(entry.job.article.id)
   ) else try @entries.find_where(entry => entry.progress is :waiting)
+  @entries[at].job.parts_version = @parts.version
   @entries[at].progress = :rendering
   @entries[at].job
 }
@@ -182,16 +248,31 @@ pub fn Board.finish(edit self, job: Job, take before: Attempt, take after: Attem
     identical(self, old self)
   }
 
-  // A job that's still wanted gets its result, and every other entry is left alone.
-  claim identical(self, Board { ..old self, entries: @entries, broken: @broken })
+  claim if not (old self).is_wanted(job) { identical(self, old self) }
+
+  // Exactly the pages that only the draft's side used become parts of the draft.
+  claim if (old self).is_wanted(job) {
+    every title: Text {
+      @parts.pages.has(title)
+        == ((old @parts).pages.has(title)
+          or comparison.only_in_draft(old before, old after).has(title))
+    }
+  }
+
+  // A job that's still wanted gets its result, unless it may have missed an edit to one of those
+  // pages, and then it's queued again. Every other entry is left alone.
+  claim identical(self, Board { ..old self, entries: @entries, broken: @broken, parts: @parts })
   claim @entries.size == old @entries.size
   claim every index, entry in old @entries {
-    if entry == (Entry { job, progress: :rendering }) {
+    if entry != (Entry { job, progress: :rendering }) {
+      @entries[index] == entry
+    } else if comparison.only_in_draft(old before, old after)
+        .all(title => (old @parts).was_seen_by(title, job.parts_version)) {
       @entries[index].job == job
         and @entries[index].progress is :done(recorded)
         and recorded.value == comparison.compare(job.article.revision, old before, old after)
     } else {
-      @entries[index] == entry
+      @entries[index] == Entry { job, progress: :waiting } and @broken == old @broken
     }
   }
 
@@ -234,6 +315,13 @@ pub fn Board.finish(edit self, job: Job, take before: Attempt, take after: Attem
   }
 
   at = @find_started(job) else return
+  used = comparison.only_in_draft(before, after)
+  @parts.watch(used)
+  if not used.all(title => @parts.was_seen_by(title, job.parts_version)) {
+    @entries[at].progress = :waiting
+    return
+  }
+
   (article, this_draft) = (job.article.id, job.templates.draft.revision)
   outcome = comparison.compare(job.article.revision, before, after)
   match outcome.verdict() {

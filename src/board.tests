@@ -1,4 +1,4 @@
-import ./samples { article, board_of, draft, error_page, finish, run_next, start, survey_of }
+import ./samples { article, board_of, draft, error_page, finish, run_next, see, start, survey_of }
 
 fn start_all(edit state: Board) -> List<Int> {
   var order = List<Int>()
@@ -91,4 +91,67 @@ test "a timeout is tried again, but not before the others have had a turn" {
   expect run_next(edit state, "same") == 2 and state.is_settled()
   state.retry()
   expect start_all(edit state) == [1]
+}
+
+// ## The draft's other pages
+
+// The draft is known to use the page M, and nothing has been compared yet.
+fn board_with_part(sighting: Sighting) -> Board {
+  var state = board_of(["a", "b", "c"])
+  _ = run_next(edit state, "same", ["M"])
+  see(edit state, "M", sighting)
+  state
+}
+
+test "a render only counts if it began after the first look at each part that it used" {
+  var state = board_of(["a", "b", "c"])
+  _ = run_next(edit state, "same", ["Shared"])
+  slow = start(edit state)
+  _ = run_next(edit state, error_page, ["Shared", "M"])
+  expect state.parts.pages.keys() == ["M"] and state.start_next() is none
+
+  see(edit state, "M", :at(1))
+  finish(edit state, slow, error_page, ["M"])
+  expect state.broken.is_empty()
+  for id in [2, 3] { expect run_next(edit state, "same", ["M"]) == id }
+  see(edit state, "M", each(Sighting.at(1), Sighting.unanswered))
+  see(edit state, "Shared", :at(2))
+  expect state.is_settled()
+}
+
+test "editing, creating or deleting a part makes a new draft" {
+  (was, now) = each(
+    (Sighting.at(1), Sighting.at(2)),
+    (Sighting.missing, Sighting.at(2)),
+    (Sighting.at(1), Sighting.missing),
+  )
+  var state = board_with_part(was)
+  late = start(edit state)
+  for after in ["same", error_page] { _ = run_next(edit state, after) }
+  see(edit state, "M", :unanswered)
+  see(edit state, "M", now)
+  expect run_next(edit state, "same", ["M"]) == 3 and state.broken.is_empty()
+
+  see(edit state, "M", was)
+  expect start_all(edit state) == [1, 2, 3] and not state.is_wanted(late)
+}
+
+test "results from before the wiki first answered about a part are redone, as the same draft's" {
+  var state = board_with_part(:unanswered)
+  for after in ["same", "same", error_page] { _ = run_next(edit state, after, ["M"]) }
+  expect state.is_settled()
+  see(edit state, "M", :at(1))
+  expect run_next(edit state, "same", ["M"]) == 3 and state.broken.has(3)
+  expect start_all(edit state) == [1, 2]
+}
+
+test "a page stays a part until the draft's own page changes" {
+  var state = board_with_part(:at(1))
+  late = start(edit state)
+  state.set_templates(Frozen.of(Templates { live: draft(2).draft, draft: draft(1).draft }))
+  state.set_survey(Frozen.of(survey_of([])))
+  expect state.parts.pages.keys() == ["M"]
+  state.set_templates(draft(2))
+  finish(edit state, late, "same", ["M"])
+  expect state.parts.pages.is_empty()
 }

@@ -13,8 +13,6 @@ import ./survey { PageId, Revision }
 data Saved { broken_articles: List<PageId>, drafts: Map<PageId, Revision> = Map() }
 Saved is Json { is_saved = true }
 
-const unknown_draft = 0  // A wiki's revisions are numbered from 1.
-
 pub type Folder {
   path: Path,
   wiki: Url,
@@ -38,7 +36,7 @@ fn read_broken(file: Path) -> Broken {
     fail error.other("{file.display()} is damaged, so mend or remove it: {e}")
   }
 
-  Map.of(saved.broken_articles, id => (id, saved.drafts.get(id) else unknown_draft))
+  Map.of(saved.broken_articles, id => (id, saved.drafts.get(id) else board.earlier_draft))
 }
 
 // The order matters. Whatever the report shows as broken has been saved by then, and whatever it

@@ -24,10 +24,23 @@ pub data Model {
   broken: Set<Int> = Set(),
   victims: Set<Int> = Set(),   // those that this draft has ever broken
   suspects: Set<Int> = Set(),  // those that were broken when the draft arrived
+  knows_module: Bool = false,  // whether it's been used since the draft's page was saved
 }
+
+// Every draft has a module of its own, which only some articles need.
+pub fn needs_module(id: Int) -> Bool { id > 0 }
 
 pub fn Model.save_draft(edit self) {
   @draft += 1
+  @knows_module = false
+  @start_over()
+}
+
+pub fn Model.save_module(edit self) {
+  if @knows_module { @start_over() }
+}
+
+fn Model.start_over(edit self) {
   @suspects = @broken
   @victims.clear()
   for id in @articles.keys() { @articles[id].answer = none }
@@ -54,7 +67,13 @@ pub fn Model.may_start(self, id: Int, rendering: [Int]) -> Bool {
     )
 }
 
-pub fn Model.record(edit self, id: Int, answer: Answer) {
+// `knew_module` is from when the render began.
+pub fn Model.record(edit self, id: Int, answer: Answer, knew_module: Bool) {
+  if needs_module(id) and answer is not :timeout and not knew_module {
+    @knows_module = true
+    return
+  }
+
   @articles[id].answer = answer
   match answer {
     :braces => {

@@ -1,5 +1,5 @@
 import ./model { Answer, Letter, Model, Name }
-import ./samples { article, board_of, draft, error_page, finish, run_next }
+import ./samples { article, board_of, draft, error_page, finish, run_next, see }
 import ./survey { Article, Survey }
 
 fn page_of(state: Board, is_live: Bool = true, problems: [Text] = []) -> Text {
@@ -73,6 +73,7 @@ test "nothing from the wiki becomes markup in the report" {
 // `answer` says which of the unanswered jobs it's for, and that may be an outdated one.
 type Step =
   | save_draft
+  | save_module
   | save_article(Name, List<Letter>)
   | unlist(Name)
   | start
@@ -80,12 +81,15 @@ type Step =
   | run(Answer)
   | retry
 
-// `current` has those of the `unanswered` jobs that are still up to date.
+// `current` has those of the `unanswered` jobs that are still up to date, and `informed` those that
+// began once the module was known.
 type Trial {
   state: Board,
   model: Model = Model {},
   unanswered: List<Job> = [],
   current: List<Job> = [],
+  informed: List<Job> = [],
+  module_revision: Int = 1,
 }
 
 fn Trial.poll(edit self) {
@@ -107,19 +111,28 @@ fn Trial.start(edit self) -> Job? {
   job = try @state.start_next()
   expect @model.may_start(job.article.id, @current.map(other => other.article.id))
   @current.push(job)
+  if @model.knows_module { @informed.push(job) }
   job
 }
 
 fn Trial.answer(edit self, job: Job, answer: Answer) {
   expect @state.is_wanted(job) == @current.has(job)
-  finish(edit @state, job, answer.html)
-  if @current.has(job) { @model.record(job.article.id, answer) }
+  used: List<Text> = if model.needs_module(job.article.id) { ["Shared", "M"] } else { ["Shared"] }
+  finish(edit @state, job, answer.html, used)
+  see(edit @state, "M", :at(@module_revision))
+  if @current.has(job) { @model.record(job.article.id, answer, @informed.has(job)) }
   @current.retain(other => other != job)
 }
 
 fn Trial.apply(edit self, step: Step) {
   match step {
     :save_draft => @model.save_draft()
+    :save_module => {
+      @module_revision += 1
+      @model.save_module()
+      if @model.knows_module { @current.clear() }
+      see(edit @state, "M", :at(@module_revision))
+    }
     :save_article(name, letters) =>
       @model.save_article(Int(name), letters.map(letter => letter.name).join(""))
     :unlist(name) => @model.articles.swap_remove(Int(name))
@@ -136,7 +149,7 @@ fn Trial.apply(edit self, step: Step) {
     }
   }
 
-  if step is :save_draft | :save_article(_, _) | :unlist(_) { @poll() }
+  if step is :save_draft | :save_module | :save_article(_, _) | :unlist(_) { @poll() }
 }
 
 fn section_or_nothing(page: Str, heading: Str) -> Str {
@@ -185,7 +198,7 @@ type Limit = Int where 1 <= it <= 3
 
 test "after each step, the page says what a plain model does" (
   limit: Limit,
-  first: [Answer; 3],
+  first: [Answer; 4],
   steps: List<Step>,
 ) {
   var trial = Trial { state: Board(limit) }

@@ -3,3 +3,67 @@ import ./survey { Revision }
 
 // What came of asking the wiki for a page's latest revision.
 pub type Sighting = at(Revision) | missing | unanswered
+
+// `since` is the first version of the Parts that had this sighting.
+pub data Seen { sighting: Sighting, since: Int }
+
+// `version` goes up with each new sighting, so it tells what was known when a render began.
+pub type Parts {
+  pub readonly draft: Revision,  // of the draft's own page
+  pub readonly pages: Map<Text, Seen?> = Map(),  // none until the wiki has been asked
+  pub readonly version: Int = 0,
+}
+
+pub fn Parts.new(draft: Revision) -> Parts { Parts { draft } }
+
+pub fn Parts.watch(edit self, titles: [Text]) {
+  claim @draft == old @draft and @version == old @version
+  claim every title: Text { @pages.has(title) == ((old @pages).has(title) or titles.has(title)) }
+  claim every title: Text { @seen(title) == (old self).seen(title) }
+
+  for title in titles {
+    if not @pages.has(title) { @pages[title] = none }
+  }
+}
+
+pub fn Parts.seen(self, title: Str) -> Seen? { try @pages.get(title) }
+
+pub fn Parts.has_unasked(self) -> Bool { @pages.any((_, seen) => seen is none) }
+
+// Whether the page's latest sighting came before a render that began at `version`. If it didn't, an
+// edit could have come between that render and the sighting, and no later one would show it.
+pub fn Parts.was_seen_by(self, title: Str, version: Int) -> Bool {
+  @seen(title) is some(seen) and seen.since <= version
+}
+
+// A page is `perhaps_edited` if it's been rendered before the wiki would say anything about it.
+pub type News = nothing | first_sighting | perhaps_edited | edited
+
+pub fn Parts.news(self, title: Str, now: Sighting) -> News {
+  // Editing, creating and deleting a page all count, and a failure to answer never does.
+  claim (result is :edited)
+    == (@seen(title) is some(was) and was.sighting is :at(_) | :missing and now is :at(_) | :missing and now != was.sighting)
+
+  watched = @pages.get(title) else return :nothing
+  earlier = watched else return :first_sighting
+  if now is :unanswered or now == earlier.sighting { return :nothing }
+  if earlier.sighting is :unanswered { :perhaps_edited } else { :edited }
+}
+
+pub fn Parts.record(edit self, sightings: Map<Text, Sighting>) {
+  claim @draft == old @draft and @version >= old @version
+  claim every title: Text { @pages.has(title) == (old @pages).has(title) }
+  claim every title: Text {
+    if sightings.get(title) is some(now) and (old self).news(title, now) is not :nothing {
+      @seen(title) is some(seen) and seen.sighting == now and old @version < seen.since <= @version
+    } else {
+      @seen(title) == (old self).seen(title)
+    }
+  }
+
+  for title, sighting in sightings {
+    if @news(title, sighting) is :nothing { continue }
+    @version += 1
+    @pages[title] = Seen { sighting, since: @version }
+  }
+}

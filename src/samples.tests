@@ -1,6 +1,7 @@
 // Sample values that several modules' tests share.
 import ./board { Board, Job, Page, Templates }
 import ./comparison { Attempt, Rendering }
+import ./parts { Sighting }
 import ./patterns { Pattern }
 import ./survey { Article, Survey }
 
@@ -42,22 +43,27 @@ pub fn script_error(message: Str) -> Text {
 }
 
 // Ends a job whose live side rendered as "same". If `after` is none, the draft's side timed out.
-pub fn finish(edit state: Board, job: Job, after: Str?) {
+// Otherwise it used the pages in `used`. The live side only used "Shared".
+pub fn finish(edit state: Board, job: Job, after: Str?, used: [Text] = []) {
   revision = job.article.revision
   attempt: Attempt = if after is some(html) {
-    :rendered(Rendering { revision, html })
+    :rendered(Rendering { revision, html, templates: used })
   } else {
     :timed_out
   }
 
-  state.finish(job, :rendered(Rendering { revision, html: "same" }), attempt)
+  state.finish(job, :rendered(Rendering { revision, html: "same", templates: ["Shared"] }), attempt)
 }
 
 pub fn start(edit state: Board) -> Job { state.start_next() else panic("no job is waiting") }
 
 // Starts and ends the next job, and returns its article.
-pub fn run_next(edit state: Board, after: Str?) -> Int {
+pub fn run_next(edit state: Board, after: Str?, used: [Text] = []) -> Int {
   job = start(edit state)
-  finish(edit state, job, after)
+  finish(edit state, job, after, used)
   job.article.id
+}
+
+pub fn see(edit state: Board, title: Text, sighting: Sighting) {
+  state.see_parts(Map.of_pairs([(title, sighting)]))
 }
