@@ -11,9 +11,6 @@
 - **How is a script's timeout told from its other errors, outside English?** Only the words differ,
   so it isn't. An article that has such an error on both sides stays inconclusive until it's mended.
   A timeout that a template hides, as `#iferror` can, is only seen if the wiki gives a limit report.
-- **Should an edit to a template or module that the draft uses renew the previews?** It doesn't, so
-  they stay as they were until the draft, the template or the article is edited. Polling those
-  pages too would cost more requests.
 - **Should `--once` exit with 3 if a later poll fails?** It exits by the results for the draft that it
   last read, so it can exit with 0 while the report warns that it may be out of date. Exiting with 3
   would be stricter, and would let a brief outage fail a finished pass.
@@ -29,7 +26,8 @@
 3. Articles that broke under the previous draft are tried first.
 4. A timeout never counts as unchanged, and nor does any other render that didn't finish.
 5. When the draft changes, work on the old one is canceled, and none of its results is shown as the
-   new draft's.
+   new draft's. Once a poll has seen an edit to any part of the draft, no result from before that
+   edit is shown as current.
 6. Identical differences are shown once, with every article that has them.
 7. A missing template breaks a compared article exactly when the draft's side has more links to it
    than the live side.
@@ -63,7 +61,15 @@
   message. The same goes for a page that's so large that the wiki leaves templates out.
 - Any other script error may be a timeout too, unless it begins "Lua error in". If the draft's page has
   one, the article broke if it has a new fault, and is otherwise inconclusive.
-- Both sides are rendered afresh for each comparison. Edits to other templates don't start one.
+- Both sides are rendered afresh for each comparison.
+- A page is part of the draft if an article's draft side lists it and its live side doesn't, whether
+  or not it exists. Both sides have to render. It stays a part until the draft's own page changes.
+- The parts are looked at as often as the draft, 50 to a request. Editing, creating or deleting one
+  makes a new draft, though the summary still gives the revision of the draft's own page.
+- A part is also looked at as soon as it's found, and no render starts meanwhile. One that used it
+  before that look isn't shown, and is done again. Other results are kept.
+- If that first look fails, results are shown with a warning. They're all redone once the wiki
+  answers, which forgives no broken article.
 - Inconclusive articles are tried again each minute, once no other is waiting, except with `--once`.
 - While a poll is failing, the report keeps its results and warns that they may be out of date. With
   `--once`, the run ends if the first poll of the templates or of the articles fails.

@@ -28,7 +28,10 @@ pub type Attempt = rendered(Rendering) | timed_out | failed(Text)
 pub fn only_in_draft(before: Attempt, after: Attempt) -> List<Text> {
   claim every title: Text {
     result.has(title)
-      == (before is :rendered(live) and after is :rendered(draft) and draft.templates.has(title) and not live.templates.has(title))
+      == (before is :rendered(live)
+        and after is :rendered(draft)
+        and draft.templates.has(title)
+        and not live.templates.has(title))
   }
 
   :rendered(live) = before else return []

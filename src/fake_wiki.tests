@@ -12,6 +12,8 @@ pub shared type FakeWiki {
   pub renders: List<Render> = [],
   pub render_ms: Int = 2000,
   pub refuses_listing: Bool = false,
+  pub refused: Set<Text> = Set(),           // the titles that make a query fail
+  pub asked: List<List<Text>> = [],         // the titles in each query
   pub hung: Set<Int> = Set(),               // the revisions whose renders take an hour
   pub withheld: Set<Int> = Set(),           // the revisions whose text isn't given
   pub footers: Map<Int, Text> = Map(),      // HTML that ends each rendering of a revision
@@ -36,7 +38,10 @@ pub FakeWiki is Peers {
 
     if form["action"] == "parse" { return @render(form, request.at) }
 
-    if form.has("generator") and @refuses_listing {
+    titles = form.get("titles").map(given => given.split('|').map(title => copy title)) else []
+    expect titles.size <= 50
+    @asked.push(titles)
+    if (form.has("generator") and @refuses_listing) or titles.any(title => @refused.has(title)) {
       return FakeResponse { body: `{"error":{"code":"ratelimited"}}` }
     }
 
@@ -48,7 +53,7 @@ pub FakeWiki is Peers {
     } else if form.get("revids") is some(wanted) {
       wanted.split('|').map(id => @page("Any", id.to_int() else panic("a bad revision")))
     } else {
-      form["titles"].split('|').map(title => @latest_page(title))
+      titles.map(title => @latest_page(title))
     }
 
     FakeResponse { body: `{"batchcomplete":true,"query":{"pages":[` + pages.join(",") + `]}}` }

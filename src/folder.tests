@@ -1,5 +1,5 @@
 import system { FakeDisk }
-import ./samples { board_of, draft, error_page, run_next }
+import ./samples { board_of, draft, error_page, run_next, see }
 
 with Fs, Disk, FileInfo, FileControl = FakeDisk.new()
 
@@ -19,6 +19,20 @@ test "previews are written with the report, and only they are removed when they'
   state.set_templates(draft(2))
   out.publish(state, "report")
   expect io.list_names("out/previews") == ["article-notes.html"]
+}
+
+test "an edit to a module replaces the previews, even if it's rendered before the next report" {
+  var out = open_out(), state = board_of(["a"])
+  _ = run_next(edit state, "same", ["M"])
+  for revision in [1, 2] {
+    see(edit state, "M", :at(revision))
+    _ = run_next(edit state, "module {revision}", ["M"])
+    out.publish(state, "report")
+  }
+
+  expect io.list_names("out/previews").size == 3
+  expect io.read_text("out/previews/article1-live100-draft1-parts2.after.html")
+    .ends_with("module 2")
 }
 
 test "broken articles outlast a power cut" {

@@ -3,6 +3,7 @@
 import tasks
 import ./board { Board, Job, Templates }
 import ./comparison { Attempt }
+import ./parts { Sighting }
 import ./survey { Survey }
 
 pub const changed = tasks.Notify.new()
@@ -11,6 +12,10 @@ pub shared port Live = State {
   snapshot,
   version,
   set_templates,
+  part_titles,
+  is_look_due,
+  see_parts,
+  end_look,
   set_survey,
   set_problem,
   start_next,
@@ -19,7 +24,7 @@ pub shared port Live = State {
   retry,
 }
 
-pub type Poll = templates | articles
+pub type Poll = templates | parts | articles
 
 pub type State {
   pub readonly board: Board,
@@ -49,6 +54,25 @@ fn State.set_templates(edit self, take templates: Frozen<Templates>) {
   if @board.templates == templates and not had_problem { return }
   @board.set_templates(templates)
   @announce()
+}
+
+fn State.part_titles(self) -> List<Text> { @board.parts.pages.keys() }
+
+// Whether work is waiting on a look at the draft's other pages.
+fn State.is_look_due(self) -> Bool { @board.parts.has_unasked() }
+
+fn State.see_parts(edit self, sightings: Map<Text, Sighting>) {
+  // So does an edit to one of the draft's other pages.
+  claim Board.see_parts(_, sightings) called
+  claim if @board.entries != old @board.entries { State.announce called }
+
+  has_news = sightings.any((title, now) => @board.parts.news(title, now) is not :nothing)
+  @board.see_parts(sightings)
+  if has_news { @announce() }
+}
+
+fn State.end_look(edit self, is_complete: Bool) {
+  if is_complete and @problems.swap_remove(:parts) is not none { @announce() }
 }
 
 fn State.set_survey(edit self, take survey: Frozen<Survey>) {

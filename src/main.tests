@@ -422,6 +422,74 @@ test "an edit to the draft's module makes a new draft" {
   })
 }
 
+test "an edit during the first render to use a module isn't missed" {
+  with_tool(() => {
+    use_modules()
+    Peers.save(module_draft, "name")
+    process = start_command(command("--jobs 3 --poll 1h"))
+    expect becomes_true(1s, () => Peers.renders.size == 6)
+    Peers.save(module_draft, "")
+    expect shows(process, 10s, all_unchanged) and read_file("out/broken.json") is none
+    stop(process)
+  })
+}
+
+test "an edit to a module cancels the renders in hand" {
+  with_tool(() => {
+    use_modules()
+    Peers.hung.add(4)
+    process = start_command(command("--timeout 1h"))
+    expect shows(process, 10s, "draft 9: 0 broke, 0 changed, 2 unchanged")
+    Peers.hung.clear()
+    Peers.save(module_draft, "name")
+    expect shows(process, 10s, "draft 9: 3 broke")
+    stop(process)
+  })
+}
+
+test "many pages are watched, as often as the draft, and those that both sides use aren't" {
+  with_tool(() => {
+    use_modules()
+    Peers.uses["Name unused"].extend(List.filled_by(99, at => "Template:Part {at}"))
+    process = start_command(command())
+    expect shows(process, 20s, all_unchanged)
+    Peers.asked.clear()
+    Peers.renders.clear()
+    for title in ["Template:Shared", "Module:River"] { Peers.save(title, "name") }
+    wait(20s)
+    expect Peers.asked.count(titles => titles.has("Template:Box/sandbox")) == 4
+    expect Peers.asked.count(titles => titles.size == 50) == 8 and Peers.asked.size == 16
+    expect Peers.renders.is_empty() and not report_text().contains("Template:Shared")
+    stop(process)
+  })
+}
+
+test "a page that can't be looked at gets a warning, and hides no edit to the others" {
+  with_tool(() => {
+    use_modules()
+    Peers.uses["Name unused"].extend(List.filled_by(50, at => "Template:Part {at}"))
+    process = start_command(command())
+    expect shows(process, 20s, all_unchanged)
+    (refused, edited) = each(
+      ("Template:Part 49", module_draft),
+      (module_draft, "Template:Part 49"),
+      ("Template:Box/sandbox", module_draft),
+    )
+    Peers.refused.add(refused)
+    expect becomes_true(10s, () => report_text().contains("This may be out of date"))
+    expect report_text().contains(all_unchanged)
+
+    Peers.save(edited, "mouth")
+    expect shows(process, 20s, "draft 9: 1 broke, 0 changed, 2 unchanged")
+    expect report_text().contains("out of date") and process.stderr().count("ratelimited") == 1
+    Peers.renders.clear()
+    Peers.refused.clear()
+    expect becomes_true(10s, () => not report_text().contains("out of date"))
+    expect Peers.renders.is_empty()
+    stop(process)
+  })
+}
+
 table Module | title: Str {
   common     | "Module:River/sandbox"
   for_cam    | "Module:Image"

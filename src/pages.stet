@@ -29,6 +29,7 @@ pub fn report_page(state: Board, rows: [Coverage], heading: Heading) -> Html {
     {faults_section(state.entries)}
     {differences_section(state.entries)}
     {articles_section(state)}
+    {parts_section(state)}
     {patterns_sections(state.entries, rows)}
     {section("Articles that couldn't be read", state.survey.unread.map(title => unread(title)))}
     """
@@ -120,6 +121,21 @@ fn progress(entry: Entry) -> Html {
   }
 }
 
+fn parts_section(state: Board) -> Html {
+  var rows = List<Html>()
+  for title, seen in state.parts.pages {
+    revision = match seen?.sighting {
+      some(:at(latest)) => "{latest}"
+      some(:missing) => "missing"
+      some(:unanswered) | none => "not read yet"
+    }
+
+    rows.push("<tr><td>{title}</td><td>{revision}</td></tr>\n")
+  }
+
+  table_section("Other pages of the draft", ["Page", "Revision"], rows)
+}
+
 fn patterns_sections(entries: [Entry], rows: [Coverage]) -> Html {
   var represented = List<Html>(), untested = List<Html>()
   for row in rows {
@@ -137,16 +153,20 @@ fn patterns_sections(entries: [Entry], rows: [Coverage]) -> Html {
     """
 }
 
-// The name has every revision in it, so a link never leads to some other comparison.
+// The name has every revision in it, and the version of the draft's other pages, so a link never
+// leads to another of this run's comparisons.
 pub fn preview_name(job: Job) -> Text {
   templates = job.templates
-  "article{job.article.revision}-live{templates.live.revision}-draft{templates.draft.revision}"
+  name =
+    "article{job.article.revision}-live{templates.live.revision}-draft{templates.draft.revision}"
+  if job.parts_version == 0 { name } else { "{name}-parts{job.parts_version}" }
 }
 
 // Whether a file is named as one of a preview's three pages is.
 pub fn is_preview_file(file: Str) -> Bool {
   shape = file.split_in(ascii_set("0123456789")).list().join("")
-  shape.strip_prefix("article-live-draft") is some(".html" | ".before.html" | ".after.html")
+  shape.strip_prefix("article-live-draft") is some(rest)
+    and rest.trim_prefix("-parts") is ".html" | ".before.html" | ".after.html"
 }
 
 // Shows the two renderings side by side.

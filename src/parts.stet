@@ -9,7 +9,7 @@ pub data Seen { sighting: Sighting, since: Int }
 
 // `version` goes up with each new sighting, so it tells what was known when a render began.
 pub type Parts {
-  pub readonly draft: Revision,  // of the draft's own page
+  pub readonly draft: Revision,                  // of the draft's own page
   pub readonly pages: Map<Text, Seen?> = Map(),  // none until the wiki has been asked
   pub readonly version: Int = 0,
 }
@@ -18,7 +18,10 @@ pub fn Parts.new(draft: Revision) -> Parts { Parts { draft } }
 
 pub fn Parts.watch(edit self, titles: [Text]) {
   claim @draft == old @draft and @version == old @version
-  claim every title: Text { @pages.has(title) == ((old @pages).has(title) or titles.has(title)) }
+  claim every title: Text {
+    @pages.has(title) == ((old @pages).has(title) or titles.has(title))
+  }
+
   claim every title: Text { @seen(title) == (old self).seen(title) }
 
   for title in titles {
@@ -42,7 +45,10 @@ pub type News = nothing | first_sighting | perhaps_edited | edited
 pub fn Parts.news(self, title: Str, now: Sighting) -> News {
   // Editing, creating and deleting a page all count, and a failure to answer never does.
   claim (result is :edited)
-    == (@seen(title) is some(was) and was.sighting is :at(_) | :missing and now is :at(_) | :missing and now != was.sighting)
+    == (@seen(title) is some(was)
+      and was.sighting is :at(_) | :missing
+      and now is :at(_) | :missing
+      and now != was.sighting)
 
   watched = @pages.get(title) else return :nothing
   earlier = watched else return :first_sighting

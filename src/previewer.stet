@@ -1,4 +1,4 @@
-// The tasks that run side by side: two that poll the wiki, the workers that render, one that
+// The tasks that run side by side: three that poll the wiki, the workers that render, one that
 // retries, and one that publishes the report.
 import io
 import tasks
@@ -6,6 +6,7 @@ import ./board { Board }
 import ./folder { Folder }
 import ./live { Live, State, changed }
 import ./pages
+import ./parts { Sighting }
 import ./renderer { Renderer }
 import ./report
 import ./scanner { Scanner }
@@ -37,6 +38,7 @@ pub fn run(plan: Plan, source: Wiki, service: Renderer, take out: Folder) -> Boa
       () => {
         _ = tasks.all(
           () => poll_templates(plan, source),
+          () => poll_parts(plan, source),
           () => poll_articles(plan, source),
           () => tasks.each_index(plan.jobs, _ => work(service)),
           () => while tasks.sleep(retry_interval) is :woke {
@@ -64,6 +66,37 @@ fn poll_templates(plan: Plan, source: Wiki) {
 
     if tasks.sleep(plan.poll) is not :woke { return }
   }
+}
+
+fn poll_parts(plan: Plan, source: Wiki) {
+  while not tasks.is_canceled() {
+    look_at_parts(source)
+    _ = changed.wait_until(plan.poll, () => Live.is_look_due())
+  }
+}
+
+// Each answer goes to the board as it comes, so that a request that fails can't hide an edit that
+// another has seen.
+fn look_at_parts(source: Wiki) {
+  titles = Live.part_titles()
+  var is_complete = true
+  for batch in titles.chunks(wiki.batch_size) {
+    var why = "the wiki's answer left it out"
+    sightings = source.look_at(batch) catch e {
+      if tasks.is_canceled() { return }
+      why = "{e.operator_message()}"
+      Map.of(batch, title => (copy title, Sighting.unanswered))
+    }
+
+    if is_complete and batch.first_where(title => sightings[title] is :unanswered) is some(title) {
+      Live.set_problem(:parts, "can't read {title}, which the draft uses: {why}")
+      is_complete = false
+    }
+
+    Live.see_parts(sightings)
+  }
+
+  Live.end_look(is_complete)
 }
 
 fn poll_articles(plan: Plan, source: Wiki) {
