@@ -70,6 +70,7 @@
   before that look isn't shown, and is done again. Other results are kept.
 - If that first look fails, results are shown with a warning. They're all redone once the wiki
   answers, which forgives no broken article.
+- `--once` looks at the parts again after its last render, and starts over if one was edited.
 - Inconclusive articles are tried again each minute, once no other is waiting, except with `--once`.
 - While a poll is failing, the report keeps its results and warns that they may be out of date. With
   `--once`, the run ends if the first poll of the templates or of the articles fails.

@@ -12,8 +12,8 @@ pub shared port Live = State {
   snapshot,
   version,
   set_templates,
-  part_titles,
   is_look_due,
+  begin_look,
   see_parts,
   end_look,
   set_survey,
@@ -26,11 +26,15 @@ pub shared port Live = State {
 
 pub type Poll = templates | parts | articles
 
+// How far a look at the draft's other pages has got, of those that began after the latest render.
+type Look = owed | under_way | done
+
 pub type State {
   pub readonly board: Board,
   // Why each poll failed, if its latest attempt did.
   pub readonly problems: Map<Poll, Text> = Map(),
   pub readonly changes: Int = 0,
+  look: Look = :done,
 }
 
 pub fn State.new(take board: Board) -> State { State { board } }
@@ -56,13 +60,22 @@ fn State.set_templates(edit self, take templates: Frozen<Templates>) {
   @announce()
 }
 
-fn State.part_titles(self) -> List<Text> { @board.parts.pages.keys() }
-
 // Whether work is waiting on a look at the draft's other pages.
-fn State.is_look_due(self) -> Bool { @board.parts.has_unasked() }
+fn State.is_look_due(self) -> Bool { @board.parts.has_unasked() or @needs_last_look() }
+
+// Each render reads those pages for itself, so a pass could otherwise end with two drafts' results.
+fn State.needs_last_look(self) -> Bool {
+  @look is not :done and not @board.parts.pages.is_empty() and @board.is_settled()
+}
+
+// Returns the titles to look at.
+fn State.begin_look(edit self) -> List<Text> {
+  if @look is :owed { @look = :under_way }
+  @board.parts.pages.keys()
+}
 
 fn State.see_parts(edit self, sightings: Map<Text, Sighting>) {
-  // So does an edit to one of the draft's other pages.
+  // An edit to one of those pages always reaches the board, and wakes the workers.
   claim Board.see_parts(_, sightings) called
   claim if @board.entries != old @board.entries { State.announce called }
 
@@ -72,11 +85,14 @@ fn State.see_parts(edit self, sightings: Map<Text, Sighting>) {
 }
 
 fn State.end_look(edit self, is_complete: Bool) {
-  if is_complete and @problems.swap_remove(:parts) is not none { @announce() }
+  was_awaited = @needs_last_look()
+  if @look is :under_way { @look = :done }
+  has_recovered = is_complete and @problems.swap_remove(:parts) is not none
+  if was_awaited or has_recovered { @announce() }
 }
 
 fn State.set_survey(edit self, take survey: Frozen<Survey>) {
-  // So does a new survey.
+  // A new survey always reaches the board, and wakes the workers.
   claim @board.survey == old survey and State.announce called
 
   @problems.swap_remove(:articles)
@@ -106,6 +122,7 @@ fn State.finish(edit self, job: Job, take before: Attempt, take after: Attempt) 
   }
 
   @board.finish(job, before, after)
+  @look = :owed
   @announce()
 }
 
@@ -116,7 +133,7 @@ fn State.retry(edit self) {
 
 // Whether a single pass has got as far as it can.
 pub fn State.is_over(self) -> Bool {
-  @board.is_settled()
+  (@board.is_settled() and not @needs_last_look())
     or (@board.templates is none and @problems.has(:templates))
     or (not @board.is_surveyed and @problems.has(:articles))
 }

@@ -490,6 +490,26 @@ test "a page that can't be looked at gets a warning, and hides no edit to the ot
   })
 }
 
+test "a single pass doesn't miss an edit to a module during its last render" {
+  with_tool(() => {
+    use_modules()
+    process = start_command(command("--once --jobs 1 --poll 1h"))
+    expect becomes_true(10s, () => tried_with("Name unused").size == 4)
+    Peers.save(module_draft, "name")
+    expect process.wait_for_exit(10s) == 1 and last_line(process.stdout()).contains("3 broke")
+  })
+}
+
+test "a single pass that can't look at a module warns, and exits by its results" {
+  with_tool(() => {
+    use_modules()
+    Peers.refused.add(module_draft)
+    run = once()
+    expect run.exit_code == 0 and last_line(run.stdout).starts_with(all_unchanged)
+    expect run.stderr.contains(module_draft) and report_text().contains("This may be out of date")
+  })
+}
+
 table Module | title: Str {
   common     | "Module:River/sandbox"
   for_cam    | "Module:Image"

@@ -78,7 +78,7 @@ fn poll_parts(plan: Plan, source: Wiki) {
 // Each answer goes to the board as it comes, so that a request that fails can't hide an edit that
 // another has seen.
 fn look_at_parts(source: Wiki) {
-  titles = Live.part_titles()
+  titles = Live.begin_look()
   var is_complete = true
   for batch in titles.chunks(wiki.batch_size) {
     var why = "the wiki's answer left it out"
