@@ -71,6 +71,7 @@
 - If that first look fails, results are shown with a warning. They're all redone once the wiki
   answers, which forgives no broken article.
 - `--once` looks at the parts again after its last render, and starts over if one was edited.
+- While any article is broken, the parts are saved too, so an edit between runs makes a new draft.
 - Inconclusive articles are tried again each minute, once no other is waiting, except with `--once`.
 - While a poll is failing, the report keeps its results and warns that they may be out of date. With
   `--once`, the run ends if the first poll of the templates or of the articles fails.

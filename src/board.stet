@@ -25,7 +25,7 @@ pub const earlier_draft = 0
 pub type Board {
   pub readonly limit: Int,
   pub readonly templates: Frozen<Templates>? = none,
-  pub readonly parts: Parts = Parts(earlier_draft),
+  pub readonly parts: Parts,
   pub readonly survey: Frozen<Survey> = Frozen.of(Survey([])),
   pub readonly is_surveyed: Bool = false,
   // The chosen articles.
@@ -76,8 +76,14 @@ pub spec fn is_of_these_parts(entry: Entry, known: Parts) -> Bool {
   }
 }
 
-// `broken` comes from the previous run.
-pub fn Board.new(limit: Int, take broken: Broken = Map()) -> Board { Board { limit, broken } }
+// `broken` and `known_parts` come from the previous run.
+pub fn Board.new(
+  limit: Int,
+  take broken: Broken = Map(),
+  take known_parts: Parts = Parts(earlier_draft),
+) -> Board {
+  Board { limit, broken, parts: known_parts }
+}
 
 pub fn Board.set_templates(edit self, take templates: Frozen<Templates>) {
   claim @templates == old templates

@@ -6,18 +6,45 @@ import json { Json }
 import markup
 import ./board { Board, Broken }
 import ./pages
+import ./parts { Parts, Sighting }
 import ./report
 import ./survey { PageId, Revision }
 
 // `drafts` has the draft that broke each article. A file from an earlier version doesn't say.
-data Saved { broken_articles: List<PageId>, drafts: Map<PageId, Revision> = Map() }
+pub data Saved {
+  broken_articles: List<PageId>,
+  drafts: Map<PageId, Revision> = Map(),
+  parts: SavedParts? = none,
+}
+
 Saved is Json { is_saved = true }
+
+// This lets the next run tell that the draft has changed, even if its own page hasn't.
+pub data SavedParts { draft: Revision, pages: Map<Text, Sighting> }
+
+fn Saved.new(state: Board) -> Saved {
+  sightings = state.parts.sightings()
+  is_needed = not state.broken.is_empty() and not sightings.is_empty()
+  Saved {
+    broken_articles: state.broken.keys(),
+    drafts: state.broken,
+    parts: if is_needed { SavedParts { draft: state.parts.draft, pages: sightings } } else { none },
+  }
+}
+
+pub fn Saved.broken(self) -> Broken {
+  Map.of(@broken_articles, id => (id, @drafts.get(id) else board.earlier_draft))
+}
+
+pub fn Saved.known_parts(self) -> Parts {
+  if @parts is some(known) { Parts(known.draft, known.pages) } else { Parts(board.earlier_draft) }
+}
 
 pub type Folder {
   path: Path,
   wiki: Url,
   _lock: io.Lock,
-  pub readonly broken: Broken,  // as broken.json has them
+  pub readonly saved: Saved,    // what broken.json has
   previews: Set<Text> = Set(),  // the names of those that this run has written
 }
 
@@ -27,25 +54,26 @@ pub fn open(path: Path, wiki: Url) -> Folder {
     fail error.other("another previewer is using {path.display()}")
   }
 
-  Folder { broken: read_broken("{path}/broken.json"), path, wiki, _lock: lock }
+  Folder { saved: read_saved("{path}/broken.json"), path, wiki, _lock: lock }
 }
 
-fn read_broken(file: Path) -> Broken {
-  contents = io.read(file) catch io.Error { reason: :missing, .. } { return Map() }
-  saved = json.decode_saved<Saved>(contents) catch e {
-    fail error.other("{file.display()} is damaged, so mend or remove it: {e}")
+fn read_saved(file: Path) -> Saved {
+  contents = io.read(file) catch io.Error { reason: :missing, .. } {
+    return Saved { broken_articles: [] }
   }
 
-  Map.of(saved.broken_articles, id => (id, saved.drafts.get(id) else board.earlier_draft))
+  json.decode_saved<Saved>(contents) catch e {
+    fail error.other("{file.display()} is damaged, so mend or remove it: {e}")
+  }
 }
 
 // The order matters. Whatever the report shows as broken has been saved by then, and whatever it
 // links to exists. The pages aren't synced, since every run writes them again.
 pub fn Folder.publish(edit self, state: Board, report_page: Html) {
-  if state.broken != @broken {
-    saved = Saved { broken_articles: state.broken.keys(), drafts: state.broken }
+  saved = Saved(state)
+  if state.broken != @saved.broken() or saved.parts != @saved.parts {
     io.save("{@path}/broken.json", json.encode(saved))
-    @broken = state.broken
+    @saved = saved
   }
 
   var linked = Set<Text>()

@@ -41,7 +41,7 @@ test "broken articles outlast a power cut" {
   out.publish(state, "report")
   _ = take out
   Disk.restart(each(0..9))
-  expect open_out().broken == Map.of_pairs([(2, 1)])
+  expect open_out().saved.broken() == Map.of_pairs([(2, 1)])
 }
 
 test "an article that's been mended is no longer broken after a restart" {
@@ -52,13 +52,32 @@ test "an article that's been mended is no longer broken after a restart" {
   _ = run_next(edit state, "same")
   out.publish(state, "report")
   _ = take out
-  expect open_out().broken.is_empty()
+  expect open_out().saved.broken().is_empty()
 }
 
 test "a saved file that doesn't name the drafts still has its broken articles" {
   io.make_folders("out")
   io.save("out/broken.json", `{"broken_articles":[2,9]}`)
-  expect open_out().broken.keys() == [2, 9]
+  expect open_out().saved.broken().keys() == [2, 9]
+}
+
+test "a saved file that doesn't name the draft's other pages still has its drafts" {
+  io.make_folders("out")
+  io.save("out/broken.json", `{"broken_articles":[3],"drafts":[[3,9000002]]}`)
+  expect open_out().saved.broken() == Map.of_pairs([(3, 9000002)])
+}
+
+test "a part that's found after an article broke is saved too" {
+  var out = open_out(), state = board_of(["a", "b"])
+  _ = run_next(edit state, error_page)
+  out.publish(state, "report")
+  _ = run_next(edit state, "same", ["M"])
+  sighting = each(Sighting.at(7), Sighting.missing, Sighting.unanswered)
+  see(edit state, "M", sighting)
+  out.publish(state, "report")
+  _ = take out
+  known = open_out().saved.known_parts()
+  expect known.draft == 1 and known.sightings() == Map.of_pairs([("M", sighting)])
 }
 
 test "a folder that's in use, or whose saved file is damaged, is refused" {

@@ -3,7 +3,7 @@ import html
 import sim
 import server/scenarios {
   CommandResult, HostProcess, Peers, becomes_true, peer_address, read_file, run_command,
-  set_disk_fault, set_peer, start_command, wait,
+  set_disk_fault, set_peer, start_command, wait, write_file,
 }
 import ./fake_wiki { FakeWiki }
 import ./samples { german_timeout, script_error }
@@ -197,6 +197,22 @@ test "a single pass gives up if the draft is missing or the wiki is down" {
       and missing.stderr.contains("the wiki has no page Template:Nothing")
     set_peer("wiki", :down)
     expect once().exit_code == 3 and report_text().contains("This may be out of date")
+  })
+}
+
+test "with no wiki, a pass exits with 3 whichever version saved broken.json, or 2 if it's damaged" {
+  with_tool(() => {
+    _ = peer_address("wiki")
+    set_peer("wiki", :down)
+    saved = each("", `{"broken_articles":[3],"drafts":[[3,9000002]]}`, `{"broken_articles":[2,9]}`)
+    if not saved.is_empty() { write_file("out/broken.json", saved) }
+    run = once()
+    expect run.exit_code == 3 and run.stderr.contains("read")
+    expect run.stdout == "waiting for the template and its draft\n"
+
+    write_file("out/broken.json", `{"broken_articles":[3],"drafts":[[3,`)
+    damaged = once()
+    expect damaged.exit_code == 2 and damaged.stdout == "" and damaged.stderr.contains("damaged")
   })
 }
 
@@ -507,6 +523,23 @@ test "a single pass that can't look at a module warns, and exits by its results"
     run = once()
     expect run.exit_code == 0 and last_line(run.stdout).starts_with(all_unchanged)
     expect run.stderr.contains(module_draft) and report_text().contains("This may be out of date")
+  })
+}
+
+test "a module that's edited between runs makes a new draft, and a restart alone doesn't" {
+  with_tool(() => {
+    use_modules()
+    Peers.save(module_draft, "mouth")
+    expect once().exit_code == 1
+
+    // Dee is now broken on both sides, so it's unchanged.
+    Peers.save("Module:River", "mouth")
+    expect once().exit_code == 0 and has_saved("3")
+
+    Peers.save(module_draft, "")
+    Peers.renders.clear()
+    expect once("--jobs 1").exit_code == 0 and has_saved("")
+    expect tried_with("Name unused") == [4, 1, 3]
   })
 }
 

@@ -14,7 +14,18 @@ pub type Parts {
   pub readonly version: Int = 0,
 }
 
-pub fn Parts.new(draft: Revision) -> Parts { Parts { draft } }
+// `sightings` come from the previous run.
+pub fn Parts.new(draft: Revision, sightings: Map<Text, Sighting> = Map()) -> Parts {
+  var pages = Map<Text, Seen?>()
+  for title, sighting in sightings { pages[title] = Seen { sighting, since: 0 } }
+  Parts { draft, pages }
+}
+
+pub fn Parts.sightings(self) -> Map<Text, Sighting> {
+  Map.of_pairs(
+    @pages.filter_map((title, seen) => seen.map(latest => (copy title, latest.sighting)))
+  )
+}
 
 pub fn Parts.watch(edit self, titles: [Text]) {
   claim @draft == old @draft and @version == old @version

@@ -32,7 +32,9 @@ const heartbeat = 50s
 // Runs until it's canceled, or until a single pass is over. Fails if the report can't be written.
 pub fn run(plan: Plan, source: Wiki, service: Renderer, take out: Folder) -> Board {
   var publisher = Publisher { plan, out }
-  with Live = State(Board(plan.article_limit, publisher.out.broken)) {
+  with Live = State(
+    Board(plan.article_limit, publisher.out.saved.broken(), publisher.out.saved.known_parts())
+  ) {
     tasks.cancel_when(
       () => publisher.follow(),
       () => {
