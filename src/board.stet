@@ -43,6 +43,7 @@ pub type Board {
   claim every entry in @entries { is_of_its_revision(entry) }
   // Nor is a comparison that began before the latest sighting of a part of the draft that it used.
   claim every entry in @entries { is_of_these_parts(entry, @parts) }
+  claim every entry in @entries { entry.job.parts_version <= @parts.version }
   claim if @templates is some(templates) { @parts.draft == templates.draft.revision }
   // No article is chosen twice, and no step can drop one that has to go first.
   claim @entries.all_distinct(entry => entry.job.article.id)
@@ -68,7 +69,7 @@ pub spec fn is_of_its_revision(entry: Entry) -> Bool {
 
 pub spec fn is_of_these_parts(entry: Entry, known: Parts) -> Bool {
   if entry.progress is :done(outcome) and outcome.value is :compared(pair) {
-    entry.job.parts_version <= known.version and every title in pair.after.templates {
+    every title in pair.after.templates {
       pair.before.templates.has(title) or known.was_seen_by(title, entry.job.parts_version)
     }
   } else {
@@ -115,6 +116,13 @@ pub fn Board.see_parts(edit self, sightings: Map<Text, Sighting>) {
   claim @templates == old @templates and @survey == old @survey
   claim every title: Text { @parts.pages.has(title) == (old @parts).pages.has(title) }
   claim every id: PageId { @broken.has(id) == (old @broken).has(id) }
+
+  // Each answer is kept, for the next one to be compared with.
+  claim every title, now in sightings {
+    if @parts.pages.has(title) {
+      @parts.seen(title) is some(seen) and (seen.sighting == now or now is :unanswered)
+    }
+  }
 
   // An edit to any part makes a new draft, which can forgive any article. Nothing else does that.
   claim if any title, now in sightings { (old @parts).news(title, now) is :edited } {
@@ -183,7 +191,7 @@ fn plan(
   claim every entry in result {
     entry.job.templates == templates
       and survey.articles.get(entry.job.article.id) == entry.job.article
-      and (entry.progress is :waiting or earlier.has(entry))
+      and ((entry.progress is :waiting and entry.job.parts_version == 0) or earlier.has(entry))
   }
 
   claim every id in first {

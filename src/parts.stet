@@ -13,6 +13,7 @@ pub type Parts {
   pub readonly pages: Map<Text, Seen?> = Map(),  // none until the wiki has been asked
   pub readonly version: Int = 0,
 }
+  claim @version >= 0
 
 // `sightings` come from the previous run.
 pub fn Parts.new(draft: Revision, sightings: Map<Text, Sighting> = Map()) -> Parts {
