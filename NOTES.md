@@ -67,7 +67,7 @@
 - The parts are looked at as often as the draft, 50 to a request. Editing, creating or deleting one
   makes a new draft, though the summary still gives the revision of the draft's own page.
 - A part is also looked at as soon as it's found, and no render starts meanwhile. One that used it
-  before that look isn't shown, and is done again. Other results are kept.
+  before that look, on either side, is done again. Other results are kept.
 - If that first look fails, results are shown with a warning. They're all redone once the wiki
   answers, which forgives no broken article.
 - `--once` looks at the parts again after its last render, and starts over if one was edited.

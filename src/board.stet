@@ -69,8 +69,13 @@ pub spec fn is_of_its_revision(entry: Entry) -> Bool {
 
 pub spec fn is_of_these_parts(entry: Entry, known: Parts) -> Bool {
   if entry.progress is :done(outcome) and outcome.value is :compared(pair) {
-    every title in pair.after.templates {
-      pair.before.templates.has(title) or known.was_seen_by(title, entry.job.parts_version)
+    every title: Text {
+      if known.seen(title) is some(seen) {
+        seen.since <= entry.job.parts_version
+          or not (pair.before.templates.has(title) or pair.after.templates.has(title))
+      } else {
+        pair.before.templates.has(title) or not pair.after.templates.has(title)
+      }
     }
   } else {
     true
@@ -132,21 +137,40 @@ pub fn Board.see_parts(edit self, sightings: Map<Text, Sighting>) {
     @broken == old @broken
   }
 
-  // A quiet wiki costs no work, and nor does the first look at a page.
+  // A quiet wiki costs no work, and the first look at a page only costs the comparisons that used
+  // it.
   claim if every title, now in sightings {
     (old @parts).news(title, now) is :nothing | :first_sighting
   } {
-    @entries == old @entries and @suspects == old @suspects
+    @suspects == old @suspects
+      and @entries.size == old @entries.size
+      and every index, entry in old @entries {
+        @entries[index]
+          == if is_outdated(entry, @parts) { Entry { ..entry, progress: :waiting } } else { entry }
+      }
   }
 
   is_edited = sightings.any((title, now) => @parts.news(title, now) is :edited)
   is_in_doubt = sightings.any((title, now) => @parts.news(title, now) is :perhaps_edited)
+  version = @parts.version
   @parts.record(sightings)
   if is_edited { @broken = Map.of(@broken.keys(), id => (id, earlier_draft)) }
   if (is_edited or is_in_doubt) and @templates is some(templates) {
     @suspects = Set.of(@broken.keys())
     @entries = plan(templates, @survey, @suspects.keys(), @limit, [])
+  } else if @parts.version > version {
+    for edit entry in @entries {
+      if is_outdated(entry, @parts) { entry.progress = :waiting }
+    }
   }
+}
+
+// One article can use a page on both sides, before another shows that it's part of the draft.
+fn is_outdated(entry: Entry, known: Parts) -> Bool {
+  entry.progress is :done(outcome)
+    and outcome.value is :compared(pair)
+    and (known.has_seen_since(entry.job.parts_version, pair.before.templates)
+      or known.has_seen_since(entry.job.parts_version, pair.after.templates))
 }
 
 pub fn Board.set_survey(edit self, take survey: Frozen<Survey>) {
@@ -280,8 +304,7 @@ pub fn Board.finish(edit self, job: Job, take before: Attempt, take after: Attem
   claim every index, entry in old @entries {
     if entry != (Entry { job, progress: :rendering }) {
       @entries[index] == entry
-    } else if comparison.only_in_draft(old before, old after)
-        .all(title => (old @parts).was_seen_by(title, job.parts_version)) {
+    } else if not may_have_missed_an_edit(job, old before, old after, old @parts) {
       @entries[index].job == job
         and @entries[index].progress is :done(recorded)
         and recorded.value == comparison.compare(job.article.revision, old before, old after)
@@ -329,9 +352,8 @@ pub fn Board.finish(edit self, job: Job, take before: Attempt, take after: Attem
   }
 
   at = @find_started(job) else return
-  used = comparison.only_in_draft(before, after)
-  @parts.watch(used)
-  if not used.all(title => @parts.was_seen_by(title, job.parts_version)) {
+  if may_have_missed_an_edit(job, before, after, @parts) {
+    @parts.watch(comparison.only_in_draft(before, after))
     @entries[at].progress = :waiting
     return
   }
@@ -345,6 +367,12 @@ pub fn Board.finish(edit self, job: Job, take before: Attempt, take after: Attem
   }
 
   @entries[at].progress = :done(Frozen.of(outcome))
+}
+
+fn may_have_missed_an_edit(job: Job, before: Attempt, after: Attempt, known: Parts) -> Bool {
+  comparison.only_in_draft(before, after).any(title => known.seen(title) is none)
+    or (before is :rendered(live) and known.has_seen_since(job.parts_version, live.templates))
+    or (after is :rendered(draft) and known.has_seen_since(job.parts_version, draft.templates))
 }
 
 spec fn is_inconclusive(entry: Entry) -> Bool {

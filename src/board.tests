@@ -119,6 +119,16 @@ test "a render only counts if it began after the first look at each part that it
   expect state.is_settled()
 }
 
+test "a page that becomes a part has the articles redone that had used it on both sides" {
+  var state = board_of(["a", "b", "c"])
+  finish(edit state, start(edit state), "same", ["M"], live_used: ["M"])
+  slow = start(edit state)
+  _ = run_next(edit state, "same", ["M"])
+  see(edit state, "M", :at(1))
+  finish(edit state, slow, "same", ["M"], live_used: ["M"])
+  expect start_all(edit state) == [1, 2, 3]
+}
+
 test "editing, creating or deleting a part makes a new draft" {
   (was, now) = each(
     (Sighting.at(1), Sighting.at(2)),

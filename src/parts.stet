@@ -45,10 +45,10 @@ pub fn Parts.seen(self, title: Str) -> Seen? { try @pages.get(title) }
 
 pub fn Parts.has_unasked(self) -> Bool { @pages.any((_, seen) => seen is none) }
 
-// Whether the page's latest sighting came before a render that began at `version`. If it didn't, an
-// edit could have come between that render and the sighting, and no later one would show it.
-pub fn Parts.was_seen_by(self, title: Str, version: Int) -> Bool {
-  @seen(title) is some(seen) and seen.since <= version
+// Whether any of these pages got its sighting after a render began at `version`. If so, an edit
+// could have come between that render and the sighting, and no later one would show it.
+pub fn Parts.has_seen_since(self, version: Int, titles: [Text]) -> Bool {
+  titles.any(title => @seen(title) is some(seen) and seen.since > version)
 }
 
 // A page is `perhaps_edited` if it's been rendered before the wiki would say anything about it.

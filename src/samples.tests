@@ -43,8 +43,14 @@ pub fn script_error(message: Str) -> Text {
 }
 
 // Ends a job whose live side rendered as "same". If `after` is none, the draft's side timed out.
-// Otherwise it used the pages in `used`. The live side only used "Shared".
-pub fn finish(edit state: Board, job: Job, after: Str?, used: [Text] = []) {
+// Otherwise it used the pages in `used`.
+pub fn finish(
+  edit state: Board,
+  job: Job,
+  after: Str?,
+  used: [Text] = [],
+  live_used: [Text] = ["Shared"],
+) {
   revision = job.article.revision
   attempt: Attempt = if after is some(html) {
     :rendered(Rendering { revision, html, templates: used })
@@ -52,7 +58,7 @@ pub fn finish(edit state: Board, job: Job, after: Str?, used: [Text] = []) {
     :timed_out
   }
 
-  state.finish(job, :rendered(Rendering { revision, html: "same", templates: ["Shared"] }), attempt)
+  state.finish(job, :rendered(Rendering { revision, html: "same", templates: live_used }), attempt)
 }
 
 pub fn start(edit state: Board) -> Job { state.start_next() else panic("no job is waiting") }
