@@ -34,6 +34,7 @@ class Wiki(ThreadingHTTPServer):
         self.read_draft, self.articles = read_draft, articles
         self.parameters, self.prose = parameters, prose
         self.template_revisions = [LIVE]
+        self.modules = {}  # the revisions of the draft's own modules, with None for a missing one
         self.render_seconds = 1.0
         self.renders_begun, self.renders_dropped = [], []
 
@@ -64,8 +65,12 @@ class Wiki(ThreadingHTTPServer):
                 self.template_revisions.append(draft)
             pages = [page(form["titles"], 10, self.articles + len(self.template_revisions), draft)]
         else:
-            pages = [{"title": form["titles"], "missing": True}]
+            pages = [self.module(title) for title in form["titles"].split("|")]
         return {"batchcomplete": True, "query": {"pages": pages}}
+
+    def module(self, title):
+        revision = self.modules.get(title)
+        return page(title, 828, revision, "") if revision else {"title": title, "missing": True}
 
     def parse(self, form):
         article = int(form["oldid"])
@@ -76,7 +81,11 @@ class Wiki(ThreadingHTTPServer):
             form["templatesandboxtext"],
         )
         prose = re.sub(r"\{\{.*?\}\}", "", self.prose)
-        return {"parse": {"revid": article, "text": f"{box}<p>{html.escape(prose)}</p>"}}
+        modules = {} if form["templatesandboxtext"] == LIVE else self.modules
+        used = [{"title": title, "exists": bool(revision)} for title, revision in modules.items()]
+        links = "".join(f"<a>{each['title']}</a>" for each in used if not each["exists"])
+        text = f"{box}{links}<p>{html.escape(prose)}</p>"
+        return {"parse": {"revid": article, "text": text, "templates": used}}
 
 
 def page(title, namespace, revision, text):

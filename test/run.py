@@ -51,6 +51,26 @@ def a_new_draft_hangs_up_on_the_old_renders():
     assert len(links) == 32 and all(Path("live", link).exists() for link in links)
 
 
+def one_deletion_among_thousands_of_modules_is_followed():
+    wiki = demo_wiki.Wiki(PORT + 2, lambda: demo_wiki.LIVE + "!")
+    wiki.modules = {f"Module:Part {n}": 10_000 + n for n in range(2000)}
+    wiki.render_seconds = 0
+    demo_wiki.start(wiki)
+    watch = command(PORT + 2, "parts", "--poll", "200ms")
+    process = subprocess.Popen(watch, stdout=subprocess.DEVNULL)
+    report = Path("parts/report.html")
+    try:
+        wait_for("the report", lambda: report.exists() and "25 changed" in report.read_text())
+        wiki.modules["Module:Part 1999"] = None
+        wait_for("the deletion", lambda: "25 broke" in report.read_text())
+    finally:
+        process.kill()
+
+    assert report.read_text().count("<td>Module:Part ") == 2000
+    # Two drafts of 25 articles, and each worker's first again, with two sides each.
+    assert len(wiki.renders_begun) == (2 * 25 + 2) * 2
+
+
 def every_pattern_of_a_much_used_template_is_listed():
     parameters = [f"parameter_{n}" for n in range(20)]
     prose = "It joins the [[Sea|sea]].<ref>{{cite web|url=x|title=y}}</ref>\n" * 100
@@ -67,4 +87,5 @@ def every_pattern_of_a_much_used_template_is_listed():
 
 
 a_new_draft_hangs_up_on_the_old_renders()
+one_deletion_among_thousands_of_modules_is_followed()
 every_pattern_of_a_much_used_template_is_listed()
