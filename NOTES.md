@@ -1,27 +1,13 @@
 # Notes
 
 ## Open questions about the spec
-- **Which encyclopedia, and which rendering service?** The spec names neither. Both are taken to
-  speak MediaWiki's Action API, with the TemplateSandbox extension, and the draft is a page on the
-  wiki. The program has only met fakes of that API, written from memory, and never a real wiki.
-- **What is "broke"?** It's taken to mean that the draft's rendering has a fault that the live
-  template's doesn't. A render that times out or is refused is no result, so it doesn't count.
-- **Is a blank parameter supplied?** A template can tell `|image=` from both a filled and an absent
-  `image`, so each of the three makes a different pattern.
-- **How is a script's timeout told from its other errors, outside English?** Only the words differ,
-  so it isn't. An article that has such an error on both sides stays inconclusive until it's mended.
-  A timeout that a template hides, as `#iferror` can, is only seen if the wiki gives a limit report.
-- **Should `--once` exit with 3 if a later poll fails?** It exits by the results for the draft that it
-  last read, so it can exit with 0 while the report warns that it may be out of date. Exiting with 3
-  would be stricter, and would let a brief outage fail a finished pass.
-- **How alike are "identical differences"?** They have the same text. Where a draft edits two rows that
-  are neighbors in only some articles, those can be cut differently and land in separate groups.
-- **How small is "a small set"?** 25 articles, unless the operator says otherwise.
+- **Should `--once` exit with 3 if it could never look at the draft's other pages?** That's taken as a
+  late poll that failed, so it warns and exits by its results.
 
 ## Rules that must always hold
 1. Every way that articles use the template is either represented by an article that really was
-   compared, or is listed as untested. A pattern is represented only if a compared article's own text
-   has a call with it.
+   compared, or is listed as untested. A pattern is represented only if a compared article's own
+   text has a call with it.
 2. Both sides of a comparison use the same article revision.
 3. Articles that broke under the previous draft are tried first.
 4. A timeout never counts as unchanged, and nor does any other render that didn't finish.
@@ -33,6 +19,10 @@
    than the live side.
 
 ## Other rules that a user would notice
+- The wiki and the rendering service speak MediaWiki's Action API, with the TemplateSandbox
+  extension, and the draft is a page on the wiki.
+- Up to 25 articles are chosen, unless `--articles` says otherwise.
+- A filled, a blank and an absent parameter each make a different pattern.
 - A title on the command line that has a colon is taken as it is, so a template whose name has one
   needs its `Template:` prefix.
 - Only pages in the main namespace are articles. A call by a redirect's name counts, and so does one
@@ -48,6 +38,7 @@
   lowest page id. An inconclusive article isn't replaced by another with its patterns.
 - A fault is an error message, a stray `{{` or `}}` outside code, or a link to a missing template.
   An article broke if the draft gives it some fault more often than the live template does.
+  A render that times out or is refused is no result, so it breaks nothing.
 - A link to a missing template is one whose whole text is a title that either render lists as
   missing. Each counts once on its side, and that name anywhere else doesn't count.
 - A broken article goes first under every later draft and run, until it passes under another draft
@@ -74,6 +65,7 @@
 - While any article is broken, the parts are saved too, so an edit between runs makes a new draft.
 - Inconclusive articles are tried again each minute, once no other is waiting, except with `--once`.
 - While a poll is failing, the report keeps its results and warns that they may be out of date. With
-  `--once`, the run ends if the first poll of the templates or of the articles fails.
+  `--once`, the run ends if the first poll of the templates or of the articles fails. If a later
+  poll fails, it exits by the results for the draft that it last read, so possibly with 0.
 - One run at a time may use an output folder. Each starts a new report, and removes older previews.
   A damaged broken.json stops it from starting.
