@@ -1,8 +1,8 @@
 # Notes
 
 ## Open questions about the spec
-- **Should `--once` exit with 3 if it could never look at the draft's other pages?** That's taken as a
-  late poll that failed, so it warns and exits by its results.
+- **Should `--once` exit with 3 if it could never look at the draft's other pages?** That's taken as
+  a late poll that failed, so it warns and exits by its results.
 
 ## Rules that must always hold
 1. Every way that articles use the template is either represented by an article that really was

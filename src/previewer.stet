@@ -31,10 +31,9 @@ const heartbeat = 50s
 
 // Runs until it's canceled, or until a single pass is over. Fails if the report can't be written.
 pub fn run(plan: Plan, source: Wiki, service: Renderer, take out: Folder) -> Board {
+  resumed = Board(plan.article_limit, out.saved.broken(), out.saved.known_parts())
   var publisher = Publisher { plan, out }
-  with Live = State(
-    Board(plan.article_limit, publisher.out.saved.broken(), publisher.out.saved.known_parts())
-  ) {
+  with Live = State(resumed) {
     tasks.cancel_when(
       () => publisher.follow(),
       () => {
