@@ -543,6 +543,20 @@ test "a module that's edited between runs makes a new draft, and a restart alone
   })
 }
 
+test "a module that only exists between two polls leaves no result behind" {
+  with_tool(() => {
+    use_modules()
+    Peers.latest.swap_remove(module_draft)
+    process = start_command(command("--jobs 1 --poll 1h"))
+    expect becomes_true(10s, () => tried_with("Name unused").size == 3)
+    Peers.save(module_draft, "mouth")
+    expect becomes_true(10s, () => tried_with("Name unused").has(4))
+    Peers.latest.swap_remove(module_draft)
+    expect shows(process, 10s, all_unchanged)
+    stop(process)
+  })
+}
+
 table Module | title: Str {
   common     | "Module:River/sandbox"
   for_cam    | "Module:Image"
