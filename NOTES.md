@@ -61,6 +61,8 @@
   before that look, on either side, is done again. Other results are kept.
 - If that first look fails, results are shown with a warning. They're all redone once the wiki
   answers, which forgives no broken article.
+- If a render and the latest look disagree on whether a part exists, the wiki is asked again and the
+  article is redone. If they disagree a second time for that article, the render is believed.
 - `--once` looks at the parts again after its last render, and starts over if one was edited.
 - While any article is broken, the parts are saved too, so an edit between runs makes a new draft.
 - Inconclusive articles are tried again each minute, once no other is waiting, except with `--once`.

@@ -11,6 +11,8 @@ pub data Job {
   article: Article,
   templates: Frozen<Templates>,
   parts_version: Int = 0,  // as it was when the job last started
+  // whether an earlier try disagreed with the wiki on which parts exist
+  has_disputed: Bool = false,
 }
 
 pub type Progress = waiting | rendering | done(Frozen<Outcome>)
@@ -231,7 +233,7 @@ fn plan(
 pub fn Board.start_next(edit self) -> Job? {
   claim identical(self, Board { ..old self, entries: @entries })
   claim (result is none)
-    == (@parts.has_unasked() or (old @entries).all(entry => entry.progress is not :waiting))
+    == (@parts.needs_look() or (old @entries).all(entry => entry.progress is not :waiting))
   claim if result is some(job) {
     job.parts_version == @parts.version
       and (old @entries).any(
@@ -256,8 +258,9 @@ pub fn Board.start_next(edit self) -> Job? {
     }
   }
 
-  // A render that used a page before the first look at it would only have to be done again.
-  if @parts.has_unasked() { return none }
+  // A render that used a page before the look that it's waiting for would only have to be done
+  // again.
+  if @parts.needs_look() { return none }
 
   at = @entries.find_where(
     entry => entry.progress is :waiting and @suspects.has(entry.job.article.id)
@@ -309,7 +312,9 @@ pub fn Board.finish(edit self, job: Job, take before: Attempt, take after: Attem
         and @entries[index].progress is :done(recorded)
         and recorded.value == comparison.compare(job.article.revision, old before, old after)
     } else {
-      @entries[index] == Entry { job, progress: :waiting } and @broken == old @broken
+      @entries[index].job.article == job.article
+        and @entries[index].progress is :waiting
+        and @broken == old @broken
     }
   }
 
@@ -354,6 +359,9 @@ pub fn Board.finish(edit self, job: Job, take before: Attempt, take after: Attem
   at = @find_started(job) else return
   if may_have_missed_an_edit(job, before, after, @parts) {
     @parts.watch(comparison.only_in_draft(before, after))
+    disputed = @parts.disputed_by(after)
+    @parts.doubt(disputed)
+    if not disputed.is_empty() { @entries[at].job.has_disputed = true }
     @entries[at].progress = :waiting
     return
   }
@@ -369,10 +377,13 @@ pub fn Board.finish(edit self, job: Job, take before: Attempt, take after: Attem
   @entries[at].progress = :done(Frozen.of(outcome))
 }
 
+// Only a render can show that a page came and went between two polls. But the service may always
+// disagree with the wiki about a page, so a job's second dispute doesn't count.
 fn may_have_missed_an_edit(job: Job, before: Attempt, after: Attempt, known: Parts) -> Bool {
   comparison.only_in_draft(before, after).any(title => known.seen(title) is none)
     or (before is :rendered(live) and known.has_seen_since(job.parts_version, live.templates))
     or (after is :rendered(draft) and known.has_seen_since(job.parts_version, draft.templates))
+    or (not job.has_disputed and not known.disputed_by(after).is_empty())
 }
 
 spec fn is_inconclusive(entry: Entry) -> Bool {

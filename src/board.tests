@@ -140,7 +140,8 @@ test "editing, creating or deleting a part makes a new draft" {
   for after in ["same", error_page] { _ = run_next(edit state, after) }
   see(edit state, "M", :unanswered)
   see(edit state, "M", now)
-  expect run_next(edit state, "same", ["M"]) == 3 and state.broken.is_empty()
+  used: List<Text> = if now is :missing { [] } else { ["M"] }
+  expect run_next(edit state, "same", used) == 3 and state.broken.is_empty()
 
   see(edit state, "M", was)
   expect start_all(edit state) == [1, 2, 3] and not state.is_wanted(late)
@@ -153,6 +154,17 @@ test "results from before the wiki first answered about a part are redone, as th
   see(edit state, "M", :at(1))
   expect run_next(edit state, "same", ["M"]) == 3 and state.broken.has(3)
   expect start_all(edit state) == [1, 2]
+}
+
+test "a render that finds a missing part is redone after another look, but only once" {
+  var state = board_with_part(:missing)
+  for id in [1, 2, 3] {
+    expect run_next(edit state, "same", ["M"]) == id and state.start_next() is none
+    see(edit state, "M", each(Sighting.missing, Sighting.unanswered))
+    expect run_next(edit state, "same", ["M"]) == id
+  }
+
+  expect state.is_settled()
 }
 
 test "a page stays a part until the draft's own page changes" {

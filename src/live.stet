@@ -61,7 +61,7 @@ fn State.set_templates(edit self, take templates: Frozen<Templates>) {
 }
 
 // Whether work is waiting on a look at the draft's other pages.
-fn State.is_look_due(self) -> Bool { @board.parts.has_unasked() or @needs_last_look() }
+fn State.is_look_due(self) -> Bool { @board.parts.needs_look() or @needs_last_look() }
 
 // Each render reads those pages for itself, so a pass could otherwise end with two drafts' results.
 fn State.needs_last_look(self) -> Bool {
@@ -80,8 +80,9 @@ fn State.see_parts(edit self, sightings: Map<Text, Sighting>) {
   claim if @board.entries != old @board.entries { State.announce called }
 
   has_news = sightings.any((title, now) => @board.parts.news(title, now) is not :nothing)
+  was_awaited = @board.parts.needs_look()
   @board.see_parts(sightings)
-  if has_news { @announce() }
+  if has_news or was_awaited { @announce() }
 }
 
 fn State.end_look(edit self, is_complete: Bool) {

@@ -1,4 +1,5 @@
 // The draft's other pages: the templates and modules that some article only uses under the draft.
+import ./comparison { Attempt }
 import ./survey { Revision }
 
 // What came of asking the wiki for a page's latest revision.
@@ -12,6 +13,7 @@ pub type Parts {
   pub readonly draft: Revision,                  // of the draft's own page
   pub readonly pages: Map<Text, Seen?> = Map(),  // none until the wiki has been asked
   pub readonly version: Int = 0,
+  doubted: Set<Text> = Set(),  // those to ask about again
 }
   claim @version >= 0
 
@@ -43,7 +45,22 @@ pub fn Parts.watch(edit self, titles: [Text]) {
 
 pub fn Parts.seen(self, title: Str) -> Seen? { try @pages.get(title) }
 
-pub fn Parts.has_unasked(self) -> Bool { @pages.any((_, seen) => seen is none) }
+pub fn Parts.doubt(edit self, titles: [Text]) { @doubted.extend(titles) }
+
+pub fn Parts.needs_look(self) -> Bool {
+  not @doubted.is_empty() or @pages.any((_, seen) => seen is none)
+}
+
+// The pages that a render found and the latest look didn't, or the other way around.
+pub fn Parts.disputed_by(self, attempt: Attempt) -> List<Text> {
+  :rendered(rendering) = attempt else return []
+  missing = Set.of(rendering.missing_templates)
+  rendering.templates.filter(title => match @seen(title)?.sighting {
+    some(:at(_)) => missing.has(title)
+    some(:missing) => not missing.has(title)
+    some(:unanswered) | none => false
+  })
+}
 
 // Whether any of these pages got its sighting after a render began at `version`. If so, an edit
 // could have come between that render and the sighting, and no later one would show it.
@@ -80,6 +97,7 @@ pub fn Parts.record(edit self, sightings: Map<Text, Sighting>) {
   }
 
   for title, sighting in sightings {
+    @doubted.swap_remove(title)
     if @news(title, sighting) is :nothing { continue }
     @version += 1
     @pages[title] = Seen { sighting, since: @version }
