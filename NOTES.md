@@ -1,8 +1,7 @@
 # Notes
 
 ## Open questions about the spec
-- **Should `--once` exit with 3 if it could never look at the draft's other pages?** That's taken as
-  a late poll that failed, so it warns and exits by its results.
+None.
 
 ## Rules that must always hold
 1. Every way that articles use the template is either represented by an article that really was
@@ -17,6 +16,9 @@
 6. Identical differences are shown once, with every article that has them.
 7. A missing template breaks a compared article exactly when the draft's side has more links to it
    than the live side.
+8. Every parameter that an article fills is shown either with a compared article whose own text
+   fills it, or with the reason that there's none.
+9. `--once` never exits with 0 while a touched parameter is open.
 
 ## Other rules that a user would notice
 - The wiki and the rendering service speak MediaWiki's Action API, with the TemplateSandbox
@@ -34,8 +36,36 @@
   in choosing articles, but is always listed as untested, because "its calls can't be read".
 - An article whose text the wiki withholds is listed as unread, and is asked for again at each scan.
   It's only rendered if it broke, and then it goes first like any other.
-- Each pick is the article whose uncovered patterns are used by the most articles. A tie goes to the
-  lowest page id. An inconclusive article isn't replaced by another with its patterns.
+- An article *fills* a parameter if some call in its own text gives it a value that isn't blank, and
+  *leaves it out* if some such call doesn't. It may do both. Indirect and unread articles do neither.
+- The live text and the draft's are taken without their comments, and each line is trimmed. An
+  unclosed comment runs to the end. A line *reads* a parameter wherever `{{{` is followed by a name
+  and then `|` or `}}}`. The name is trimmed, isn't empty, and has no brace or bar.
+- A parameter is *touched* if it's read by a line that occurs more often in one text than in the
+  other, or if `--focus` names it. Those names are trimmed, and an empty one or one with `=` is a
+  usage error. Trimming only removes ASCII whitespace, as the wiki's does.
+- A parameter is *dropped* if some article fills it, and the live text reads it but the draft's
+  doesn't. It's *tested* if a compared article fills it. A touched one is *open* while some article
+  fills it and no compared one does, or some article leaves it out and no compared one does.
+- After the broken articles, each pick is the one that adds most to those already chosen, until none
+  adds anything. Each measure settles ties in the one before:
+  1. Touched parameters newly filled, each weighted by how many articles fill it.
+  2. The number of touched parameters newly left out.
+  3. Other parameters newly filled, weighted likewise. Only those that either text reads count,
+     unless neither reads any.
+  4. New patterns, each weighted by how many articles have it, and then the lowest page id.
+- The choice is made again when either text or the articles change. An inconclusive article isn't
+  replaced by another with its patterns or parameters.
+- "No longer read" lists the dropped parameters, with how many articles fill each. It waits for no
+  render, and changes no verdict or exit code.
+- "Parameters" has a row for each filled or touched parameter: touched ones first, then the most
+  filled, then by name. It appears once the articles have been read. A value with an empty name, as
+  in `|=x`, has the row "(no name)".
+- A row names the earliest chosen of the compared articles that fill it, or else the first reason
+  that applies: "no such article", "not rendered yet", "its comparison was inconclusive", "over the
+  limit on articles". A touched row does the same for leaving it out.
+- The summary counts the tested parameters out of those that some article fills, and then any open
+  and any dropped ones. Those come after the patterns, and before any unread articles.
 - A fault is an error message, a stray `{{` or `}}` outside code, or a link to a missing template.
   An article broke if the draft gives it some fault more often than the live template does.
   A render that times out or is refused is no result, so it breaks nothing.
@@ -63,7 +93,8 @@
   answers, which forgives no broken article.
 - If a render and the latest look disagree on whether a part exists, the wiki is asked again and the
   article is redone. If they disagree a second time for that article, the render is believed.
-- `--once` looks at the parts again after its last render, and starts over if one was edited.
+- `--once` looks at the parts again after its last render, and starts over if one was edited. If it
+  could never look at them, it warns and exits by its results.
 - While any article is broken, the parts are saved too, so an edit between runs makes a new draft.
 - Inconclusive articles are tried again each minute, once no other is waiting, except with `--once`.
 - While a poll is failing, the report keeps its results and warns that they may be out of date. With
