@@ -26,3 +26,61 @@ pub fn Pattern.label(self) -> Text {
     :indirect => "(through another template)"
   }
 }
+
+// The parameters that are given a value that isn't blank.
+pub fn Pattern.filled(self) -> List<Text> {
+  :direct(parameters) = self else return []
+  names = parameters.strip_prefix("|") else return []
+  names.split('|').filter(name => not name.ends_with("=")).map(name => copy name)
+}
+
+// What a call that's been read does with a parameter.
+pub type Way = fill | leave_out
+
+pub spec fn Pattern.does(self, way: Way, name: Text) -> Bool {
+  self is :direct(_) and @filled().has(name) == (way is :fill)
+}
+
+// What some calls do between them. `always_filled` is none until there's been a call.
+pub type Calls {
+  pub readonly filled: Set<Text> = Set(),
+  pub readonly always_filled: Set<Text>? = none,
+}
+
+pub fn Calls.new(patterns: [Pattern]) -> Calls {
+  claim every way: Way {
+    every name: Text {
+      result.do(way, name) == any pattern in patterns { pattern.does(way, name) }
+    }
+  }
+
+  var calls = Calls {}
+  for pattern in patterns { calls.add(Calls.of_one(pattern)) }
+  calls
+}
+
+fn Calls.of_one(pattern: Pattern) -> Calls {
+  if pattern is :indirect { return Calls {} }
+  filled = Set.of(pattern.filled())
+  Calls { filled, always_filled: filled }
+}
+
+pub fn Calls.add(edit self, other: Calls) {
+  claim every way: Way {
+    every name: Text {
+      @do(way, name) == ((old self).do(way, name) or other.do(way, name))
+    }
+  }
+
+  @filled.add_all(other.filled)
+  theirs = other.always_filled else return
+  if edit @always_filled is some(ours) { ours.retain_all(theirs) } else { @always_filled = theirs }
+}
+
+// Whether any of the calls does that.
+pub fn Calls.do(self, way: Way, name: Text) -> Bool {
+  match way {
+    :fill => @filled.has(name)
+    :leave_out => @always_filled is some(names) and not names.has(name)
+  }
+}

@@ -16,6 +16,19 @@ pub fn survey_of(uses: [Str]) -> Survey {
   Survey(List.filled_by(uses.size, at => article(at + 1, uses[at])))
 }
 
+// Each article's patterns are written out with spaces between them, as in "|a|b= |c". A ? is the
+// indirect one, and a - is a call with no parameters.
+pub fn survey_of_calls(calls: [Str]) -> Survey {
+  Survey(List.filled_by(calls.size, at => Article {
+    ..article(at + 1, ""),
+    patterns: Set.of(calls[at].words().map(word => pattern_of(word))).keys(),
+  }))
+}
+
+fn pattern_of(word: Str) -> Pattern {
+  if word == "?" { :indirect } else { :direct(word.trim_prefix("-")) }
+}
+
 pub fn draft(revision: Int) -> Frozen<Templates> {
   Frozen.of(Templates {
     live: Page { title: "Template:Box", revision: 100, text: "live" },

@@ -1,5 +1,5 @@
 // How all the articles use the template, and which few of them to test.
-import ./patterns { Pattern }
+import ./patterns { Calls, Pattern, Way }
 
 pub type PageId = Int
 pub type Revision = Int
@@ -10,6 +10,11 @@ pub data Article { id: PageId, title: Text, revision: Revision, patterns: List<P
 // Whether the wiki withheld its text. An article that's been read has at least one pattern.
 pub fn Article.is_unread(self) -> Bool { @patterns.is_empty() }
 
+// An article with several calls may both fill a parameter and leave it out.
+pub spec fn Article.does(self, way: Way, name: Text) -> Bool {
+  any pattern in @patterns { pattern.does(way, name) }
+}
+
 // How many articles have a pattern, and the title of one of them.
 pub data Usage { articles: Int, example: Text }
 
@@ -19,6 +24,8 @@ pub type Survey {
   pub readonly articles: Map<PageId, Article> = Map(),
   pub readonly usage: Map<Pattern, Usage> = Map(),
   pub readonly unread: List<Text> = [],
+  pub readonly calls: Calls = Calls([]),
+  fill_counts: Map<Text, Int> = Map(),
 }
   claim every id, article in @articles { article.id == id }
   // No article has a pattern that the survey overlooks.
@@ -29,6 +36,16 @@ pub type Survey {
     if article.is_unread() { @unread.has(article.title) }
   }
   claim @unread.size == @articles.values().count(article => article.is_unread())
+  // Nor does it overlook or invent anything that an article does with a parameter.
+  claim every way: Way {
+    every name: Text {
+      @calls.do(way, name) == any _, article in @articles { article.does(way, name) }
+    }
+  }
+  claim every name: Text {
+    (@fill_counts.get(name) else 0)
+      == @articles.values().count(article => article.does(:fill, name))
+  }
 
 pub fn Survey.new(articles: [Article]) -> Survey {
   claim every article in articles { result.articles.has(article.id) }
@@ -46,7 +63,16 @@ fn Survey.add(edit self, article: Article) {
     @usage.get_or_insert(pattern, Usage { articles: 0, example: article.title }).articles += 1
   }
 
+  own = Calls(article.patterns)
+  for name in own.filled { @fill_counts.increment(name) }
+  @calls.add(own)
   @articles[article.id] = article
+}
+
+pub fn Survey.articles_filling(self, name: Text) -> Int {
+  claim result == @articles.values().count(article => article.does(:fill, name))
+
+  @fill_counts.get(name) else 0
 }
 
 // Returns the articles to test, in the order to try them. Those in `first` lead, and are chosen

@@ -1,4 +1,4 @@
-import ./samples { article, survey_of }
+import ./samples { article, survey_of, survey_of_calls }
 
 fn choice(uses: [Str], first: [Int] = [], limit: Int = 25) -> List<Int> {
   survey_of(uses).choose(first, limit).map(chosen => chosen.id)
@@ -21,6 +21,22 @@ test "articles that must go first do, even if they add nothing or exceed the lim
 
 test "an article that's listed twice counts once" {
   expect Survey([article(1, "a"), article(1, "a")]).usage[:direct("|a")].articles == 1
+}
+
+test "an article counts once for a parameter, however many of its calls fill it" {
+  found = survey_of_calls(["|a|b= |a|c", "|a|b=", "?", ""])
+  expect ["a", "b", "c"].map(name => found.articles_filling(name)) == [2, 0, 1]
+}
+
+test "a blank or absent value leaves a parameter out, but an indirect or unread article doesn't" {
+  calls = survey_of_calls(["|a|b= |a|b=|c", "?", ""]).calls
+  expect ["a", "b", "c", "d"].map(name => calls.do(:leave_out, name)) == [false, true, true, true]
+  expect not survey_of_calls(["?", ""]).calls.do(each(Way.all), "a")
+}
+
+test "a call with no parameters fills none, unlike one whose parameter has no name" {
+  expect survey_of_calls(["-", "|="]).calls.filled.is_empty()
+  expect survey_of_calls(["|"]).calls.filled.keys() == [""]
 }
 
 type Letter = a | b | c | d | e | f
