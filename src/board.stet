@@ -1,6 +1,7 @@
 // All that the previewer knows, and the rules for what to render next. It uses no ports.
 import ./comparison { Attempt, Outcome }
 import ./parts { Parts, Sighting }
+import ./reads { Reads }
 import ./survey { Article, PageId, Revision, Survey }
 
 pub data Page { title: Text, revision: Revision, text: Text }
@@ -27,6 +28,7 @@ pub const earlier_draft = 0
 pub type Board {
   pub readonly limit: Int,
   pub readonly templates: Frozen<Templates>? = none,
+  pub readonly reads: Frozen<Reads> = Frozen.of(Reads("", "", [])),
   pub readonly parts: Parts,
   pub readonly survey: Frozen<Survey> = Frozen.of(Survey([])),
   pub readonly is_surveyed: Bool = false,
@@ -47,6 +49,10 @@ pub type Board {
   claim every entry in @entries { is_of_these_parts(entry, @parts) }
   claim every entry in @entries { entry.job.parts_version <= @parts.version }
   claim if @templates is some(templates) { @parts.draft == templates.draft.revision }
+  // The touched parameters are those of the current texts.
+  claim if @templates is some(templates) {
+    @reads.value == Reads(templates.live.text, templates.draft.text, [])
+  }
   // No article is chosen twice, and no step can drop one that has to go first.
   claim @entries.all_distinct(entry => entry.job.article.id)
   claim if @templates is not none {
@@ -106,7 +112,8 @@ pub fn Board.set_templates(edit self, take templates: Frozen<Templates>) {
   if @templates == templates { return }
   if @parts.draft != templates.draft.revision { @parts = Parts(templates.draft.revision) }
   @suspects = Set.of(@broken.keys())
-  @entries = plan(templates, @survey, @suspects.keys(), @limit, [])
+  @reads = Frozen.of(Reads(templates.live.text, templates.draft.text, []))
+  @entries = plan(templates, @reads, @survey, @suspects.keys(), @limit, [])
   @templates = templates
 }
 
@@ -159,7 +166,7 @@ pub fn Board.see_parts(edit self, sightings: Map<Text, Sighting>) {
   if is_edited { @broken = Map.of(@broken.keys(), id => (id, earlier_draft)) }
   if (is_edited or is_in_doubt) and @templates is some(templates) {
     @suspects = Set.of(@broken.keys())
-    @entries = plan(templates, @survey, @suspects.keys(), @limit, [])
+    @entries = plan(templates, @reads, @survey, @suspects.keys(), @limit, [])
   } else if @parts.version > version {
     for edit entry in @entries {
       if is_outdated(entry, @parts) { entry.progress = :waiting }
@@ -199,7 +206,7 @@ pub fn Board.set_survey(edit self, take survey: Frozen<Survey>) {
   }
 
   if @templates is some(templates) {
-    @entries = plan(templates, survey, @suspects.keys() + @broken.keys(), @limit, @entries)
+    @entries = plan(templates, @reads, survey, @suspects.keys() + @broken.keys(), @limit, @entries)
   }
 
   @survey = survey
@@ -209,6 +216,7 @@ pub fn Board.set_survey(edit self, take survey: Frozen<Survey>) {
 // Chooses the articles, and keeps the progress of each job that's still the same.
 fn plan(
   templates: Frozen<Templates>,
+  reads: Reads,
   survey: Survey,
   first: [PageId],
   limit: Int,
@@ -224,7 +232,7 @@ fn plan(
     if survey.articles.has(id) { result.any(entry => entry.job.article.id == id) }
   }
 
-  survey.choose(first, limit).map(article => {
+  survey.choose(first, limit, reads).map(article => {
     earlier.first_where(entry => entry.job.article == article and entry.job.templates == templates)
       else Entry { job: Job { article, templates }, progress: :waiting }
   })

@@ -1,4 +1,6 @@
-import ./samples { article, board_of, draft, error_page, finish, run_next, see, start, survey_of }
+import ./samples {
+  article, board_of, draft, error_page, finish, run_next, see, start, survey_of, texts,
+}
 
 fn start_all(edit state: Board) -> List<Int> {
   var order = List<Int>()
@@ -82,6 +84,16 @@ test "articles that broke in the previous run go first" {
   state.set_templates(draft(1))
   state.set_survey(Frozen.of(survey_of(["a", "a", "b"])))
   expect start_all(edit state) == [2, 3]
+}
+
+test "the choice follows the touched parameters when either text or the articles change" {
+  var state = board_of(["a", "a", "b", "c"], limit: 1)
+  state.set_templates(texts("", `{{{b}}}`))
+  expect start_all(edit state) == [3]
+  state.set_templates(texts(`{{{b}}}` + "\n" + `{{{c}}}`, `{{{b}}}`))
+  expect start_all(edit state) == [4]
+  state.set_survey(Frozen.of(survey_of(["a", "c", "b", "a"])))
+  expect start_all(edit state) == [2]
 }
 
 test "a timeout is tried again, but not before the others have had a turn" {

@@ -185,7 +185,7 @@ test "an article that broke goes first even if its text is withheld now" {
     Peers.withheld.add(8)
     Peers.save("Template:Box/sandbox", "B mouth")
     run = once("--jobs 1")
-    expect tried_with("B mouth") == [8, 1, 3]
+    expect tried_with("B mouth") == [8, 3, 1]
     expect run.exit_code == 1 and last_line(run.stdout).ends_with("1 article unread")
   })
 }
@@ -269,7 +269,7 @@ test "a new draft cancels the old one's renders, and their late answers are neve
     process = start_command(command())
     expect becomes_true(
       5s,
-      () => tried_with("Old name") == [1, 3] or tried_with("Old name") == [3, 1],
+      () => tried_with("Old name") == [3, 4] or tried_with("Old name") == [4, 3],
     )
 
     // Both workers are busy, so this only finishes early if they drop what they're doing.
@@ -285,18 +285,19 @@ test "a new draft cancels the old one's renders, and their late answers are neve
 
 test "articles that broke are tried first under the next draft, and after a restart" {
   with_tool(() => {
+    Peers.save("Esk", `{{Box|name=Esk|source=Westerdale}}`)
     Peers.save("Template:Box/sandbox", "A mouth")
     process = start_command(command("--jobs 1"))
-    expect shows(process, 20s, "draft 7: 1 broke")
-    Peers.save("Template:Box/sandbox", "B image")
-    expect shows(process, 20s, "draft 8: 1 broke, 2 changed")
+    expect shows(process, 20s, "draft 8: 1 broke, 3 changed")
+    Peers.save("Template:Box/sandbox", "B source")
+    expect shows(process, 20s, "draft 9: 1 broke, 3 changed")
     process.signal(:kill)
 
     Peers.save("Template:Box/sandbox", "C")
     expect once("--jobs 1").exit_code == 0
-    expect tried_with("A mouth") == [1, 3, 4]
-    expect tried_with("B image") == [4, 1, 3]
-    expect tried_with("C") == [3, 1, 4]
+    expect tried_with("A mouth") == [3, 4, 7, 1]
+    expect tried_with("B source") == [4, 3, 7, 1]
+    expect tried_with("C") == [7, 3, 4, 1]
   })
 }
 
@@ -314,7 +315,7 @@ test "an article that a draft broke is tried first under the next, even if that 
 
     Peers.save("Template:Box/sandbox", "Mended")
     expect once("--jobs 1").exit_code == 0
-    expect tried_with("Mended") == [4, 1, 3]
+    expect tried_with("Mended") == [4, 3, 1]
   })
 }
 
@@ -432,7 +433,7 @@ test "an edit to the draft's module makes a new draft" {
     Peers.renders.clear()
     Peers.save(module_draft, "")
     expect shows(process, 20s, all_unchanged)
-    expect tried_with("Name unused") == [4, 1, 3] and has_saved("")
+    expect tried_with("Name unused") == [4, 3, 1] and has_saved("")
     expect report_text().contains(module_draft)
     stop(process)
   })
@@ -539,7 +540,7 @@ test "a module that's edited between runs makes a new draft, and a restart alone
     Peers.save(module_draft, "")
     Peers.renders.clear()
     expect once("--jobs 1").exit_code == 0 and has_saved("")
-    expect tried_with("Name unused") == [4, 1, 3]
+    expect tried_with("Name unused") == [4, 3, 1]
   })
 }
 
@@ -548,7 +549,7 @@ test "a module that only exists between two polls leaves no result behind" {
     use_modules()
     Peers.latest.swap_remove(module_draft)
     process = start_command(command("--jobs 1 --poll 1h"))
-    expect becomes_true(10s, () => tried_with("Name unused").size == 3)
+    expect becomes_true(10s, () => tried_with("Name unused") == [3, 3])
     Peers.save(module_draft, "mouth")
     expect becomes_true(10s, () => tried_with("Name unused").has(4))
     Peers.latest.swap_remove(module_draft)

@@ -42,10 +42,7 @@ pub spec fn Pattern.does(self, way: Way, name: Text) -> Bool {
 }
 
 // What some calls do between them. `always_filled` is none until there's been a call.
-pub type Calls {
-  pub readonly filled: Set<Text> = Set(),
-  pub readonly always_filled: Set<Text>? = none,
-}
+pub type Calls { pub readonly filled: Set<Text> = Set(), always_filled: Set<Text>? = none }
 
 pub fn Calls.new(patterns: [Pattern]) -> Calls {
   claim every way: Way {
@@ -83,4 +80,10 @@ pub fn Calls.do(self, way: Way, name: Text) -> Bool {
     :fill => @filled.has(name)
     :leave_out => @always_filled is some(names) and not names.has(name)
   }
+}
+
+// This takes no longer for a large set of names.
+pub fn Calls.count_left_out(self, names: Set<Text>) -> Int {
+  always_filled = @always_filled else return 0
+  names.size - always_filled.count(name => names.has(name))
 }

@@ -22,6 +22,11 @@ pub fn Reads.new(live: Str, draft: Str, focus: [Text]) -> Reads {
   }
 }
 
+// If neither text reads any parameter, as when both only call a module, any of them may matter.
+pub fn Reads.may_use(self, name: Str) -> Bool {
+  @live.has(name) or @draft.has(name) or (@live.is_empty() and @draft.is_empty())
+}
+
 fn line_counts(text: Str) -> Map<Text, Int> {
   var counts = Map<Text, Int>()
   for line in without_comments(text).split('\n') { counts.increment(line.trim()) }

@@ -29,18 +29,20 @@ fn pattern_of(word: Str) -> Pattern {
   if word == "?" { :indirect } else { :direct(word.trim_prefix("-")) }
 }
 
-pub fn draft(revision: Int) -> Frozen<Templates> {
-  Frozen.of(Templates {
-    live: Page { title: "Template:Box", revision: 100, text: "live" },
-    draft: Page { title: "Template:Box/sandbox", revision, text: "draft {revision}" },
-  })
-}
+pub fn draft(revision: Int) -> Frozen<Templates> { texts("live", "draft {revision}", revision) }
 
 pub fn board_of(uses: [Str], limit: Int = 25) -> Board {
   var state = Board(limit)
   state.set_survey(Frozen.of(survey_of(uses)))
   state.set_templates(draft(1))
   state
+}
+
+pub fn texts(live: Str, edited: Str, revision: Int = 1) -> Frozen<Templates> {
+  Frozen.of(Templates {
+    live: Page { title: "Template:Box", revision: 100, text: live },
+    draft: Page { title: "Template:Box/sandbox", revision, text: edited },
+  })
 }
 
 pub const error_page = `<b class="error">Lua error</b>`

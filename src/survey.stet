@@ -1,5 +1,6 @@
 // How all the articles use the template, and which few of them to test.
 import ./patterns { Calls, Pattern, Way }
+import ./reads { Reads }
 
 pub type PageId = Int
 pub type Revision = Int
@@ -77,7 +78,7 @@ pub fn Survey.articles_filling(self, name: Text) -> Int {
 
 // Returns the articles to test, in the order to try them. Those in `first` lead, and are chosen
 // even if that exceeds the limit.
-pub fn Survey.choose(self, first: [PageId], limit: Int) -> List<Article> {
+pub fn Survey.choose(self, first: [PageId], limit: Int, reads: Reads) -> List<Article> {
   claim every article in result { @articles.get(article.id) == article }
   claim result.all_distinct(article => article.id)
   claim every id in first {
@@ -101,41 +102,67 @@ pub fn Survey.choose(self, first: [PageId], limit: Int) -> List<Article> {
     if @articles.get(id) is some(article) { chosen.push_unique(article) }
   }
 
-  others = @representatives(chosen, limit - chosen.size)
+  others = @representatives(chosen, limit - chosen.size, reads)
   chosen + others.filter(article => not first.has(article.id))
 }
 
+// What an article would add to those that are chosen. Each measure settles ties in the one before.
+type Gain {
+  touched_filled: Int = 0,
+  touched_left_out: Int = 0,
+  others_filled: Int = 0,
+  patterns: Int = 0,
+}
+
+Gain is Ordered
+
 // `gain` is what the article would have added when it was last looked at.
-type Candidate { id: PageId, gain: Int }
+type Candidate { id: PageId, gain: Gain }
 
 fn is_better(a: Candidate, b: Candidate) -> Bool {
   a.gain > b.gain or (a.gain == b.gain and a.id < b.id)
 }
 
-// Repeatedly picks the article whose new patterns are the most used, until none adds a pattern or
-// there's no room. A gain can only fall, so only the leading candidate's is worked out again.
-fn Survey.representatives(self, already: [Article], room: Int) -> List<Article> {
+// What the chosen articles have between them.
+type Covered {
+  patterns: Set<Pattern> = Set(),
+  filled: Set<Text> = Set(),
+  never_left_out: Set<Text>,  // of the touched parameters
+}
+
+fn Covered.add(edit self, article: Article) {
+  own = Calls(article.patterns)
+  @patterns.extend(article.patterns)
+  @filled.add_all(own.filled)
+  @never_left_out.retain(name => not own.do(:leave_out, name))
+}
+
+// Repeatedly picks the article that adds most, until none adds anything or there's no room. A gain
+// can only fall, so only the leading candidate's is worked out again.
+fn Survey.representatives(self, already: [Article], room: Int, reads: Reads) -> List<Article> {
   claim every article in result { @articles.get(article.id) == article }
   claim result.all_distinct(article => article.id)
 
-  var covered = Set.of(already.flat_map(article => article.patterns))
+  var covered = Covered { never_left_out: reads.touched }
+  for article in already { covered.add(article) }
+
   var candidates = Heap<Candidate>(), picked = List<Article>()
   for id, article in @articles {
-    candidates.push(Candidate { id, gain: @gain(article, covered) }, is_better)
+    candidates.push(Candidate { id, gain: @gain(article, covered, reads) }, is_better)
   }
 
-  while picked.size < room and candidates.pop(is_better) is some(best) and best.gain > 0 {
+  while picked.size < room and candidates.pop(is_better) is some(best) and best.gain != (Gain {}) {
     invariant every earlier in picked {
       @articles.get(earlier.id) == earlier
-        and every pattern in earlier.patterns { covered.has(pattern) }
+        and every pattern in earlier.patterns { covered.patterns.has(pattern) }
     }
 
     article = @articles[best.id]
-    gain = @gain(article, covered)
-    if gain < best.gain {
+    gain = @gain(article, covered, reads)
+    if gain != best.gain {
       candidates.push(Candidate { id: best.id, gain }, is_better)
     } else {
-      covered.extend(article.patterns)
+      covered.add(article)
       picked.push(article)
     }
   }
@@ -143,8 +170,27 @@ fn Survey.representatives(self, already: [Article], room: Int) -> List<Article> 
   picked
 }
 
-fn Survey.gain(self, article: Article, covered: Set<Pattern>) -> Int {
-  claim if every pattern in article.patterns { covered.has(pattern) } { result == 0 }
+fn Survey.gain(self, article: Article, covered: Covered, reads: Reads) -> Gain {
+  claim if every pattern in article.patterns { covered.patterns.has(pattern) } { result == Gain {} }
 
-  article.patterns.sum(pattern => if covered.has(pattern) { 0 } else { @usage[pattern].articles })
+  // A pattern that's covered can't do anything new with a parameter.
+  fresh = article.patterns.filter(pattern => not covered.patterns.has(pattern))
+  if fresh.is_empty() { return Gain {} }
+
+  own = Calls(fresh)
+  var gain = Gain {
+    touched_left_out: own.count_left_out(covered.never_left_out),
+    patterns: fresh.sum(pattern => @usage[pattern].articles),
+  }
+
+  for name in own.filled {
+    if covered.filled.has(name) { continue }
+    if reads.touched.has(name) {
+      gain.touched_filled += @articles_filling(name)
+    } else if reads.may_use(name) {
+      gain.others_filled += @articles_filling(name)
+    }
+  }
+
+  gain
 }

@@ -1,7 +1,7 @@
 import ./samples { article, survey_of, survey_of_calls }
 
 fn choice(uses: [Str], first: [Int] = [], limit: Int = 25) -> List<Int> {
-  survey_of(uses).choose(first, limit).map(chosen => chosen.id)
+  survey_of(uses).choose(first, limit, Reads("", "", [])).map(chosen => chosen.id)
 }
 
 test "one article stands for all those with its patterns" {
@@ -58,4 +58,93 @@ test "the choice matches a plain greedy search" (articles: List<List<Letter>>, l
   }
 
   expect choice(uses.map(own => own[..]), limit: limit % 7) == expected
+}
+
+// ## Choosing by parameters
+
+// Both texts are `text`.
+fn picks(calls: [Str], text: Str = "", touched: [Text] = [], first: [Int] = []) -> List<Int> {
+  survey_of_calls(calls).choose(first, 25, Reads(text, text, touched)).map(chosen => chosen.id)
+}
+
+test "touched parameters are filled first, then left out, and then come the others and patterns" {
+  calls: List<Str> = ["|t", "|t", "|t", "|a|t", "-", "|t|u"]
+  expect picks(calls, touched: ["t", "u"]) == [6, 5, 4, 1]
+}
+
+test "a parameter that neither text reads only counts if they read none" {
+  calls: List<Str> = ["|a", "|a", "|a|typo"]
+  expect picks(calls, `{{{a}}}`) == [1, 3] and picks(calls) == [3, 1]
+}
+
+test "what a broken article fills or leaves out isn't new" {
+  calls: List<Str> = ["|a|t", "|t", "|b", "|b", "-"]
+  expect picks(calls, touched: ["t"], first: [2]) == [2, 3, 1, 5]
+}
+
+table Shape | text: Str | fills: Str {
+  indirect  | "?"       | ""
+  bare      | "-"       | ""
+  blank     | "|a="     | ""
+  a         | "|a"      | "a"
+  ab        | "|a|b"    | "ab"
+  b         | "|a=|b"   | "b"
+  bc        | "|b|c"    | "bc"
+  acd       | "|a|c|d"  | "acd"
+  d         | "|c=|d"   | "d"
+}
+
+fn fills(calls: [Shape], letter: Letter) -> Bool {
+  calls.any(call => call.fills.contains(letter.name))
+}
+
+fn leaves_out(calls: [Shape], letter: Letter) -> Bool {
+  calls.any(call => call is not :indirect and not call.fills.contains(letter.name))
+}
+
+type Shapes = List<Shape> where it.size <= 3
+type Letters = List<Letter> where it.size <= 3
+
+fn names_of(letters: [Letter]) -> Set<Text> { Set.of(letters.map(letter => copy letter.name)) }
+
+test "the choice matches a plain search by all four measures" (
+  articles: [Shapes; 8],
+  live: Letters,
+  draft: Letters,
+  touched: Letters,
+  is_last_broken: Bool,
+  limit: u8,
+) {
+  first: List<Int> = if is_last_broken { [8] } else { [] }
+  var expected = copy first
+  while expected.size < limit % 9 {
+    had = expected.flat_map(id => articles[id - 1])
+    gains = articles.map(own => {
+      new = Letter.all.filter(letter => fills(own, letter) and not fills(had, letter))
+      read = live + draft
+      (
+        new
+          .filter(letter => touched.has(letter))
+          .sum(letter => articles.count(other => fills(other, letter))),
+        Letter.all.count(
+          letter => touched.has(letter) and leaves_out(own, letter) and not leaves_out(had, letter)
+        ),
+        new
+          .filter(letter => not touched.has(letter) and (read.has(letter) or read.is_empty()))
+          .sum(letter => articles.count(other => fills(other, letter))),
+        Shape.all
+          .filter(shape => own.has(shape) and not had.has(shape))
+          .sum(shape => articles.count(other => other.has(shape))),
+      )
+    })
+
+    at = gains.find_where(gain => gains.all(other => gain >= other)) else panic("one is the best")
+    if gains[at] == (0, 0, 0, 0) { break }
+    expected.push(at + 1)
+  }
+
+  written = articles.map(own => own.map(shape => shape.text).join(" "))
+  reads = Reads { live: names_of(live), draft: names_of(draft), touched: names_of(touched) }
+  chosen = survey_of_calls(written.map(own => own[..])).choose(first, limit % 9, reads)
+  expect chosen.map(pick => pick.id) == expected
 }
