@@ -27,8 +27,10 @@ pub const earlier_draft = 0
 
 pub type Board {
   pub readonly limit: Int,
+  // The parameters that count as touched under every draft.
+  pub readonly focus: List<Text>,
   pub readonly templates: Frozen<Templates>? = none,
-  pub readonly reads: Frozen<Reads> = Frozen.of(Reads("", "", [])),
+  pub readonly reads: Frozen<Reads>,
   pub readonly parts: Parts,
   pub readonly survey: Frozen<Survey> = Frozen.of(Survey([])),
   pub readonly is_surveyed: Bool = false,
@@ -51,7 +53,7 @@ pub type Board {
   claim if @templates is some(templates) { @parts.draft == templates.draft.revision }
   // The touched parameters are those of the current texts.
   claim if @templates is some(templates) {
-    @reads.value == Reads(templates.live.text, templates.draft.text, [])
+    @reads.value == Reads(templates.live.text, templates.draft.text, @focus)
   }
   // No article is chosen twice, and no step can drop one that has to go first.
   claim @entries.all_distinct(entry => entry.job.article.id)
@@ -93,10 +95,11 @@ pub spec fn is_of_these_parts(entry: Entry, known: Parts) -> Bool {
 // `broken` and `known_parts` come from the previous run.
 pub fn Board.new(
   limit: Int,
+  take focus: List<Text> = [],
   take broken: Broken = Map(),
   take known_parts: Parts = Parts(earlier_draft),
 ) -> Board {
-  Board { limit, broken, parts: known_parts }
+  Board { limit, reads: Frozen.of(Reads("", "", focus)), focus, broken, parts: known_parts }
 }
 
 pub fn Board.set_templates(edit self, take templates: Frozen<Templates>) {
@@ -112,7 +115,7 @@ pub fn Board.set_templates(edit self, take templates: Frozen<Templates>) {
   if @templates == templates { return }
   if @parts.draft != templates.draft.revision { @parts = Parts(templates.draft.revision) }
   @suspects = Set.of(@broken.keys())
-  @reads = Frozen.of(Reads(templates.live.text, templates.draft.text, []))
+  @reads = Frozen.of(Reads(templates.live.text, templates.draft.text, @focus))
   @entries = plan(templates, @reads, @survey, @suspects.keys(), @limit, [])
   @templates = templates
 }

@@ -80,7 +80,7 @@ test "an article that broke goes first after its text is withheld, and no other 
 }
 
 test "articles that broke in the previous run go first" {
-  var state = Board(25, Map.of_pairs([(2, 1), (9, 1)]))
+  var state = Board(25, broken: Map.of_pairs([(2, 1), (9, 1)]))
   state.set_templates(draft(1))
   state.set_survey(Frozen.of(survey_of(["a", "a", "b"])))
   expect start_all(edit state) == [2, 3]

@@ -21,6 +21,7 @@ data Options {
   draft: Title?,           // the draft's page, if it isn't the template's /sandbox
   renderer: cli.Setting?,  // the api.php that renders, if it isn't the wiki's
   articles: Count = 25,    // the most articles to preview
+  focus: Focus?,           // more parameters to count as touched, such as "length|mouth"
   jobs: Jobs = 2,          // how many articles to render at once, with two requests each
   timeout: Interval = 1m,  // the time limit for a render
   poll: Interval = 5s,     // how often to look at the template and the draft's pages
@@ -34,10 +35,15 @@ Options is cli.Cli {
   out as "--out FOLDER"
   draft as "--draft TITLE"
   renderer as "--renderer URL"
+  focus as "--focus NAMES"
 }
 
 // The API would take a | as the start of a second title.
 type Title = Text where not it.is_blank() and not it.contains("|"), "must be one page's title"
+
+type Focus = Text
+  where not names_in(it).has("") and not it.contains("="), "can't have an empty name or an ="
+
 type Count = Int where it >= 1
 type Jobs = Int where 1 <= it <= 256
 type Interval = Duration where it > 0s, "must be longer than 0s"
@@ -81,6 +87,8 @@ fn full_title(title: Str) -> Text {
   if title.contains(":") { title } else { "Template:{title}" }
 }
 
+fn names_in(focus: Str) -> List<Text> { focus.split('|').map(name => copy name.trim()) }
+
 fn run(options: Options) -> Exit {
   claim if succeeds {
     last previewer.run returned state and result == exit_for(state)
@@ -99,6 +107,7 @@ fn run(options: Options) -> Exit {
     template: full_title(options.template),
     draft: options.draft.map(title => full_title(title)),
     article_limit: options.articles,
+    focus: options.focus.map(names => names_in(names)) else [],
     jobs: options.jobs,
     poll: options.poll,
     rescan: options.rescan,

@@ -246,6 +246,54 @@ test "a wrong command line exits with 2" {
   })
 }
 
+// ## Parameters
+
+// Article n is at revision n.
+fn use_infobox(live: Str, draft: Str) {
+  Peers.texts.clear()
+  Peers.latest.clear()
+  for at, rest in ["", "", "", "|length=1", "|length=1|mouth=b", "|length=|image=c|typo=d"] {
+    Peers.save("Article {at + 1}", "\{\{Box|name=a{rest}\}\}")
+  }
+
+  Peers.save("Template:Box", live)
+  Peers.save("Template:Box/sandbox", draft)
+}
+
+// The cells of each row in one of the report's tables. A link is shown in square brackets.
+fn rows_under(heading: Str) -> List<List<Text>> {
+  rest = report_text().cut_text("<h2>{heading} (").1 else return []
+  rest.cut_text("</table>").0.lines()[2..].map(row => {
+    cells = row.replace("<a ", "[<a ").replace("</a>", "]").split_text("</td>").list()
+    cells[..cells.size - 1].map(
+      cell => cell.split('<').map(piece => piece.cut('>').1 else piece).join("")
+    )
+  })
+}
+
+fn chosen_revisions() -> List<Text> { rows_under("Chosen articles").map(row => copy row[1]) }
+
+test "--focus touches a parameter that only a module reads" {
+  with_tool(() => {
+    use_infobox(`{{#invoke:River|box}}`, `{{#invoke:River|box}}`)
+    expect once("--articles 2").exit_code == 0 and chosen_revisions() == ["5", "6"]
+    expect once("--articles 2 --focus ' typo '").exit_code == 0 and chosen_revisions() == ["6", "5"]
+  })
+}
+
+test "--focus refuses a name that's empty or has an =" {
+  with_tool(() => {
+    _ = peer_address("wiki")
+    set_peer("wiki", :down)
+    accepted = once("--focus ' length | basin size|1'")
+    expect accepted.exit_code == 3 and accepted.stderr.contains("read")
+    expect accepted.stdout == "waiting for the template and its draft\n"
+
+    refused = once("--focus '{each("", " ", "length||mouth", "length|", "mouth|length=3")}'")
+    expect refused.exit_code == 2 and refused.stdout == "" and refused.stderr.contains("focus")
+  })
+}
+
 // ## While it keeps running
 
 fn shows(process: HostProcess, time: Duration, summary: Str) -> Bool {

@@ -16,6 +16,7 @@ pub data Plan {
   template: Text,
   draft: Text?,
   article_limit: Int,
+  focus: List<Text>,
   jobs: Size,
   poll: Duration,
   rescan: Duration,
@@ -31,7 +32,7 @@ const heartbeat = 50s
 
 // Runs until it's canceled, or until a single pass is over. Fails if the report can't be written.
 pub fn run(plan: Plan, source: Wiki, service: Renderer, take out: Folder) -> Board {
-  resumed = Board(plan.article_limit, out.saved.broken(), out.saved.known_parts())
+  resumed = Board(plan.article_limit, plan.focus, out.saved.broken(), out.saved.known_parts())
   var publisher = Publisher { plan, out }
   with Live = State(resumed) {
     tasks.cancel_when(
