@@ -1,0 +1,134 @@
+// What editors are told about each parameter: which article tests it, or why none does.
+import ./board { Board, Entry }
+import ./patterns { Calls, Way }
+
+// Where several reasons apply, the first is given.
+pub table Reason | text: Str {
+  no_article     | "no such article"
+  pending        | "not rendered yet"
+  inconclusive   | "its comparison was inconclusive"
+  not_chosen     | "over the limit on articles"
+}
+
+// `tested` holds the index of an entry on the board.
+pub type Status = tested(Int) | untested(Reason)
+
+// Whether some article could test it, and none has.
+fn Status.is_gap(self) -> Bool { self is :untested(reason) and reason is not :no_article }
+
+pub data Parameter {
+  name: Text,
+  articles: Int,  // how many fill it
+  filling: Status,
+  leaving_out: Status?,  // only for one that's touched
+  is_dropped: Bool,
+}
+
+pub fn Parameter.is_touched(self) -> Bool { @leaving_out is not none }
+
+pub fn Parameter.is_open(self) -> Bool {
+  @leaving_out is some(status) and (status.is_gap() or @filling.is_gap())
+}
+
+spec fn is_compared(entry: Entry) -> Bool {
+  entry.progress is :done(outcome) and outcome.value is :compared(_)
+}
+
+pub spec fn some_article_does(state: Board, way: Way, name: Text) -> Bool {
+  any _, article in state.survey.articles { article.does(way, name) }
+}
+
+pub spec fn tests(entry: Entry, way: Way, name: Text) -> Bool {
+  is_compared(entry) and entry.job.article.does(way, name)
+}
+
+// A status names the earliest chosen of the compared articles, or else gives the first reason.
+spec fn is_right(status: Status, state: Board, way: Way, name: Text) -> Bool {
+  entries = state.entries
+  match status {
+    :tested(at) => 0 <= at < entries.size
+      and tests(entries[at], way, name)
+      and every earlier in 0..at { not tests(entries[earlier], way, name) }
+    :untested(reason) => (every entry in entries { not tests(entry, way, name) })
+      and reason == first_reason(state, way, name)
+  }
+}
+
+spec fn first_reason(state: Board, way: Way, name: Text) -> Reason {
+  if not some_article_does(state, way, name) {
+    :no_article
+  } else if any entry in state.entries {
+    entry.job.article.does(way, name) and entry.progress is not :done(_)
+  } {
+    :pending
+  } else if any entry in state.entries { entry.job.article.does(way, name) } {
+    :inconclusive
+  } else {
+    :not_chosen
+  }
+}
+
+// Returns the touched parameters first, then the most filled, and then by name.
+pub fn rows(state: Board) -> List<Parameter> {
+  // Each parameter that's filled or touched has one row, and no other has any.
+  claim every name: Text {
+    result.any(row => row.name == name)
+      == (some_article_does(state, :fill, name) or state.reads.touched.has(name))
+  }
+
+  claim result.all_distinct(row => row.name)
+  claim every row in result { describes(row, state) }
+
+  chosen = state.entries.map(entry => Calls(entry.job.article.patterns))
+  names = state.reads.touched.union(state.survey.calls.filled).keys()
+  var found = names.map(name => row_for(name, state, chosen))
+  found.sort_by(row => (not row.is_touched(), -row.articles, row.name[..]))
+  found
+}
+
+spec fn describes(row: Parameter, state: Board) -> Bool {
+  name = row.name
+  row.articles == state.survey.articles.values().count(article => article.does(:fill, name))
+    and is_right(row.filling, state, :fill, name)
+    and (row.leaving_out is not none) == state.reads.touched.has(name)
+    and (if row.leaving_out is some(status) { is_right(status, state, :leave_out, name) })
+    and row.is_dropped
+      == (some_article_does(state, :fill, name)
+        and state.reads.live.has(name)
+        and not state.reads.draft.has(name))
+}
+
+// `chosen` has each entry's calls.
+fn row_for(name: Text, state: Board, chosen: [Calls]) -> Parameter {
+  reads = state.reads
+  Parameter {
+    name,
+    articles: state.survey.articles_filling(name),
+    filling: status_of(:fill, name, state, chosen),
+    leaving_out: if reads.touched.has(name) {
+      status_of(:leave_out, name, state, chosen)
+    } else {
+      none
+    },
+    is_dropped: state.survey.calls.do(:fill, name)
+      and reads.live.has(name)
+      and not reads.draft.has(name),
+  }
+}
+
+fn status_of(way: Way, name: Text, state: Board, chosen: [Calls]) -> Status {
+  if not state.survey.calls.do(way, name) { return :untested(:no_article) }
+
+  var reason = Reason.not_chosen
+  for at, entry in state.entries {
+    if not chosen[at].do(way, name) { continue }
+    if entry.progress is :done(outcome) {
+      if outcome.value is :compared(_) { return :tested(at) }
+      if reason is :not_chosen { reason = :inconclusive }
+    } else {
+      reason = :pending
+    }
+  }
+
+  :untested(reason)
+}
