@@ -77,7 +77,7 @@ fn FakeWiki.page(self, title: Str, revision: Int) -> Text {
 }
 
 // A template is a word that's shown, and then any parameters that it can't cope with. Each page
-// that it uses names more of those.
+// that it uses names more of those. But one that reads parameters is filled in as a wiki would.
 fn FakeWiki.render(edit self, form: Map<Text, Text>, at: Moment) -> FakeResponse {
   expect form["templatesandboxtitle"] == "Template:Box"
   wanted = form["prop"].split('|').list()
@@ -99,6 +99,7 @@ fn FakeWiki.render(edit self, form: Map<Text, Text>, at: Moment) -> FakeResponse
     html.add("<b class='error'>Lua error</b>")
   }
 
+  if template.contains(`{{{`) { html = filled_in(template, @texts[revision]) }
   if @footers.get(revision) is some(footer) { html.add(footer) }
   if @markup.get(template) is some(markup) { html.add(markup) }
 
@@ -114,6 +115,21 @@ fn FakeWiki.render(edit self, form: Map<Text, Text>, at: Moment) -> FakeResponse
     body: `{"parse":{` + fields + `}}`,
     delay_ms: if @hung.has(revision) { 3_600_000 } else { @render_ms },
   }
+}
+
+// The article is one call with named values, and nothing is nested in it or in the template.
+fn filled_in(template: Str, article: Str) -> Text {
+  pieces = template.split_text(`{{{`).list()
+  var html = copy pieces[0]
+  for piece in pieces[1..] {
+    (inside, some(rest)) = piece.cut_text(`}}}`) else panic("a bad template")
+    (name, default) = inside.cut('|')
+    given = article.trim_suffix(`}}`).cut_text("|{name}=").1?.cut('|').0
+    html += if (given else default) is some(value) { copy value } else { `{{{` + name + `}}}` }
+    html += rest
+  }
+
+  html
 }
 
 // The scripts are allowed 10 seconds.

@@ -41,7 +41,7 @@ test "one pass previews an article for each pattern, and groups their difference
     run = once()
     expect run.exit_code == 0 and run.stderr == ""
     expect last_line(run.stdout)
-      == "draft 6: 0 broke, 3 changed, 0 unchanged, 0 inconclusive, 0 pending; 3 of 3 patterns represented"
+      == "draft 6: 0 broke, 3 changed, 0 unchanged, 0 inconclusive, 0 pending; 3 of 3 patterns represented; 3 of 3 parameters tested"
     expect Peers.renders.map(render => render.revision).sorted() == [1, 1, 3, 3, 4, 4]
     expect report_text().count("<del>Name</del><ins>Title</ins>") == 1
     expect report_text().contains("In 3 articles")
@@ -53,7 +53,8 @@ test "one pass previews an article for each pattern, and groups their difference
 
 test "patterns over the limit are listed as untested" {
   with_tool(() => {
-    expect last_line(once("--articles 1").stdout).ends_with("1 of 3 patterns represented")
+    expect last_line(once("--articles 1").stdout)
+      .ends_with("1 of 3 patterns represented; 2 of 3 parameters tested")
     expect report_text().contains("Untested patterns (2)")
   })
 }
@@ -68,7 +69,7 @@ fn set_articles(texts: [Str]) {
 test "a < in a tag's attribute doesn't add a parameter" {
   with_tool(() => {
     set_articles([`{{Box|name=Avon<ref name="a<b">Atlas|page=3</ref>}}`])
-    expect last_line(once().stdout).ends_with("1 of 1 pattern represented")
+    expect last_line(once().stdout).ends_with("1 of 1 pattern represented; 1 of 1 parameter tested")
     expect report_text().contains("<code>|name</code>")
   })
 }
@@ -79,8 +80,9 @@ test "calls through other templates are untested, even once one of their article
     Peers.save("Template:Box/sandbox", "Name locks")
     run = once()
     expect run.exit_code == 0 and tried_with("Name locks").sorted() == [7, 8]
-    expect last_line(run.stdout)
-      .ends_with("2 unchanged, 0 inconclusive, 0 pending; 1 of 2 patterns represented")
+    expect last_line(run.stdout).ends_with(
+      "2 unchanged, 0 inconclusive, 0 pending; 1 of 2 patterns represented; 1 of 1 parameter tested"
+    )
     untested = html.unescape(report_text().cut_text("Untested patterns (1)").1 else "")
     expect untested.contains("(through another template)</code></td><td>2</td>")
       and untested.contains("<td>its calls can't be read</td>")
@@ -137,8 +139,9 @@ test "a timeout is inconclusive, even for a draft that changes nothing" {
     Peers.hung.add(3)
     run = once()
     expect run.exit_code == 3
-    expect last_line(run.stdout)
-      .ends_with("2 unchanged, 1 inconclusive, 0 pending; 2 of 3 patterns represented")
+    expect last_line(run.stdout).ends_with(
+      "2 unchanged, 1 inconclusive, 0 pending; 2 of 3 patterns represented; 2 of 3 parameters tested"
+    )
     expect report_text().contains("the render timed out")
   })
 }
@@ -149,8 +152,9 @@ test "scripts that time out on a German wiki are inconclusive too" {
     Peers.footers[3] = script_error(german_timeout)
     run = once()
     expect run.exit_code == 3
-    expect last_line(run.stdout)
-      .ends_with("2 unchanged, 1 inconclusive, 0 pending; 2 of 3 patterns represented")
+    expect last_line(run.stdout).ends_with(
+      "2 unchanged, 1 inconclusive, 0 pending; 2 of 3 patterns represented; 2 of 3 parameters tested"
+    )
   })
 }
 
@@ -160,8 +164,9 @@ test "scripts that time out are inconclusive even if a template hides the error"
     Peers.out_of_time.add(3)
     run = once()
     expect run.exit_code == 3
-    expect last_line(run.stdout)
-      .ends_with("2 unchanged, 1 inconclusive, 0 pending; 2 of 3 patterns represented")
+    expect last_line(run.stdout).ends_with(
+      "2 unchanged, 1 inconclusive, 0 pending; 2 of 3 patterns represented; 2 of 3 parameters tested"
+    )
   })
 }
 
@@ -170,7 +175,8 @@ test "an article whose text is withheld is listed, and keeps a pass from succeed
     Peers.withheld.add(4)
     run = once()
     expect run.exit_code == 3
-    expect last_line(run.stdout).ends_with("2 of 2 patterns represented; 1 article unread")
+    expect last_line(run.stdout)
+      .ends_with("2 of 2 patterns represented; 2 of 2 parameters tested; 1 article unread")
     expect report_text().contains("Dee: its patterns are unknown and untested")
     expect tried_with("Title").sorted() == [1, 3]
   })
@@ -248,6 +254,13 @@ test "a wrong command line exits with 2" {
 
 // ## Parameters
 
+const infobox = [
+  `Name {{{name|}}}`,
+  `Length {{{length|}}}`,
+  `Mouth {{{mouth|}}}`,
+  `Image {{{image|}}}`,
+].join("\n")
+
 // Article n is at revision n.
 fn use_infobox(live: Str, draft: Str) {
   Peers.texts.clear()
@@ -272,6 +285,34 @@ fn rows_under(heading: Str) -> List<List<Text>> {
 }
 
 fn chosen_revisions() -> List<Text> { rows_under("Chosen articles").map(row => copy row[1]) }
+
+test "if nothing is touched, the articles that fill the most are chosen" {
+  with_tool(() => {
+    use_infobox(infobox, "{infobox}\nFooter")
+    run = once("--articles 3")
+    expect run.exit_code == 0 and chosen_revisions() == ["5", "6", "1"]
+    expect last_line(run.stdout).ends_with("3 of 4 patterns represented; 5 of 5 parameters tested")
+  })
+}
+
+test "a typo drops a parameter, which is listed but changes no exit code" {
+  with_tool(() => {
+    use_infobox(infobox, infobox.replace("length", "lenght"))
+    run = once("--articles 2")
+    expect run.exit_code == 0 and chosen_revisions() == ["5", "6"]
+    expect last_line(run.stdout)
+      .ends_with("2 of 4 patterns represented; 5 of 5 parameters tested, 1 dropped")
+    expect rows_under("No longer read") == [["length", "2"]]
+    expect rows_under("Parameters") == [
+      ["length", "2", "touched", "[Article 5]", "[Article 6]"],
+      ["lenght", "0", "touched", "no such article", "[Article 5]"],
+      ["name", "6", "", "[Article 5]", ""],
+      ["image", "1", "", "[Article 6]", ""],
+      ["mouth", "1", "", "[Article 5]", ""],
+      ["typo", "1", "", "[Article 6]", ""],
+    ]
+  })
+}
 
 test "--focus touches a parameter that only a module reads" {
   with_tool(() => {

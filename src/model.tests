@@ -102,3 +102,23 @@ pub fn Model.is_represented(self, letter: Letter) -> Bool {
 pub fn Model.answered(self, answer: Answer) -> List<Int> {
   @articles.keys().filter(id => @articles[id].answer == answer).sorted()
 }
+
+// Each letter's call fills the parameter of that name, and no other.
+fn ModelArticle.does(self, letter: Letter, is_filling: Bool) -> Bool {
+  if is_filling { @uses.contains(letter.name) } else { @uses.replace(letter.name, "") != "" }
+}
+
+// What a parameter's row says about filling it, or about leaving it out.
+pub fn Model.tester_of(self, letter: Letter, is_filling: Bool, chosen: [Int]) -> Text {
+  able = chosen.filter(id => @articles[id].does(letter, is_filling))
+  for id in able {
+    if @articles[id].answer is some(answer) and answer is not :timeout { return "Article {id}" }
+  }
+
+  if not @articles.any((_, article) => article.does(letter, is_filling)) {
+    return "no such article"
+  }
+
+  if able.any(id => @articles[id].answer is none) { return "not rendered yet" }
+  if able.is_empty() { "over the limit on articles" } else { "its comparison was inconclusive" }
+}

@@ -2,6 +2,7 @@
 import markup
 import time
 import ./board { Board, Entry, Job }
+import ./parameters { Parameter }
 import ./report { Coverage }
 
 const style: Html = embed "style.html"
@@ -9,7 +10,12 @@ const style: Html = embed "style.html"
 // What the report says apart from the board. `problems` are the reasons it may be out of date.
 pub data Heading { template: Text, written_at: Moment, is_live: Bool, problems: List<Text> }
 
-pub fn report_page(state: Board, rows: [Coverage], heading: Heading) -> Html {
+pub fn report_page(
+  state: Board,
+  rows: [Coverage],
+  parameter_rows: [Parameter],
+  heading: Heading,
+) -> Html {
   written_at = time.format(heading.written_at).cut('.').0.replace("T", " ") + " UTC"
   refresh: Html = if heading.is_live { "<meta http-equiv='refresh' content='5'>" } else { "" }
   liveness = if heading.is_live {
@@ -25,11 +31,13 @@ pub fn report_page(state: Board, rows: [Coverage], heading: Heading) -> Html {
     <h1>{heading.template}</h1>
     <p class="note">{versions(state)}Written at {written_at}. {liveness}</p>
     {warnings}
-    <p><b>{report.summary(state, rows)}</b></p>
+    <p><b>{report.summary(state, rows, parameter_rows)}</b></p>
     {faults_section(state.entries)}
+    {dropped_section(parameter_rows)}
     {differences_section(state.entries)}
     {articles_section(state)}
     {parts_section(state)}
+    {parameters_section(state, parameter_rows)}
     {patterns_sections(state.entries, rows)}
     {section("Articles that couldn't be read", state.survey.unread.map(title => unread(title)))}
     """
@@ -65,6 +73,20 @@ fn faults_section(entries: [Entry]) -> Html {
   }
 
   section("What the draft breaks", items)
+}
+
+fn dropped_section(rows: [Parameter]) -> Html {
+  var items = List<Html>()
+  for row in rows {
+    if row.is_dropped { items.push("<tr>{parameter_cells(row)}</tr>\n") }
+  }
+
+  table_section("No longer read", ["Parameter", "Articles that fill it"], items)
+}
+
+fn parameter_cells(row: Parameter) -> Html {
+  label = if row.name.is_empty() { "(no name)" } else { row.name }
+  "<td><code>{label}</code></td><td>{row.articles}</td>"
 }
 
 fn differences_section(entries: [Entry]) -> Html {
@@ -134,6 +156,46 @@ fn parts_section(state: Board) -> Html {
   }
 
   table_section("Other pages of the draft", ["Page", "Revision"], rows)
+}
+
+// Until the articles have been read, it's too early to say that there's no such article.
+fn parameters_section(state: Board, rows: [Parameter]) -> Html {
+  if not state.is_surveyed { return "" }
+
+  var items = List<Html>()
+  for row in rows {
+    mark: Html = if row.is_open() {
+      "touched, <span class='open'>open</span>"
+    } else if row.is_touched() {
+      "touched"
+    } else {
+      ""
+    }
+
+    filling = tested_by(state.entries, row.filling)
+    leaving_out: Html = if row.leaving_out is some(status) {
+      tested_by(state.entries, status)
+    } else {
+      ""
+    }
+
+    items.push(
+      "<tr>{parameter_cells(row)}<td>{mark}</td><td>{filling}</td><td>{leaving_out}</td></tr>\n"
+    )
+  }
+
+  table_section(
+    "Parameters",
+    ["Parameter", "Articles that fill it", "", "Filled in", "Left out in"],
+    items,
+  )
+}
+
+fn tested_by(entries: [Entry], status: parameters.Status) -> Html {
+  match status {
+    :tested(at) => article_link(entries[at])
+    :untested(reason) => "{reason.text}"
+  }
 }
 
 fn patterns_sections(entries: [Entry], rows: [Coverage]) -> Html {

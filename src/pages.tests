@@ -1,10 +1,10 @@
 import ./model { Answer, Letter, Model, Name }
-import ./samples { article, board_of, draft, error_page, finish, run_next, see }
+import ./samples { article, board_of, draft, error_page, finish, run_next, see, texts }
 import ./survey { Article, Survey }
 
 fn page_of(state: Board, is_live: Bool = true, problems: [Text] = []) -> Text {
   heading = Heading { template: "Template:Box", written_at: Moment.epoch(), is_live, problems }
-  report_page(state, report.coverage(state), heading).into_text()
+  report_page(state, report.coverage(state), parameters.rows(state), heading).into_text()
 }
 
 fn after(page: Str, heading: Str) -> Str {
@@ -40,6 +40,26 @@ test "a pattern links to the article that represents it" {
   rows = after(page, "Represented").lines()
   expect rows.any(row => row.contains("|a<") and row.contains("Article 1</a>"))
   expect rows.any(row => row.contains("|b<") and row.contains("Article 2</a>"))
+}
+
+test "a dropped parameter is listed before any render, and stays above the differences" {
+  var state = board_of(["a", "ab"])
+  expect not page_of(state).contains("No longer read")
+  state.set_templates(texts(`{{{a}}} {{{b}}}`, `{{{b}}}`))
+  expect after(page_of(state), "No longer read (1)").contains("<code>a</code></td><td>2<")
+
+  _ = run_next(edit state, "other")
+  page = page_of(state)
+  headings = ["No longer read", "Differences", "Parameters", "Represented"]
+  expect headings.map(title => page.find_bytes("<h2>{title}") else panic("no {title}")).is_sorted()
+}
+
+test "nothing is said about a touched parameter until the articles have been read" {
+  var state = Board(25)
+  state.set_templates(texts("", `{{{a}}}`))
+  expect not page_of(state).contains("no such article")
+  state.set_survey(Frozen.of(Survey([])))
+  expect after(page_of(state), "Parameters (1)").count("no such article") == 2
 }
 
 test "a preview puts each side under its own heading" {
@@ -194,19 +214,47 @@ fn check_page(page: Str, expected: Model) {
   }
 }
 
+fn check_parameters(page: Str, expected: Model, focus: Letter?, chosen: [Int]) {
+  rows = section_or_nothing(page, "Parameters").lines()
+  for letter in Letter.all {
+    users = expected.users_of(letter).size
+    found = rows.filter(row => row.contains("<code>{letter.name}</code></td><td>{users}<"))
+    expect found.size == if users > 0 or focus == letter { 1 } else { 0 }
+    row = found.first() else continue
+
+    filling = expected.tester_of(letter, true, chosen)
+    leaving_out: Text = if focus == letter { expected.tester_of(letter, false, chosen) } else { "" }
+    cells = row.split_text("<td").list()
+    expect cells[4].contains(">{filling}<") and cells[5].contains(">{leaving_out}<")
+
+    is_closed =
+      [filling, leaving_out].all(said => said.starts_with("Article") or said == "no such article")
+    expect cells[3].contains("touched") == (focus == letter)
+    expect cells[3].contains("open") == (focus == letter and not is_closed)
+  }
+}
+
 type Limit = Int where 1 <= it <= 3
 
 test "after each step, the page says what a plain model does" (
   limit: Limit,
+  focus: Letter?,
   first: [Answer; 4],
   steps: List<Step>,
 ) {
-  var trial = Trial { state: Board(limit) }
+  var trial = Trial { state: Board(limit, if focus is some(letter) { [letter.name] } else { [] }) }
   for id, uses in ["ab", "ac", "d"] { trial.model.save_article(id, uses) }
   trial.poll()
   for step in first.map(answer => Step.run(answer)) + steps {
     trial.apply(step)
-    check_page(page_of(trial.state), trial.model)
+    page = page_of(trial.state)
+    check_page(page, trial.model)
+    check_parameters(
+      page,
+      trial.model,
+      focus,
+      trial.state.entries.map(entry => entry.job.article.id),
+    )
     expect Set.of(trial.state.broken.keys()) == trial.model.broken
   }
 }

@@ -6,6 +6,7 @@ import ./board { Board }
 import ./folder { Folder }
 import ./live { Live, State, changed }
 import ./pages
+import ./parameters
 import ./parts { Sighting }
 import ./renderer { Renderer }
 import ./report
@@ -152,16 +153,17 @@ fn Publisher.follow(edit self) {
 
 fn Publisher.publish(edit self, state: State, is_live: Bool) {
   rows = report.coverage(state.board)
+  parameter_rows = parameters.rows(state.board)
   problems = state.problems.values()
   heading = pages.Heading { template: @plan.template, written_at: Clock.now(), is_live, problems }
-  @out.publish(state.board, pages.report_page(state.board, rows, heading))
+  @out.publish(state.board, pages.report_page(state.board, rows, parameter_rows, heading))
 
   for problem in problems {
     if not @problems.has(problem) { io.print_error("previewer: {problem}") }
   }
 
   @problems = problems
-  summary = report.summary(state.board, rows)
+  summary = report.summary(state.board, rows, parameter_rows)
   if summary != @summary { io.write_stdout("{summary}\n") }
   @summary = summary
 }

@@ -15,8 +15,8 @@ test "each pattern is represented, or untested for a reason" {
     ("|c", :untested(:pending)),
     ("|d", :untested(:not_chosen)),
   ]
-  expect summary(state, coverage(state))
-    == "draft 1: 1 broke, 0 changed, 0 unchanged, 1 inconclusive, 1 pending; 1 of 4 patterns represented"
+  expect summary(state, coverage(state), parameters.rows(state))
+    == "draft 1: 1 broke, 0 changed, 0 unchanged, 1 inconclusive, 1 pending; 1 of 4 patterns represented; 1 of 4 parameters tested"
 }
 
 test "one comparison is enough for a pattern, but only until the draft changes" {

@@ -14,7 +14,7 @@
   .broke { color: #bf3c2c; font-weight: 600 }
   .changed { color: #36c }
   .unchanged { color: #177860 }
-  .inconclusive { color: #886425; font-weight: 600 }
+  .inconclusive, .open { color: #886425; font-weight: 600 }
   .pending, .note { color: #54595d }
   body.preview { max-width: none; margin: 1rem }
   .sides { display: grid; grid-template-columns: 1fr 1fr; gap: 1rem }

@@ -81,7 +81,8 @@ def every_pattern_of_a_much_used_template_is_listed():
     run = subprocess.run(once, capture_output=True, text=True, timeout=300)
     patterns = {tuple(sorted(wiki.arguments(n))) for n in range(1, 20_001)}
     assert run.returncode == 0, run.stderr
-    assert run.stdout.endswith(f"; 25 of {len(patterns):,} patterns represented\n"), run.stdout
+    ending = f"; 25 of {len(patterns):,} patterns represented; 21 of 21 parameters tested\n"
+    assert run.stdout.endswith(ending), run.stdout
     listed = re.findall(r"<code>\|(.*?)</code>", Path("large/report.html").read_text())
     assert sorted(listed) == sorted("|".join(names) for names in patterns)
 
