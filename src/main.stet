@@ -8,6 +8,7 @@ import settings
 import sockets
 import ./board { Board }
 import ./folder
+import ./parameters
 import ./previewer
 import ./renderer { Renderer }
 import ./report
@@ -63,12 +64,14 @@ spec fn has_broken_article(state: Board) -> Bool {
   }
 }
 
-// This is false if an article timed out, is still to be rendered or couldn't be read.
+// This is false if an article timed out, is still to be rendered or couldn't be read, or if a
+// touched parameter is open.
 spec fn has_passed(state: Board) -> Bool {
   state.templates is not none
     and state.is_surveyed
     and (every _, article in state.survey.articles { not article.is_unread() })
     and every entry in state.entries { report.verdict_of(entry) is some(:changed | :unchanged) }
+    and parameters.are_touched_tested(state)
 }
 
 fn exit_for(state: Board) -> Exit {
@@ -80,6 +83,7 @@ fn exit_for(state: Board) -> Exit {
   is_complete = state.is_settled()
     and report.count(state, :inconclusive) == 0
     and state.survey.unread.is_empty()
+    and not parameters.has_open(state)
   if is_complete { :nothing_broke } else { :incomplete }
 }
 

@@ -295,6 +295,29 @@ test "if nothing is touched, the articles that fill the most are chosen" {
   })
 }
 
+test "a touched parameter is filled and left out, and a pass exits with 3 while it's open" {
+  with_tool(() => {
+    use_infobox(infobox, infobox.replace("image|", "image"))
+    short = once("--articles 1")
+    expect short.exit_code == 3 and chosen_revisions() == ["6"]
+    expect last_line(short.stdout)
+      .ends_with("1 of 4 patterns represented; 3 of 5 parameters tested, 1 open")
+    expect rows_under("Parameters")[0]
+      == ["image", "1", "touched, open", "[Article 6]", "over the limit on articles"]
+
+    expect once("--articles 2").exit_code == 1 and chosen_revisions() == ["6", "5"]
+    expect rows_under("Chosen articles").map(row => copy row[2]) == ["unchanged", "broke"]
+  })
+}
+
+test "a broken article exits with 1 even if a parameter is open" {
+  with_tool(() => {
+    use_infobox(infobox, infobox.replace("length|", "lenght"))
+    run = once("--articles 1")
+    expect run.exit_code == 1 and last_line(run.stdout).ends_with("tested, 1 open, 1 dropped")
+  })
+}
+
 test "a typo drops a parameter, which is listed but changes no exit code" {
   with_tool(() => {
     use_infobox(infobox, infobox.replace("length", "lenght"))

@@ -34,11 +34,11 @@ spec fn is_compared(entry: Entry) -> Bool {
   entry.progress is :done(outcome) and outcome.value is :compared(_)
 }
 
-pub spec fn some_article_does(state: Board, way: Way, name: Text) -> Bool {
+spec fn some_article_does(state: Board, way: Way, name: Text) -> Bool {
   any _, article in state.survey.articles { article.does(way, name) }
 }
 
-pub spec fn tests(entry: Entry, way: Way, name: Text) -> Bool {
+spec fn tests(entry: Entry, way: Way, name: Text) -> Bool {
   is_compared(entry) and entry.job.article.does(way, name)
 }
 
@@ -96,6 +96,24 @@ spec fn describes(row: Parameter, state: Board) -> Bool {
       == (some_article_does(state, :fill, name)
         and state.reads.live.has(name)
         and not state.reads.draft.has(name))
+}
+
+// Each touched parameter is filled by a compared article, and left out by one, if any article
+// could.
+pub spec fn are_touched_tested(state: Board) -> Bool {
+  every name in state.reads.touched {
+    every way: Way {
+      if some_article_does(state, way, name) {
+        any entry in state.entries { tests(entry, way, name) }
+      }
+    }
+  }
+}
+
+pub fn has_open(state: Board) -> Bool {
+  claim result == not are_touched_tested(state)
+
+  rows(state).any(row => row.is_open())
 }
 
 // `chosen` has each entry's calls.
