@@ -13,6 +13,8 @@ pub table Reason | text: Str {
 // `tested` holds the index of an entry on the board.
 pub type Status = tested(Int) | untested(Reason)
 
+const unchosen = Status.untested(:not_chosen)
+
 // Whether some article could test it, and none has.
 fn Status.is_gap(self) -> Bool { self is :untested(reason) and reason is not :no_article }
 
@@ -80,8 +82,9 @@ pub fn rows(state: Board) -> List<Parameter> {
   claim every row in result { describes(row, state) }
 
   chosen = state.entries.map(entry => Calls(entry.job.article.patterns))
+  filling = filling_statuses(state.entries, chosen)
   names = state.reads.touched.union(state.survey.calls.filled).keys()
-  var found = names.map(name => row_for(name, state, chosen))
+  var found = names.map(name => row_for(name, state, chosen, filling.get(name) else unchosen))
   found.sort_by(row => (not row.is_touched(), -row.articles, row.name[..]))
   found
 }
@@ -116,37 +119,53 @@ pub fn has_open(state: Board) -> Bool {
   rows(state).any(row => row.is_open())
 }
 
-// `chosen` has each entry's calls.
-fn row_for(name: Text, state: Board, chosen: [Calls]) -> Parameter {
+// `chosen` has each entry's calls, and `filling` is what those do for this parameter.
+fn row_for(name: Text, state: Board, chosen: [Calls], filling: Status) -> Parameter {
   reads = state.reads
+  calls = state.survey.calls
+  leaving_out: Status? = if not reads.touched.has(name) {
+    none
+  } else if calls.do(:leave_out, name) {
+    leaving_out_status(name, state.entries, chosen)
+  } else {
+    :untested(:no_article)
+  }
+
+  is_filled = calls.do(:fill, name)
   Parameter {
     name,
     articles: state.survey.articles_filling(name),
-    filling: status_of(:fill, name, state, chosen),
-    leaving_out: if reads.touched.has(name) {
-      status_of(:leave_out, name, state, chosen)
-    } else {
-      none
-    },
-    is_dropped: state.survey.calls.do(:fill, name)
-      and reads.live.has(name)
-      and not reads.draft.has(name),
+    filling: if is_filled { filling } else { :untested(:no_article) },
+    leaving_out,
+    is_dropped: is_filled and reads.live.has(name) and not reads.draft.has(name),
   }
 }
 
-fn status_of(way: Way, name: Text, state: Board, chosen: [Calls]) -> Status {
-  if not state.survey.calls.do(way, name) { return :untested(:no_article) }
-
-  var reason = Reason.not_chosen
-  for at, entry in state.entries {
-    if not chosen[at].do(way, name) { continue }
-    if entry.progress is :done(outcome) {
-      if outcome.value is :compared(_) { return :tested(at) }
-      if reason is :not_chosen { reason = :inconclusive }
-    } else {
-      reason = :pending
+// Articles can fill any number of misspelled names, so one pass settles them all.
+fn filling_statuses(entries: [Entry], chosen: [Calls]) -> Map<Text, Status> {
+  var statuses = Map<Text, Status>()
+  for at, entry in entries {
+    for name in chosen[at].filled {
+      statuses[name] = (statuses.get(name) else unchosen).given(entry, at)
     }
   }
 
-  :untested(reason)
+  statuses
+}
+
+fn leaving_out_status(name: Text, entries: [Entry], chosen: [Calls]) -> Status {
+  var status = unchosen
+  for at, entry in entries {
+    if chosen[at].do(:leave_out, name) { status = status.given(entry, at) }
+  }
+
+  status
+}
+
+// Takes account of one more entry whose article could test the parameter.
+fn Status.given(self, entry: Entry, at: Int) -> Status {
+  if self is :tested(_) { return self }
+  :done(outcome) = entry.progress else return :untested(:pending)
+  if outcome.value is :compared(_) { return :tested(at) }
+  if self is :untested(:pending) { self } else { :untested(:inconclusive) }
 }
