@@ -5,6 +5,7 @@ import re
 import signal
 import subprocess
 import time
+from collections import Counter
 from pathlib import Path
 
 import demo_wiki
@@ -87,6 +88,30 @@ def every_pattern_of_a_much_used_template_is_listed():
     assert sorted(listed) == sorted("|".join(names) for names in patterns)
 
 
+def a_row_that_no_common_pattern_fills_is_tested():
+    def arguments(article):
+        # Most articles share 32 plain patterns, and the rest have rare ones with a map.
+        given = {f"plain_{n}": "x" for n in range(5) if article >> n & 1}
+        if article > 14_000:
+            given |= {f"rare_{article % 51}": "x", "map": "<b class='error'>No map</b>"}
+        return {"name": "x", "length": "x", "mouth": "x", **given}
+
+    draft = demo_wiki.LIVE.replace("length", "lenght") + "\n{{{map|}}}"
+    wiki = demo_wiki.Wiki(PORT + 3, lambda: draft, 20_000)
+    wiki.arguments, wiki.render_seconds = arguments, 0
+    demo_wiki.start(wiki)
+    once = command(PORT + 3, "rare", "--once")
+    run = subprocess.run(once, capture_output=True, text=True, timeout=300)
+    assert run.returncode == 1, run.stderr
+    assert run.stdout.endswith(" of 60 parameters tested, 1 dropped\n"), run.stdout
+    text = Path("rare/report.html").read_text()
+    dropped, *rows = re.findall(r"<code>(\w+)</code></td><td>(\d+)", text)
+    filled = Counter(name for n in range(1, 20_001) for name in arguments(n))
+    assert dropped == ("length", "20000")
+    assert {name: int(count) for name, count in rows} == {**filled, "lenght": 0}
+
+
 a_new_draft_hangs_up_on_the_old_renders()
 one_deletion_among_thousands_of_modules_is_followed()
 every_pattern_of_a_much_used_template_is_listed()
+a_row_that_no_common_pattern_fills_is_tested()
