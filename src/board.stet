@@ -55,6 +55,8 @@ pub type Board {
   claim if @templates is some(templates) {
     @reads.value == Reads(templates.live.text, templates.draft.text, @focus)
   }
+  claim every name in @focus { @reads.touched.has(name) }
+  claim every name in @reads.live { @reads.draft.has(name) or @reads.touched.has(name) }
   // No article is chosen twice, and no step can drop one that has to go first.
   claim @entries.all_distinct(entry => entry.job.article.id)
   claim if @templates is not none {

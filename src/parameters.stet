@@ -44,29 +44,38 @@ spec fn tests(entry: Entry, way: Way, name: Text) -> Bool {
   is_compared(entry) and entry.job.article.does(way, name)
 }
 
-// A status names the earliest chosen of the compared articles, or else gives the first reason.
 spec fn is_right(status: Status, state: Board, way: Way, name: Text) -> Bool {
-  entries = state.entries
-  match status {
-    :tested(at) => 0 <= at < entries.size
-      and tests(entries[at], way, name)
-      and every earlier in 0..at { not tests(entries[earlier], way, name) }
-    :untested(reason) => (every entry in entries { not tests(entry, way, name) })
-      and reason == first_reason(state, way, name)
+  if some_article_does(state, way, name) {
+    sums_up(status, state.entries, state.entries.size, way, name)
+  } else {
+    status is :untested(:no_article)
   }
 }
 
-spec fn first_reason(state: Board, way: Way, name: Text) -> Reason {
-  if not some_article_does(state, way, name) {
-    :no_article
-  } else if any entry in state.entries {
-    entry.job.article.does(way, name) and entry.progress is not :done(_)
-  } {
-    :pending
-  } else if any entry in state.entries { entry.job.article.does(way, name) } {
-    :inconclusive
-  } else {
-    :not_chosen
+// Going by the first `count` entries, a status names the earliest compared one that does that, or
+// else gives the first reason.
+spec fn sums_up(status: Status, entries: [Entry], count: Int, way: Way, name: Text) -> Bool {
+  0 <= count <= entries.size and match status {
+    :tested(at) => 0 <= at < count
+      and tests(entries[at], way, name)
+      and every earlier in 0..at { not tests(entries[earlier], way, name) }
+    :untested(reason) => reason is not :no_article
+      and (every at in 0..count { not tests(entries[at], way, name) })
+      and (reason is :pending) == (any at in 0..count {
+        entries[at].job.article.does(way, name) and entries[at].progress is not :done(_)
+      })
+      and (reason is :not_chosen)
+        == (every at in 0..count { not entries[at].job.article.does(way, name) })
+  }
+}
+
+spec fn are_calls_of(chosen: [Calls], entries: [Entry]) -> Bool {
+  chosen.size == entries.size and every at in 0..entries.size {
+    every way: Way {
+      every name: Text {
+        chosen[at].do(way, name) == entries[at].job.article.does(way, name)
+      }
+    }
   }
 }
 
@@ -84,7 +93,16 @@ pub fn rows(state: Board) -> List<Parameter> {
   chosen = state.entries.map(entry => Calls(entry.job.article.patterns))
   filling = filling_statuses(state.entries, chosen)
   names = state.reads.touched.union(state.survey.calls.filled).keys()
+  prove every name: Text {
+    state.survey.calls.do(:fill, name) == some_article_does(state, :fill, name)
+  }
+
+  prove every name: Text {
+    names.has(name) == (some_article_does(state, :fill, name) or state.reads.touched.has(name))
+  }
+
   var found = names.map(name => row_for(name, state, chosen, filling.get(name) else unchosen))
+  prove every name in names { found.any(row => row.name == name) }
   found.sort_by(row => (not row.is_touched(), -row.articles, row.name[..]))
   found
 }
@@ -116,11 +134,26 @@ pub spec fn are_touched_tested(state: Board) -> Bool {
 pub fn has_open(state: Board) -> Bool {
   claim result == not are_touched_tested(state)
 
+  // A draft that drops a parameter can't pass until an article that fills it has been compared.
+  claim if not result {
+    every _, article in state.survey.articles {
+      every name in state.reads.live {
+        if article.does(:fill, name) and not state.reads.draft.has(name) {
+          any entry in state.entries { tests(entry, :fill, name) }
+        }
+      }
+    }
+  }
+
   rows(state).any(row => row.is_open())
 }
 
 // `chosen` has each entry's calls, and `filling` is what those do for this parameter.
 fn row_for(name: Text, state: Board, chosen: [Calls], filling: Status) -> Parameter {
+  proved require are_calls_of(chosen, state.entries)
+  proved require sums_up(filling, state.entries, state.entries.size, :fill, name)
+  claim result.name == name and describes(result, state)
+
   reads = state.reads
   calls = state.survey.calls
   leaving_out: Status? = if not reads.touched.has(name) {
@@ -143,9 +176,29 @@ fn row_for(name: Text, state: Board, chosen: [Calls], filling: Status) -> Parame
 
 // Articles can fill any number of misspelled names, so one pass settles them all.
 fn filling_statuses(entries: [Entry], chosen: [Calls]) -> Map<Text, Status> {
+  proved require are_calls_of(chosen, entries)
+  claim every name: Text {
+    sums_up(result.get(name) else unchosen, entries, entries.size, :fill, name)
+  }
+
   var statuses = Map<Text, Status>()
   for at, entry in entries {
-    for name in chosen[at].filled {
+    invariant every other: Text {
+      sums_up(statuses.get(other) else unchosen, entries, at, :fill, other)
+    }
+
+    names = chosen[at].filled.keys()
+    for done, name in names {
+      invariant every other: Text {
+        sums_up(
+          statuses.get(other) else unchosen,
+          entries,
+          if names[done..].has(other) { at } else { at + 1 },
+          :fill,
+          other,
+        )
+      }
+
       statuses[name] = (statuses.get(name) else unchosen).given(entry, at)
     }
   }
@@ -154,8 +207,13 @@ fn filling_statuses(entries: [Entry], chosen: [Calls]) -> Map<Text, Status> {
 }
 
 fn leaving_out_status(name: Text, entries: [Entry], chosen: [Calls]) -> Status {
+  proved require are_calls_of(chosen, entries)
+  claim sums_up(result, entries, entries.size, :leave_out, name)
+
   var status = unchosen
   for at, entry in entries {
+    invariant sums_up(status, entries, at, :leave_out, name)
+
     if chosen[at].do(:leave_out, name) { status = status.given(entry, at) }
   }
 

@@ -65,9 +65,19 @@ fn Survey.add(edit self, article: Article) {
   }
 
   own = Calls(article.patterns)
-  for name in own.filled { @fill_counts.increment(name) }
+  prove every name: Text { own.filled.has(name) == article.does(:fill, name) }
+  count_each(edit @fill_counts, own.filled)
   @calls.add(own)
   @articles[article.id] = article
+}
+
+fn count_each(edit counts: Map<Text, Int>, names: Set<Text>) {
+  claim every name: Text {
+    (counts.get(name) else 0)
+      == ((old counts).get(name) else 0) + if names.has(name) { 1 } else { 0 }
+  }
+
+  for name in names { counts.get_or_insert(name, 0) += 1 }
 }
 
 pub fn Survey.articles_filling(self, name: Text) -> Int {
