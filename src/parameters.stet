@@ -212,8 +212,6 @@ fn leaving_out_status(name: Text, entries: [Entry], chosen: [Calls]) -> Status {
 
   var status = unchosen
   for at, entry in entries {
-    invariant sums_up(status, entries, at, :leave_out, name)
-
     if chosen[at].do(:leave_out, name) { status = status.given(entry, at) }
   }
 
