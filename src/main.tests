@@ -743,7 +743,7 @@ test "however edits and a flaky renderer interleave, the report ends up right" {
     })
 
     // A quick recovery leaves few polls to simulate, so that all of the runs fit in their steps.
-    Peers.render_ms = 500
+    Peers.render_ms = 100
     set_peer("renderer", :ok, optional: true)
     expect shows(
       process,
