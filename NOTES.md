@@ -1,7 +1,14 @@
 # Notes
 
 ## Open questions about the spec
-None.
+- **Should `--skip` keep out an article that broke?** Rule 3 says that it goes first, so it does. If
+  it then always times out, each `--once` run with that output folder waits for it and can't exit
+  with 0.
+- **What if only skipped articles could test a pattern or a parameter?** The ticket gives no reason
+  for that, and "over the limit on articles" would be false, so the report says "every such article
+  is skipped". A touched parameter stays open, by rule 9.
+- **Should `--once` exit with 3 if every article is skipped?** The ticket changes no exit code, so
+  with no open parameter it exits with 0, though nothing was compared.
 
 ## Rules that must always hold
 1. Every way that articles use the template is either represented by an article that really was
@@ -19,6 +26,7 @@ None.
 8. Every parameter that an article fills is shown either with a compared article whose own text
    fills it, or with the reason that there's none.
 9. `--once` never exits with 0 while a touched parameter is open.
+10. A skipped article is never picked for the parameters or patterns that it would add.
 
 ## Other rules that a user would notice
 - The wiki and the rendering service speak MediaWiki's Action API, with the TemplateSandbox
@@ -47,8 +55,13 @@ None.
 - A parameter is *dropped* if some article fills it, and the live text reads it but the draft's
   doesn't. It's *tested* if a compared article fills it. A touched one is *open* while some article
   fills it and no compared one does, or some article leaves it out and no compared one does.
-- After the broken articles, each pick is the one that adds most to those already chosen, until none
-  adds anything. Each measure settles ties in the one before:
+- An article is *skipped* while its title in the latest scan is exactly one that `--skip` gives, in
+  the same case. In those an underscore is a space, and each is then trimmed as `--focus` names are.
+  An empty one is a usage error. They hold under all of a run's drafts, and aren't saved.
+- A skipped article still counts in every weight and total, and as unread if its text is withheld.
+  Passing over it uses up none of `--articles`.
+- After the broken articles, skipped or not, each pick is the unskipped one that adds most to those
+  already chosen, until none adds anything. Each measure settles ties in the one before:
   1. Touched parameters newly filled, each weighted by how many articles fill it.
   2. The number of touched parameters newly left out.
   3. Other parameters newly filled, weighted likewise. Only those that either text reads count,
@@ -56,14 +69,18 @@ None.
   4. New patterns, each weighted by how many articles have it, and then the lowest page id.
 - The choice is made again when either text or the articles change. An inconclusive article isn't
   replaced by another with its patterns or parameters.
+- "Titles to skip that match no article" comes just below "Chosen articles", once the articles have
+  been read. It has each such title once, as it was matched, in the order given. An unread article
+  is a match. The list changes neither the summary nor the exit code.
 - "No longer read" lists the dropped parameters, with how many articles fill each. It waits for no
   render, and changes no verdict or exit code.
 - "Parameters" has a row for each filled or touched parameter: touched ones first, then the most
   filled, then by name. It appears once the articles have been read. A value with an empty name, as
   in `|=x`, has the row "(no name)".
 - A row names the earliest chosen of the compared articles that fill it, or else the first reason
-  that applies: "no such article", "not rendered yet", "its comparison was inconclusive", "over the
-  limit on articles". A touched row does the same for leaving it out.
+  that applies: "no such article", "not rendered yet", "its comparison was inconclusive", "every
+  such article is skipped", "over the limit on articles". A touched row does the same for leaving it
+  out. A pattern that no chosen article has gets one of the last two, unless it's the indirect one.
 - The summary counts the tested parameters out of those that some article fills, and then any open
   and any dropped ones. Those come after the patterns, and before any unread articles.
 - A fault is an error message, a stray `{{` or `}}` outside code, or a link to a missing template.
