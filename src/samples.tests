@@ -12,17 +12,21 @@ pub fn article(id: Int, uses: Str, revision: Int = 1) -> Article {
 }
 
 // The articles are numbered from 1.
-pub fn survey_of(uses: [Str]) -> Survey {
-  Survey(List.filled_by(uses.size, at => article(at + 1, uses[at])))
+pub fn survey_of(uses: [Str], skip: [Int] = []) -> Survey {
+  Survey(List.filled_by(uses.size, at => article(at + 1, uses[at])), titles_of(skip))
 }
+
+pub fn titles_of(ids: [Int]) -> List<Text> { ids.map(id => "Article {id}") }
 
 // Each article's patterns are written out with spaces between them, as in "|a|b= |c". A ? is the
 // indirect one, and a - is a call with no parameters.
-pub fn survey_of_calls(calls: [Str]) -> Survey {
-  Survey(List.filled_by(calls.size, at => Article {
+pub fn survey_of_calls(calls: [Str], skip: [Int] = []) -> Survey {
+  articles = List.filled_by(calls.size, at => Article {
     ..article(at + 1, ""),
     patterns: Set.of(calls[at].words().map(word => pattern_of(word))).keys(),
-  }))
+  })
+
+  Survey(articles, titles_of(skip))
 }
 
 fn pattern_of(word: Str) -> Pattern {

@@ -22,6 +22,7 @@ pub data Usage { articles: Int, example: Text }
 // Every article that uses the template. One that's unread represents no pattern, but can still be
 // chosen because it broke. `unread` has the titles of those.
 pub type Survey {
+  pub readonly skip: Set<Text>,  // the titles to pass over in choosing
   pub readonly articles: Map<PageId, Article> = Map(),
   pub readonly usage: Map<Pattern, Usage> = Map(),
   pub readonly unread: List<Text> = [],
@@ -48,11 +49,11 @@ pub type Survey {
       == @articles.values().count(article => article.does(:fill, name))
   }
 
-pub fn Survey.new(articles: [Article]) -> Survey {
+pub fn Survey.new(articles: [Article], skip: [Text] = []) -> Survey {
   claim every article in articles { result.articles.has(article.id) }
   claim every _, article in result.articles { articles.has(article) }
 
-  var survey = Survey {}
+  var survey = Survey { skip: Set.of(skip) }
   for article in articles { survey.add(article) }
   survey
 }
@@ -86,8 +87,10 @@ pub fn Survey.articles_filling(self, name: Text) -> Int {
   @fill_counts.get(name) else 0
 }
 
+pub fn Survey.skips(self, article: Article) -> Bool { @skip.has(article.title) }
+
 // Returns the articles to test, in the order to try them. Those in `first` lead, and are chosen
-// even if that exceeds the limit.
+// even if they're skipped or exceed the limit.
 pub fn Survey.choose(self, first: [PageId], limit: Int, reads: Reads) -> List<Article> {
   claim every article in result { @articles.get(article.id) == article }
   claim result.all_distinct(article => article.id)
@@ -158,6 +161,7 @@ fn Survey.representatives(self, already: [Article], room: Int, reads: Reads) -> 
 
   var candidates = Heap<Candidate>(), picked = List<Article>()
   for id, article in @articles {
+    if @skips(article) { continue }
     candidates.push(Candidate { id, gain: @gain(article, covered, reads) }, is_better)
   }
 

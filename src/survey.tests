@@ -1,7 +1,7 @@
 import ./samples { article, survey_of, survey_of_calls }
 
-fn choice(uses: [Str], first: [Int] = [], limit: Int = 25) -> List<Int> {
-  survey_of(uses).choose(first, limit, Reads("", "", [])).map(chosen => chosen.id)
+fn choice(uses: [Str], first: [Int] = [], limit: Int = 25, skip: [Int] = []) -> List<Int> {
+  survey_of(uses, skip).choose(first, limit, Reads("", "", [])).map(chosen => chosen.id)
 }
 
 test "one article stands for all those with its patterns" {
@@ -17,6 +17,19 @@ test "articles that must go first do, even if they add nothing or exceed the lim
   expect choice(["a", "a", "b", "a"], first: [4, 2]) == [4, 2, 3]
   expect choice(["a", "a", "b", "a"], first: [4, 2], limit: 1) == [4, 2]
   expect choice(["a", "b"], first: [9, 2, 2], limit: 2) == [2, 1]
+}
+
+test "a skipped article is passed over, and uses up none of the limit" {
+  expect choice(["abc", "ab", "c"], limit: 2, skip: [1]) == [2, 3]
+  expect choice(["a", "b"], skip: [1, 2]).is_empty()
+}
+
+test "skipped articles still count in the weights" {
+  expect choice(["a", "a", "b", "b", "b"], skip: [3, 4]) == [5, 1]
+}
+
+test "a skipped article that must go first does, and what it has isn't new" {
+  expect choice(["a", "a", "b"], first: [2], skip: [2]) == [2, 3]
 }
 
 test "an article that's listed twice counts once" {
@@ -104,6 +117,8 @@ fn leaves_out(calls: [Shape], letter: Letter) -> Bool {
 
 type Shapes = List<Shape> where it.size <= 3
 type Letters = List<Letter> where it.size <= 3
+type Id = Int where 1 <= it <= 8
+type Ids = List<Id> where it.size <= 3
 
 fn names_of(letters: [Letter]) -> Set<Text> { Set.of(letters.map(letter => copy letter.name)) }
 
@@ -113,13 +128,16 @@ test "the choice matches a plain search by all four measures" (
   draft: Letters,
   touched: Letters,
   is_last_broken: Bool,
+  skip: Ids,
   limit: u8,
 ) {
   first: List<Int> = if is_last_broken { [8] } else { [] }
   var expected = copy first
   while expected.size < limit % 9 {
     had = expected.flat_map(id => articles[id - 1])
-    gains = articles.map(own => {
+    gains = List.filled_by(articles.size, index => {
+      if skip.has(index + 1) { return (0, 0, 0, 0) }
+      own = articles[index]
       new = Letter.all.filter(letter => fills(own, letter) and not fills(had, letter))
       read = live + draft
       (
@@ -145,6 +163,7 @@ test "the choice matches a plain search by all four measures" (
 
   written = articles.map(own => own.map(shape => shape.text).join(" "))
   reads = Reads { live: names_of(live), draft: names_of(draft), touched: names_of(touched) }
-  chosen = survey_of_calls(written.map(own => own[..])).choose(first, limit % 9, reads)
+  chosen = survey_of_calls(written.map(own => own[..]), skip.map(id => Int(id)))
+    .choose(first, limit % 9, reads)
   expect chosen.map(pick => pick.id) == expected
 }
