@@ -23,6 +23,7 @@ data Options {
   renderer: cli.Setting?,  // the api.php that renders, if it isn't the wiki's
   articles: Count = 25,    // the most articles to preview
   focus: Focus?,           // more parameters to count as touched, such as "length|mouth"
+  skip: Skip?,             // articles not to choose unless they broke, such as "Blue Nile|Congo"
   jobs: Jobs = 2,          // how many articles to render at once, with two requests each
   timeout: Interval = 1m,  // the time limit for a render
   poll: Interval = 5s,     // how often to look at the template and the draft's pages
@@ -37,6 +38,7 @@ Options is cli.Cli {
   draft as "--draft TITLE"
   renderer as "--renderer URL"
   focus as "--focus NAMES"
+  skip as "--skip TITLES"
 }
 
 // The API would take a | as the start of a second title.
@@ -44,6 +46,8 @@ type Title = Text where not it.is_blank() and not it.contains("|"), "must be one
 
 type Focus = Text
   where not names_in(it).has("") and not it.contains("="), "can't have an empty name or an ="
+
+type Skip = Text where not titles_in(it).has(""), "can't have an empty title"
 
 type Count = Int where it >= 1
 type Jobs = Int where 1 <= it <= 256
@@ -91,7 +95,9 @@ fn full_title(title: Str) -> Text {
   if title.contains(":") { title } else { "Template:{title}" }
 }
 
-fn names_in(focus: Str) -> List<Text> { focus.split('|').map(name => copy name.trim()) }
+fn names_in(option: Str) -> List<Text> { option.split('|').map(name => copy name.trim()) }
+
+fn titles_in(skip: Str) -> List<Text> { names_in(skip.replace("_", " ")) }
 
 fn run(options: Options) -> Exit {
   claim if succeeds {
@@ -112,6 +118,7 @@ fn run(options: Options) -> Exit {
     draft: options.draft.map(title => full_title(title)),
     article_limit: options.articles,
     focus: options.focus.map(names => names_in(names)) else [],
+    skip: options.skip.map(titles => titles_in(titles)) else [],
     jobs: options.jobs,
     poll: options.poll,
     rescan: options.rescan,

@@ -358,6 +358,113 @@ test "--focus refuses a name that's empty or has an =" {
   })
 }
 
+// ## Skipping articles
+
+// The articles are at revisions 1 to 7, and every render of Blue Nile times out.
+fn use_slow_river() {
+  Peers.texts.clear()
+  Peers.latest.clear()
+  for title in ["Aire", "Bann"] { Peers.save(title, `{{Box|name=a}}`) }
+  for title in ["Blue Nile", "Congo", "Dee"] { Peers.save(title, long_call) }
+  for title in ["Elbe", "Foyle"] { Peers.save(title, `{{Box|name=a|image=c}}`) }
+  Peers.save("Template:Box", infobox)
+  Peers.save("Template:Box/sandbox", "{infobox}\nFooter")
+  Peers.hung.add(Peers.latest["Blue Nile"])
+}
+
+const long_call = `{{Box|name=a|length=1|mouth=b}}`
+
+fn chosen_titles() -> List<Text> {
+  rows_under("Chosen articles").map(row => copy row[0].trim_prefix("[").trim_suffix("]"))
+}
+
+test "--skip gives a slow article's place to the best of the others, for one run" {
+  with_tool(() => {
+    use_slow_river()
+    run = once("--skip 'Blue Nile'")
+    expect run.exit_code == 0 and chosen_titles() == ["Congo", "Elbe", "Aire"]
+    expect last_line(run.stdout).ends_with("3 of 3 patterns represented; 4 of 4 parameters tested")
+    expect Peers.renders.all(render => render.revision != 3)
+
+    expect once().exit_code == 3 and chosen_titles() == ["Blue Nile", "Elbe", "Aire"]
+  })
+}
+
+test "a title to skip is trimmed, and may have underscores or be repeated" {
+  with_tool(() => {
+    use_slow_river()
+    expect once("--skip ' Blue_Nile |Congo|Aire|Congo'").exit_code == 0
+    expect chosen_titles() == ["Dee", "Elbe", "Bann"]
+  })
+}
+
+test "skipped articles use up none of --articles, even for a touched parameter" {
+  with_tool(() => {
+    use_slow_river()
+    run = once("--skip 'Blue Nile|Elbe' --focus image --articles 2")
+    expect run.exit_code == 0 and chosen_titles() == ["Foyle", "Congo"]
+    expect last_line(run.stdout).ends_with("2 of 3 patterns represented; 4 of 4 parameters tested")
+  })
+}
+
+test "--skip only refuses an empty title" {
+  with_tool(() => {
+    _ = peer_address("wiki")
+    set_peer("wiki", :down)
+    for given in ["' Blue_Nile |Congo|Congo'", "'E=mc2|Rivers: A History' --focus length"] {
+      accepted = once("--skip {given}")
+      expect accepted.exit_code == 3 and accepted.stderr.contains("read")
+      expect accepted.stdout == "waiting for the template and its draft\n"
+    }
+
+    for given in ["Blue Nile|", " _ ", "", "Aire||Bann"] {
+      refused = once("--skip '{given}'")
+      expect refused.exit_code == 2 and refused.stdout == "" and refused.stderr.contains("skip")
+    }
+
+    expect run_command("--help").stdout.contains("--skip TITLES")
+  })
+}
+
+test "an article that broke goes first even if it's skipped, until it has passed" {
+  with_tool(() => {
+    Peers.save("Template:Box/sandbox", "A mouth")
+    expect once().exit_code == 1
+    expect once("--skip Dee").exit_code == 1
+
+    for text in ["Mended", "Later"] {
+      Peers.save("Template:Box/sandbox", text)
+      expect once("--skip Dee --jobs 1").exit_code == 0
+    }
+
+    expect tried_with("Mended") == [4, 3, 1] and tried_with("Later") == [3, 1]
+  })
+}
+
+// The fake numbers its pages by their places, so this one keeps its id.
+fn rename(from: Str, to: Str) {
+  pages = Peers.latest.map((title, revision) => (title.replace(from, to), revision))
+  Peers.latest = Map.of_pairs(pages)
+}
+
+test "skipping holds under a new draft, and follows articles that are renamed or new" {
+  with_tool(() => {
+    use_slow_river()
+    process = start_command(command("--skip 'Blue Nile|Zaire|Aire|Volga' --rescan 10s"))
+    expect shows(process, 10s, "draft 9: 0 broke, 3 changed")
+    Peers.save("Template:Box/sandbox", infobox)
+    expect shows(process, 15s, "draft 10: 0 broke, 0 changed, 3 unchanged")
+    expect chosen_titles() == ["Congo", "Elbe", "Bann"]
+
+    rename("Congo", "Zaire")
+    rename("Aire", "River Aire")
+    Peers.save("Volga", `{{Box|name=a|length=1|mouth=b|image=c}}`)
+    expect becomes_true(15s, () => report_text().contains("of 4 patterns"))
+    expect chosen_titles() == ["Dee", "Elbe", "River Aire"]
+    stop(process)
+  })
+}
+
 // ## While it keeps running
 
 fn shows(process: HostProcess, time: Duration, summary: Str) -> Bool {

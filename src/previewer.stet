@@ -18,6 +18,7 @@ pub data Plan {
   draft: Text?,
   article_limit: Int,
   focus: List<Text>,
+  skip: List<Text>,
   jobs: Size,
   poll: Duration,
   rescan: Duration,
@@ -106,7 +107,7 @@ fn poll_articles(plan: Plan, source: Wiki) {
   var articles = Scanner()
   loop {
     var pause = plan.rescan
-    Live.set_survey(Frozen.of(articles.scan(source, plan.template))) catch e {
+    Live.set_survey(Frozen.of(articles.scan(source, plan.template, plan.skip))) catch e {
       if tasks.is_canceled() { return }
       Live.set_problem(:articles, "can't read the articles: {e.operator_message()}")
       pause = min(pause, rescan_after_failure)

@@ -12,7 +12,7 @@ pub type Scanner { titles: List<Title> = [], known: Map<Revision, List<Pattern>>
 pub fn Scanner.new() -> Scanner { Scanner {} }
 
 // If this fails partway, the next scan doesn't fetch again what this one has read.
-pub fn Scanner.scan(edit self, source: Wiki, template: Str) -> Survey {
+pub fn Scanner.scan(edit self, source: Wiki, template: Str, skip: [Text] = []) -> Survey {
   // A survey has exactly the articles that the wiki listed, each at a revision that it listed.
   claim if succeeds { Wiki.articles_using returned _ }
   claim if succeeds {
@@ -53,10 +53,12 @@ pub fn Scanner.scan(edit self, source: Wiki, template: Str) -> Survey {
     }
   }
 
-  Survey(listed.map(listing => Article {
+  articles = listed.map(listing => Article {
     id: listing.id,
     title: listing.title,
     revision: listing.revision,
     patterns: @known.get(listing.revision) else [],
-  }))
+  })
+
+  Survey(articles, skip)
 }
