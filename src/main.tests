@@ -378,6 +378,10 @@ fn chosen_titles() -> List<Text> {
   rows_under("Chosen articles").map(row => copy row[0].trim_prefix("[").trim_suffix("]"))
 }
 
+fn unmatched_titles() -> List<Text> {
+  rows_under("Titles to skip that match no article").map(row => copy row[0])
+}
+
 test "--skip gives a slow article's place to the best of the others, for one run" {
   with_tool(() => {
     use_slow_river()
@@ -385,6 +389,7 @@ test "--skip gives a slow article's place to the best of the others, for one run
     expect run.exit_code == 0 and chosen_titles() == ["Congo", "Elbe", "Aire"]
     expect last_line(run.stdout).ends_with("3 of 3 patterns represented; 4 of 4 parameters tested")
     expect Peers.renders.all(render => render.revision != 3)
+    expect not report_text().contains("match no article")
 
     expect once().exit_code == 3 and chosen_titles() == ["Blue Nile", "Elbe", "Aire"]
   })
@@ -407,6 +412,31 @@ test "skipped articles use up none of --articles, even for a touched parameter" 
   })
 }
 
+test "titles that match no article are listed once each, as they were matched" {
+  with_tool(() => {
+    use_slow_river()
+    run = once("--skip 'Thames|blue_nile|Thames'")
+    expect run.exit_code == 3 and chosen_titles() == ["Blue Nile", "Elbe", "Aire"]
+    expect unmatched_titles() == ["Thames", "blue nile"]
+  })
+}
+
+test "a title that matches no article changes neither the summary nor the exit code" {
+  with_tool(() => {
+    run = once("--skip Thames")
+    expect run.exit_code == 0 and last_line(run.stdout) == last_line(once().stdout)
+  })
+}
+
+test "an unread article matches its title, and is still unread" {
+  with_tool(() => {
+    Peers.withheld.add(4)
+    run = once("--skip Dee")
+    expect run.exit_code == 3 and last_line(run.stdout).ends_with("1 article unread")
+    expect unmatched_titles().is_empty()
+  })
+}
+
 test "--skip only refuses an empty title" {
   with_tool(() => {
     _ = peer_address("wiki")
@@ -415,6 +445,7 @@ test "--skip only refuses an empty title" {
       accepted = once("--skip {given}")
       expect accepted.exit_code == 3 and accepted.stderr.contains("read")
       expect accepted.stdout == "waiting for the template and its draft\n"
+      expect unmatched_titles().is_empty()  // The articles haven't been read.
     }
 
     for given in ["Blue Nile|", " _ ", "", "Aire||Bann"] {
@@ -455,12 +486,13 @@ test "skipping holds under a new draft, and follows articles that are renamed or
     Peers.save("Template:Box/sandbox", infobox)
     expect shows(process, 15s, "draft 10: 0 broke, 0 changed, 3 unchanged")
     expect chosen_titles() == ["Congo", "Elbe", "Bann"]
+    expect unmatched_titles() == ["Zaire", "Volga"]
 
     rename("Congo", "Zaire")
     rename("Aire", "River Aire")
     Peers.save("Volga", `{{Box|name=a|length=1|mouth=b|image=c}}`)
     expect becomes_true(15s, () => report_text().contains("of 4 patterns"))
-    expect chosen_titles() == ["Dee", "Elbe", "River Aire"]
+    expect chosen_titles() == ["Dee", "Elbe", "River Aire"] and unmatched_titles() == ["Aire"]
     stop(process)
   })
 }

@@ -35,7 +35,7 @@ pub fn report_page(
     {faults_section(state.entries)}
     {dropped_section(parameter_rows)}
     {differences_section(state.entries)}
-    {articles_section(state)}
+    {articles_section(state)}{unmatched_section(state.survey.unmatched_titles())}
     {parts_section(state)}
     {parameters_section(state, parameter_rows)}
     {patterns_sections(state.entries, rows)}
@@ -141,6 +141,12 @@ fn progress(entry: Entry) -> Html {
       "<span class='{verdict}'>{verdict}</span>{reason}"
     }
   }
+}
+
+fn unmatched_section(titles: [Text]) -> Html {
+  var rows = List<Html>()
+  for title in titles { rows.push("<tr><td>{title}</td></tr>\n") }
+  table_section("Titles to skip that match no article", ["Title"], rows)
 }
 
 fn parts_section(state: Board) -> Html {

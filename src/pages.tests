@@ -62,6 +62,15 @@ test "nothing is said about a touched parameter until the articles have been rea
   expect after(page_of(state), "Parameters (1)").count("no such article") == 2
 }
 
+test "titles that match no article come just below the chosen articles" {
+  var state = board_of([])
+  state.set_survey(Frozen.of(Survey([article(1, "a")], skip: ["Thames"])))
+  _ = run_next(edit state, "same", ["M"])
+  headings = page_of(state).split_text("<h2>").list()[1..4].map(rest => rest.cut_text(" (").0)
+  expect headings
+    == ["Chosen articles", "Titles to skip that match no article", "Other pages of the draft"]
+}
+
 test "a preview puts each side under its own heading" {
   page = preview_page(Job { article: article(1, "a"), templates: draft(1) }).into_text()
   side = each("Before", "After")
@@ -82,7 +91,7 @@ test "nothing from the wiki becomes markup in the report" {
   state.set_templates(draft(1))
   hostile = Article { ..article(1, "a"), title: "<script>", patterns: [:direct("|<script>")] }
   withheld = Article { ..article(2, ""), title: "<script> unread" }
-  state.set_survey(Frozen.of(Survey([hostile, withheld])))
+  state.set_survey(Frozen.of(Survey([hostile, withheld], skip: ["<script> unmatched"])))
   _ = run_next(edit state, "<b class=error>&lt;script></b><script>")
   page = page_of(state, problems: ["<script>"])
   expect not page.contains("<script") and page.contains("&lt;script&gt; unread")

@@ -89,6 +89,16 @@ pub fn Survey.articles_filling(self, name: Text) -> Int {
 
 pub fn Survey.skips(self, article: Article) -> Bool { @skip.has(article.title) }
 
+// The titles to skip that no article has, in the order given.
+pub fn Survey.unmatched_titles(self) -> List<Text> {
+  var matched = Set<Text>()
+  for _, article in @articles {
+    if @skips(article) { matched.add(article.title) }
+  }
+
+  @skip.keys().filter(title => not matched.has(title))
+}
+
 // Returns the articles to test, in the order to try them. Those in `first` lead, and are chosen
 // even if they're skipped or exceed the limit.
 pub fn Survey.choose(self, first: [PageId], limit: Int, reads: Reads) -> List<Article> {
