@@ -437,6 +437,32 @@ test "an unread article matches its title, and is still unread" {
   })
 }
 
+test "what only skipped articles could test says so, and stays open if it's touched" {
+  with_tool(() => {
+    use_slow_river()
+    why = "every such article is skipped"
+    expect once("--skip 'Blue Nile|Elbe|Foyle'").exit_code == 0
+    expect rows_under("Untested patterns") == [["|image|name", "2", "Elbe", why]]
+
+    run = once("--skip 'Blue Nile|Elbe|Foyle' --focus image")
+    expect run.exit_code == 3
+      and last_line(run.stdout).ends_with("3 of 4 parameters tested, 1 open")
+    expect rows_under("Parameters")[0] == ["image", "2", "touched, open", why, "[Congo]"]
+
+    expect once("--skip 'Aire|Bann|Blue Nile|Congo|Dee' --focus image").exit_code == 3
+    expect rows_under("Parameters")[0] == ["image", "2", "touched, open", "[Elbe]", why]
+  })
+}
+
+test "if every article is skipped, nothing is rendered, and only an open parameter fails the pass" {
+  with_tool(() => {
+    expect once("--skip 'Avon|Bure|Cam|Dee' --focus name").exit_code == 3
+    run = once("--skip 'Avon|Bure|Cam|Dee|Esk'")
+    expect run.exit_code == 0 and Peers.renders.is_empty() and unmatched_titles() == ["Esk"]
+    expect last_line(run.stdout).ends_with("0 of 3 patterns represented; 0 of 3 parameters tested")
+  })
+}
+
 test "--skip only refuses an empty title" {
   with_tool(() => {
     _ = peer_address("wiki")

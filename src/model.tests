@@ -21,6 +21,7 @@ pub data Model {
   draft: Int = 1,
   last_revision: Int = 0,
   articles: Map<Int, ModelArticle> = Map(),
+  skipped: List<Int> = [],
   broken: Set<Int> = Set(),
   victims: Set<Int> = Set(),   // those that this draft has ever broken
   suspects: Set<Int> = Set(),  // those that were broken when the draft arrived
@@ -120,5 +121,10 @@ pub fn Model.tester_of(self, letter: Letter, is_filling: Bool, chosen: [Int]) ->
   }
 
   if able.any(id => @articles[id].answer is none) { return "not rendered yet" }
-  if able.is_empty() { "over the limit on articles" } else { "its comparison was inconclusive" }
+  if not able.is_empty() { return "its comparison was inconclusive" }
+  if @articles.any((id, article) => article.does(letter, is_filling) and not @skipped.has(id)) {
+    "over the limit on articles"
+  } else {
+    "every such article is skipped"
+  }
 }

@@ -1,5 +1,5 @@
 import ./model { Answer, Letter, Model, Name }
-import ./samples { article, board_of, draft, error_page, finish, run_next, see, texts }
+import ./samples { article, board_of, draft, error_page, finish, run_next, see, texts, titles_of }
 import ./survey { Article, Survey }
 
 fn page_of(state: Board, is_live: Bool = true, problems: [Text] = []) -> Text {
@@ -105,6 +105,7 @@ type Step =
   | save_module
   | save_article(Name, List<Letter>)
   | unlist(Name)
+  | skip(Name)  // as when it's renamed to a title that's skipped
   | start
   | answer(u8, Answer)
   | run(Answer)
@@ -124,10 +125,14 @@ type Trial {
 fn Trial.poll(edit self) {
   @state.set_templates(draft(@model.draft))
   listed = @model.articles.map((id, saved) => article(id, saved.uses, saved.revision))
-  @state.set_survey(Frozen.of(Survey(listed)))
+  @state.set_survey(Frozen.of(Survey(listed, titles_of(@model.skipped))))
 
-  // Which articles are chosen is checked in survey.tests.
+  // Which unskipped articles are chosen is checked in survey.tests.
   chosen = @state.entries.map(entry => entry.job.article.id)
+  for id in @model.skipped.filter(id => @model.articles.has(id)) {
+    expect chosen.has(id) == (@model.suspects.has(id) or @model.broken.has(id))
+  }
+
   @model.keep_only(chosen)
   @current = @current.filter(
     job => job.templates.draft.revision == @model.draft
@@ -165,6 +170,7 @@ fn Trial.apply(edit self, step: Step) {
     :save_article(name, letters) =>
       @model.save_article(Int(name), letters.map(letter => letter.name).join(""))
     :unlist(name) => @model.articles.swap_remove(Int(name))
+    :skip(name) => @model.skipped.push_unique(Int(name))
     :start => if @start() is some(job) { @unanswered.push(job) }
     :answer(which, answer) => if not @unanswered.is_empty() {
       job = @unanswered.remove(which % @unanswered.size)
@@ -178,7 +184,7 @@ fn Trial.apply(edit self, step: Step) {
     }
   }
 
-  if step is :save_draft | :save_module | :save_article(_, _) | :unlist(_) { @poll() }
+  if step is :save_draft | :save_module | :save_article(_, _) | :unlist(_) | :skip(_) { @poll() }
 }
 
 fn section_or_nothing(page: Str, heading: Str) -> Str {
@@ -233,6 +239,13 @@ fn check_parameters(page: Str, expected: Model, focus: Letter?, chosen: [Int]) {
 
     filling = expected.tester_of(letter, true, chosen)
     leaving_out: Text = if focus == letter { expected.tester_of(letter, false, chosen) } else { "" }
+    if users > 0 and not expected.is_represented(letter) {
+      untested = after(page, "Untested").lines().filter(line => line.contains("|{letter.name}<"))
+      for reason in ["skipped", "over the limit"] {
+        expect untested[0].contains(reason) == filling.contains(reason)
+      }
+    }
+
     cells = row.split_text("<td").list()
     expect cells[4].contains(">{filling}<") and cells[5].contains(">{leaving_out}<")
 

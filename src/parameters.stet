@@ -1,12 +1,14 @@
 // What editors are told about each parameter: which article tests it, or why none does.
 import ./board { Board, Entry }
 import ./patterns { Calls, Way }
+import ./survey { Survey }
 
 // Where several reasons apply, the first is given.
 pub table Reason | text: Str {
   no_article     | "no such article"
   pending        | "not rendered yet"
   inconclusive   | "its comparison was inconclusive"
+  skipped        | "every such article is skipped"
   not_chosen     | "over the limit on articles"
 }
 
@@ -40,15 +42,25 @@ spec fn some_article_does(state: Board, way: Way, name: Text) -> Bool {
   any _, article in state.survey.articles { article.does(way, name) }
 }
 
+// Each article that does that is skipped, and none of them was chosen because it broke.
+spec fn are_all_passed_over(state: Board, way: Way, name: Text) -> Bool {
+  (every entry in state.entries { not entry.job.article.does(way, name) })
+    and every _, article in state.survey.articles {
+      if article.does(way, name) { state.survey.skip.has(article.title) }
+    }
+}
+
 spec fn tests(entry: Entry, way: Way, name: Text) -> Bool {
   is_compared(entry) and entry.job.article.does(way, name)
 }
 
 spec fn is_right(status: Status, state: Board, way: Way, name: Text) -> Bool {
-  if some_article_does(state, way, name) {
-    sums_up(status, state.entries, state.entries.size, way, name)
-  } else {
+  if not some_article_does(state, way, name) {
     status is :untested(:no_article)
+  } else if are_all_passed_over(state, way, name) {
+    status is :untested(:skipped)
+  } else {
+    sums_up(status, state.entries, state.entries.size, way, name)
   }
 }
 
@@ -59,7 +71,7 @@ spec fn sums_up(status: Status, entries: [Entry], count: Int, way: Way, name: Te
     :tested(at) => 0 <= at < count
       and tests(entries[at], way, name)
       and every earlier in 0..at { not tests(entries[earlier], way, name) }
-    :untested(reason) => reason is not :no_article
+    :untested(reason) => reason is :pending | :inconclusive | :not_chosen
       and (every at in 0..count { not tests(entries[at], way, name) })
       and (reason is :pending) == (any at in 0..count {
         entries[at].job.article.does(way, name) and entries[at].progress is not :done(_)
@@ -155,23 +167,26 @@ fn row_for(name: Text, state: Board, chosen: [Calls], filling: Status) -> Parame
   claim result.name == name and describes(result, state)
 
   reads = state.reads
-  calls = state.survey.calls
-  leaving_out: Status? = if not reads.touched.has(name) {
-    none
-  } else if calls.do(:leave_out, name) {
-    leaving_out_status(name, state.entries, chosen)
+  leaving_out: Status? = if reads.touched.has(name) {
+    leaving_out_status(name, state.entries, chosen).explained(state.survey, :leave_out, name)
   } else {
-    :untested(:no_article)
+    none
   }
 
-  is_filled = calls.do(:fill, name)
+  is_filled = state.survey.calls.do(:fill, name)
   Parameter {
     name,
     articles: state.survey.articles_filling(name),
-    filling: if is_filled { filling } else { :untested(:no_article) },
+    filling: filling.explained(state.survey, :fill, name),
     leaving_out,
     is_dropped: is_filled and reads.live.has(name) and not reads.draft.has(name),
   }
+}
+
+// The limit is only to blame if some article could have been picked.
+fn Status.explained(self, found: Survey, way: Way, name: Text) -> Status {
+  if self != unchosen or found.unskipped_calls.do(way, name) { return self }
+  :untested(if found.calls.do(way, name) { :skipped } else { :no_article })
 }
 
 // Articles can fill any number of misspelled names, so one pass settles them all.

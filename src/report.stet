@@ -11,6 +11,7 @@ pub type Status = represented(Int) | untested(Reason)
 
 pub table Reason | text: Str {
   not_chosen     | "over the limit on articles"
+  skipped        | "every such article is skipped"
   pending        | "not rendered yet"
   inconclusive   | "its comparison was inconclusive"
   unreadable     | "its calls can't be read"
@@ -58,7 +59,9 @@ pub fn coverage(state: Board) -> List<Coverage> {
     } else if pattern is :indirect {
       :untested(:unreadable)
     } else {
-      :untested(reasons.get(pattern) else :not_chosen)
+      :untested(
+        reasons.get(pattern) else if usage.are_all_skipped { :skipped } else { :not_chosen }
+      )
     }
 
     rows.push(Coverage { pattern, usage, status })

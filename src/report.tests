@@ -1,5 +1,5 @@
 import ./comparison { Rendering }
-import ./samples { board_of, draft, error_page, run_next, start }
+import ./samples { board_of, draft, error_page, run_next, start, survey_of_calls }
 
 fn statuses(state: Board) -> List<(Text, Status)> {
   coverage(state).map(row => (row.pattern.label(), row.status))
@@ -17,6 +17,17 @@ test "each pattern is represented, or untested for a reason" {
   ]
   expect summary(state, coverage(state), parameters.rows(state))
     == "draft 1: 1 broke, 0 changed, 0 unchanged, 1 inconclusive, 1 pending; 1 of 4 patterns represented; 1 of 4 parameters tested"
+}
+
+test "a pattern is only put down to skipping if all of its articles are skipped" {
+  var state = board_of([], limit: 1)
+  state.set_survey(Frozen.of(survey_of_calls(["|a", "|a", "|b", "|b", "|c", "?"], skip: [3, 5, 6])))
+  expect statuses(state) == [
+    ("|a", :untested(:pending)),
+    ("|b", :untested(:not_chosen)),
+    ("|c", :untested(:skipped)),
+    ("(through another template)", :untested(:unreadable)),
+  ]
 }
 
 test "one comparison is enough for a pattern, but only until the draft changes" {

@@ -17,7 +17,7 @@ pub spec fn Article.does(self, way: Way, name: Text) -> Bool {
 }
 
 // How many articles have a pattern, and the title of one of them.
-pub data Usage { articles: Int, example: Text }
+pub data Usage { articles: Int, example: Text, are_all_skipped: Bool = true }
 
 // Every article that uses the template. One that's unread represents no pattern, but can still be
 // chosen because it broke. `unread` has the titles of those.
@@ -27,6 +27,7 @@ pub type Survey {
   pub readonly usage: Map<Pattern, Usage> = Map(),
   pub readonly unread: List<Text> = [],
   pub readonly calls: Calls = Calls([]),
+  pub readonly unskipped_calls: Calls = Calls([]),
   fill_counts: Map<Text, Int> = Map(),
 }
   claim every id, article in @articles { article.id == id }
@@ -60,15 +61,19 @@ pub fn Survey.new(articles: [Article], skip: [Text] = []) -> Survey {
 
 fn Survey.add(edit self, article: Article) {
   if @articles.has(article.id) { return }
+  is_skipped = @skips(article)
   if article.is_unread() { @unread.push(article.title) }
   for pattern in article.patterns {
-    @usage.get_or_insert(pattern, Usage { articles: 0, example: article.title }).articles += 1
+    edit usage = @usage.get_or_insert(pattern, Usage { articles: 0, example: article.title })
+    usage.articles += 1
+    if not is_skipped { usage.are_all_skipped = false }
   }
 
   own = Calls(article.patterns)
   prove every name: Text { own.filled.has(name) == article.does(:fill, name) }
   count_each(edit @fill_counts, own.filled)
   @calls.add(own)
+  if not is_skipped { @unskipped_calls.add(own) }
   @articles[article.id] = article
 }
 
