@@ -111,7 +111,23 @@ def a_row_that_no_common_pattern_fills_is_tested():
     assert {name: int(count) for name, count in rows} == {**filled, "lenght": 0}
 
 
+def thousands_of_articles_can_be_skipped():
+    wiki = demo_wiki.Wiki(PORT + 4, lambda: demo_wiki.LIVE + "!", 20_000)
+    wiki.render_seconds = 0
+    demo_wiki.start(wiki)
+    # Linux allows 128 KiB in one argument.
+    titles = [f"River_{n}" for n in range(1, 10_001)] + ["E=mc2", "Rivers: A History"]
+    once = command(PORT + 4, "skip", "--once", "--skip", "|".join(titles))
+    run = subprocess.run(once, capture_output=True, text=True, timeout=300)
+    assert run.returncode == 0, run.stderr
+    text = Path("skip/report.html").read_text()
+    chosen = {int(n) for n in re.findall(r">River (\d+)</a>", text)}
+    assert len(chosen) == 25 and min(chosen) > 10_000
+    assert re.findall(r"<tr><td>([^<]*)</td></tr>", text) == titles[-2:]
+
+
 a_new_draft_hangs_up_on_the_old_renders()
 one_deletion_among_thousands_of_modules_is_followed()
 every_pattern_of_a_much_used_template_is_listed()
 a_row_that_no_common_pattern_fills_is_tested()
+thousands_of_articles_can_be_skipped()
