@@ -64,6 +64,15 @@ pub type Board {
       if @survey.articles.has(id) { @entries.any(entry => entry.job.article.id == id) }
     }
   }
+  // A skipped article is only ever chosen because it broke, under an earlier draft or this one.
+  claim every entry in @entries {
+    if @survey.skip.has(entry.job.article.title) {
+      @suspects.has(entry.job.article.id) or @broken.has(entry.job.article.id)
+    }
+  }
+  claim if @templates is some(templates) {
+    every id, draft in @broken { @suspects.has(id) or draft == templates.draft.revision }
+  }
   // An article that's shown as broken is remembered for the next draft.
   claim every entry in @entries {
     if entry.progress is :done(outcome) and outcome.verdict() is :broke {
@@ -235,6 +244,10 @@ fn plan(
 
   claim every id in first {
     if survey.articles.has(id) { result.any(entry => entry.job.article.id == id) }
+  }
+
+  claim every entry in result {
+    first.has(entry.job.article.id) or not survey.skip.has(entry.job.article.title)
   }
 
   survey.choose(first, limit, reads).map(article => {

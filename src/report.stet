@@ -27,6 +27,14 @@ spec fn represents(entry: Entry, pattern: Pattern) -> Bool {
     and outcome.value is :compared(_)
 }
 
+spec fn is_passed_over(pattern: Pattern, state: Board) -> Bool {
+  pattern is :direct(_)
+    and (every entry in state.entries { not entry.job.article.patterns.has(pattern) })
+    and every _, article in state.survey.articles {
+      if article.patterns.has(pattern) { state.survey.skip.has(article.title) }
+    }
+}
+
 // Returns a row for each pattern, with the most used first.
 pub fn coverage(state: Board) -> List<Coverage> {
   // Every pattern of every article is either represented or listed as untested.
@@ -48,6 +56,11 @@ pub fn coverage(state: Board) -> List<Coverage> {
   // No further render could test calls that can't be read, so no other reason is given for them.
   claim every row in result {
     if row.pattern is :indirect { row.status is :untested(:unreadable) }
+  }
+
+  // Skipping is the reason exactly when all of its articles are skipped, and none is chosen anyway.
+  claim every row in result {
+    (row.status is :untested(:skipped)) == is_passed_over(row.pattern, state)
   }
 
   compared = representatives(state.entries)
@@ -93,8 +106,16 @@ fn representatives(entries: [Entry]) -> Map<Pattern, Int> {
 
 // Says why each chosen article that hasn't been compared leaves its patterns untested.
 fn reasons_among(entries: [Entry]) -> Map<Pattern, Reason> {
+  claim every _, reason in result { reason is :pending | :inconclusive }
+  claim every pattern: Pattern {
+    result.has(pattern) == any entry in entries {
+      comparison_of(entry) is none and entry.job.article.patterns.has(pattern)
+    }
+  }
+
   var reasons = Map<Pattern, Reason>()
-  for entry in entries.filter(entry => comparison_of(entry) is none) {
+  for entry in entries {
+    if comparison_of(entry) is not none { continue }
     for pattern in entry.job.article.patterns {
       reasons[pattern] = if entry.progress is :done(_) { :inconclusive } else { :pending }
     }

@@ -35,6 +35,10 @@ pub fn Scanner.scan(edit self, source: Wiki, template: Str, skip: [Text] = []) -
     }
   }
 
+  claim if succeeds {
+    every title: Text { result.skip.has(title) == skip.has(title) }
+  }
+
   titles = source.titles_of(template)
   if titles != @titles {
     @known.clear()

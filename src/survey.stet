@@ -45,6 +45,17 @@ pub type Survey {
       @calls.do(way, name) == any _, article in @articles { article.does(way, name) }
     }
   }
+  claim every way: Way {
+    every name: Text {
+      @unskipped_calls.do(way, name)
+        == any _, article in @articles { article.does(way, name) and not @skip.has(article.title) }
+    }
+  }
+  claim every pattern, usage in @usage {
+    usage.are_all_skipped == every _, article in @articles {
+      if article.patterns.has(pattern) { @skip.has(article.title) }
+    }
+  }
   claim every name: Text {
     (@fill_counts.get(name) else 0)
       == @articles.values().count(article => article.does(:fill, name))
@@ -53,6 +64,7 @@ pub type Survey {
 pub fn Survey.new(articles: [Article], skip: [Text] = []) -> Survey {
   claim every article in articles { result.articles.has(article.id) }
   claim every _, article in result.articles { articles.has(article) }
+  claim every title: Text { result.skip.has(title) == skip.has(title) }
 
   var survey = Survey { skip: Set.of(skip) }
   for article in articles { survey.add(article) }
@@ -63,11 +75,7 @@ fn Survey.add(edit self, article: Article) {
   if @articles.has(article.id) { return }
   is_skipped = @skips(article)
   if article.is_unread() { @unread.push(article.title) }
-  for pattern in article.patterns {
-    edit usage = @usage.get_or_insert(pattern, Usage { articles: 0, example: article.title })
-    usage.articles += 1
-    if not is_skipped { usage.are_all_skipped = false }
-  }
+  count_patterns(edit @usage, article, is_skipped)
 
   own = Calls(article.patterns)
   prove every name: Text { own.filled.has(name) == article.does(:fill, name) }
@@ -75,6 +83,24 @@ fn Survey.add(edit self, article: Article) {
   @calls.add(own)
   if not is_skipped { @unskipped_calls.add(own) }
   @articles[article.id] = article
+}
+
+fn count_patterns(edit usages: Map<Pattern, Usage>, article: Article, is_skipped: Bool) {
+  claim every pattern: Pattern {
+    usages.has(pattern) == ((old usages).has(pattern) or article.patterns.has(pattern))
+  }
+
+  claim every pattern, usage in usages {
+    usage.are_all_skipped
+      == (((old usages).get(pattern)?.are_all_skipped else true)
+        and (is_skipped or not article.patterns.has(pattern)))
+  }
+
+  for pattern in article.patterns {
+    edit usage = usages.get_or_insert(pattern, Usage { articles: 0, example: article.title })
+    usage.articles += 1
+    if not is_skipped { usage.are_all_skipped = false }
+  }
 }
 
 fn count_each(edit counts: Map<Text, Int>, names: Set<Text>) {
@@ -96,8 +122,21 @@ pub fn Survey.skips(self, article: Article) -> Bool { @skip.has(article.title) }
 
 // The titles to skip that no article has, in the order given.
 pub fn Survey.unmatched_titles(self) -> List<Text> {
+  claim every title: Text {
+    result.has(title)
+      == (@skip.has(title) and every _, article in @articles { article.title != title })
+  }
+
+  claim result.all_distinct(title => title)
+
   var matched = Set<Text>()
   for _, article in @articles {
+    invariant every title: Text {
+      matched.has(title)
+        == (@skip.has(title)
+          and any id, seen in @articles { not _rest.has(id) and seen.title == title })
+    }
+
     if @skips(article) { matched.add(article.title) }
   }
 
@@ -113,6 +152,7 @@ pub fn Survey.choose(self, first: [PageId], limit: Int, reads: Reads) -> List<Ar
     if @articles.has(id) { result.has(@articles[id]) }
   }
 
+  claim every article in result { first.has(article.id) or not @skip.has(article.title) }
   claim every later in 0..result.size {
     every earlier in 0..later {
       if first.has(result[later].id) { first.has(result[earlier].id) }
@@ -151,6 +191,12 @@ fn is_better(a: Candidate, b: Candidate) -> Bool {
   a.gain > b.gain or (a.gain == b.gain and a.id < b.id)
 }
 
+spec fn Survey.are_unskipped(self, candidates: [Candidate]) -> Bool {
+  every candidate in candidates {
+    @articles.get(candidate.id) is some(article) and not @skips(article)
+  }
+}
+
 // What the chosen articles have between them.
 type Covered {
   patterns: Set<Pattern> = Set(),
@@ -170,19 +216,24 @@ fn Covered.add(edit self, article: Article) {
 fn Survey.representatives(self, already: [Article], room: Int, reads: Reads) -> List<Article> {
   claim every article in result { @articles.get(article.id) == article }
   claim result.all_distinct(article => article.id)
+  claim every article in result { not @skip.has(article.title) }
 
   var covered = Covered { never_left_out: reads.touched }
   for article in already { covered.add(article) }
 
   var candidates = Heap<Candidate>(), picked = List<Article>()
   for id, article in @articles {
+    invariant @are_unskipped(candidates.unordered())
+
     if @skips(article) { continue }
     candidates.push(Candidate { id, gain: @gain(article, covered, reads) }, is_better)
   }
 
   while picked.size < room and candidates.pop(is_better) is some(best) and best.gain != (Gain {}) {
+    invariant @are_unskipped(candidates.unordered())
     invariant every earlier in picked {
       @articles.get(earlier.id) == earlier
+        and not @skips(earlier)
         and every pattern in earlier.patterns { covered.patterns.has(pattern) }
     }
 
