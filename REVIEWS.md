@@ -82,3 +82,81 @@ Already named there:
   on both sides always gives exit 3.
 - `--once` warns but exits with 0 if the draft is deleted during the run, or its module can't be read.
 - Two added rows are grouped differently where an article has nothing between them.
+
+## 2027-01-07, a second review, at 21d9c7d
+I ran the built program against a fake wiki, and looked where the review above didn't. I didn't
+retry its bugs, since the code is the same.
+
+These worked: 30,000 articles and 2,000 pairs of pages made of random markup and Unicode;
+`--articles 10000` (6 s); 600 quick edits to the draft, with no growth in memory or open files; a
+page of 10,000 rows that all change; gzip; a response that trickles past `--timeout`; a Retry-After
+of 5 s; the retry after a minute; `nohup`; addresses with a query or an escape; and very large
+numbers and times in the options.
+
+### Bugs, worst first
+Bugs 2 to 4 affect only "Differences". Their verdicts and exit codes were right.
+
+1. **An edit to a module that only the live template uses leaves a wrong report, with no warning.**
+   - Input: the live text is `{{#invoke:River|main}}`, and the draft is
+     `{{#invoke:River/sandbox|main}}`. Each render lists its own module, and both modules print
+     `Length 5 mi`. During a run with `--poll 200ms --rescan 1s`, edit Module:River to print
+     `Length 8 km`.
+   - Right: "1 changed", since the draft would now undo that edit. SPEC.md keeps the previews current,
+     and README.md only excepts pages that both sides use.
+   - Seen: still "1 unchanged" 70 s later, and a fresh run says "1 changed". If both modules show an
+     error and the edit mends the live one, the report stays at "0 broke", and a fresh run exits with 1.
+2. **A draft that adds a footnote is shown as rewriting the article's own sentences.**
+   - Input: the live text is `<table><tr><td>{{{length}}}</td></tr></table>`, and the draft adds
+     `<ref>Atlas</ref>` after the value. The call is followed by `<p>It rises in Malham.<ref>A</ref>
+     Leeds lies on it.<ref>B</ref> Salmon returned.<ref>C</ref> Barges use it.<ref>D</ref></p>`, on one
+     line. The wiki renders footnote N as `<sup id="cite_ref-N"><a href="#cite_note-N">[N]</a></sup>`.
+   - Right: one new footnote, and the others renumbered. No sentence changes.
+   - Seen: "It rises in Malham." is removed, "Leeds lies on it" becomes "It rises in Malham", "Salmon
+     returned" becomes "Leeds lies on it", and so on. No difference shows the footnote added to the
+     cell. 25 articles with 20 cited sentences each gave 1,789 groups, and none had over 8 articles.
+3. **Swapping two rows is shown as changing each article's value.**
+   - Input: the live table has `<tr><th>Type</th><td>River</td></tr>` and then
+     `<tr><th>Length</th><td>{{{length}}}</td></tr>`, and the draft swaps them. 25 articles, each with
+     its own pattern, have the lengths 10 to 34.
+   - Right: the Type row removed and added, in two groups of 25. NOTES.md has such a row shown whole,
+     and either half of that edit alone gives one group.
+   - Seen: 52 groups, 50 of them with one article, such as `River` to `10` and `10` to `River`.
+     README.md allows for neighboring rows landing in separate groups, but not for two groups an article.
+4. **On a page with many calls, an added row is also shown as replacing others.**
+   - Input: the live text is `<tr><th>Navigable</th><td>{{{v}}}</td></tr>`, and the draft appends
+     `<tr><th>Status</th><td>Draft</td></tr>`. One article is a table of 100 calls. Every third has
+     `v=Yes`, and the rest have `v=No`.
+   - Right: one difference, the new row shown whole, as it is with 80 calls. Nothing is removed.
+   - Seen: five differences, among them `Navigable` to `Status`, `No` to `Draft` and `Yes` to `Draft`.
+     Adding a cell after each of 600 such values also showed `No` becoming `Yes`, unless each row had
+     a name of its own.
+
+### For the owner to decide
+I saw each of these. They may be deliberate, but could hurt a user.
+
+Not yet in README.md or NOTES.md:
+- A draft that changes only an article's categories is "unchanged". They aren't asked for.
+- If /sandbox redirects to the template, the template is compared with itself, with exit 0. The report
+  names the same page twice, but there's no warning.
+- A leftover `{{{color}}}` in an attribute, such as `style`, is no fault, so the exit is 0.
+- If the wiki always refuses the batch that has one article's text, none of 500 articles is ever
+  previewed. The report does warn, but doesn't name the batch.
+- After a 429 with `Retry-After: 120`, which is longer than `--timeout`, the other articles are sent
+  at once: 50 requests in under a second.
+- If the output folder is removed and made again during a run, a second run may use it. The first
+  then overwrites that run's report and deletes its previews. It doesn't restore its own previews or
+  broken.json.
+- If the template is named by a redirect that's then pointed elsewhere, the old template's articles
+  are "unchanged" under the new one's draft until the next rescan.
+
+Following from the rules there:
+- A call that never runs, as in `{{#if:|…}}` or after an unclosed `<includeonly>`, represents its
+  pattern and tests its parameters. The article with the real call, which breaks, wasn't chosen: exit 0.
+- A draft that mends one stray `{{{a}}}` and adds another, `{{{lenght}}}`, is only "changed", with
+  exit 0. So is one that leaves an empty page, `[[File:|thumb]]` or a `cs1-visible-error` message.
+- A draft "breaks" an article by rewording an error that it already shows, or by showing
+  `<kbd>{{convert}}</kbd>` on purpose.
+- A draft that moves the template into a module has every parameter "dropped", though the page is
+  unchanged. One that's really dropped isn't counted if `<noinclude>` help still has `{{{length}}}`.
+- If only the draft reads the article's own text, the article becomes part of the draft. Mending a
+  typo in it then redoes all 25 comparisons, and counts as a new draft.
