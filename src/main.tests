@@ -337,6 +337,43 @@ test "a typo drops a parameter, which is listed but changes no exit code" {
   })
 }
 
+// Leaves the wiki with just these articles, at revisions from 1, and the two templates.
+fn use_wiki(articles: [(Str, Str)], live: Str, draft: Str) {
+  Peers.texts.clear()
+  Peers.latest.clear()
+  for (title, text) in articles { Peers.save(title, text) }
+  Peers.save("Template:Box", live)
+  Peers.save("Template:Box/sandbox", draft)
+}
+
+const two_rows = `{{{name|}}}` + "\n" + `{{{length|}}}`
+
+// The draft breaks Dee, which is the only article with no length at all.
+fn use_lengths() {
+  articles: List<(Str, Str)> = [
+    ("Aire", `{{Box|name=a|length=1}}`),
+    ("Bann", `{{Box|name=a|length=}}`),
+    ("Clyde", `{{Box|name=a|length=}}`),
+    ("Dee", `{{Box|name=a}}`),
+  ]
+  use_wiki(articles, two_rows, two_rows.replace("length|", "length"))
+}
+
+test "an article that leaves a parameter blank doesn't stand for one that omits it" {
+  with_tool(() => {
+    use_lengths()
+    short = once("--articles 2")
+    expect short.exit_code == 3 and chosen_titles() == ["Aire", "Bann"]
+    expect last_line(short.stdout).ends_with("2 of 2 parameters tested, 1 open")
+    expect rows_under("Parameters")[0]
+      == ["length", "1", "touched, open", "[Aire]", "[Bann]", "over the limit on articles"]
+    expect report_text().contains("<th>Filled in</th><th>Blank in</th><th>Omitted in</th></tr>")
+
+    expect once("--articles 3").exit_code == 1 and chosen_titles() == ["Aire", "Bann", "Dee"]
+    expect rows_under("Parameters")[0] == ["length", "1", "touched", "[Aire]", "[Bann]", "[Dee]"]
+  })
+}
+
 test "--focus touches a parameter that only a module reads" {
   with_tool(() => {
     use_infobox(`{{#invoke:River|box}}`, `{{#invoke:River|box}}`)
