@@ -12,15 +12,16 @@ pub shared type FakeWiki {
   pub renders: List<Render> = [],
   pub render_ms: Int = 2000,
   pub refuses_listing: Bool = false,
-  pub refused: Set<Text> = Set(),           // the titles that make a query fail
-  pub asked: List<List<Text>> = [],         // the titles in each query
-  pub hung: Set<Int> = Set(),               // the revisions whose renders take an hour
-  pub withheld: Set<Int> = Set(),           // the revisions whose text isn't given
-  pub footers: Map<Int, Text> = Map(),      // HTML that ends each rendering of a revision
-  pub out_of_time: Set<Int> = Set(),        // the revisions whose scripts use all of their time
-  pub markup: Map<Text, Text> = Map(),      // HTML that a template adds, by its text
+  pub refused: Set<Text> = Set(),  // the titles that make a query fail
+  pub asked: List<List<Text>> = [],  // the titles in each query
+  pub hung: Set<Int> = Set(),  // the revisions whose renders take an hour
+  pub withheld: Set<Int> = Set(),  // the revisions whose text isn't given
+  pub footers: Map<Int, Text> = Map(),  // HTML that ends each rendering of a revision
+  pub out_of_time: Set<Int> = Set(),  // the revisions whose scripts use all of their time
+  pub markup: Map<Text, Text> = Map(),  // HTML that a template adds, by its text
   pub uses: Map<Text, List<Text>> = Map(),  // the pages that a template uses, by its text
-  pub only_for: Map<Text, Int> = Map(),     // the one article revision that such a page is used for
+  pub only_for: Map<Text, Int> = Map(),  // the one article revision that such a page is used for
+  pub markup_in: Map<(Text, Int), Text> = Map(),  // like `markup`, for one article revision
 }
 
 pub fn FakeWiki.save(edit self, title: Str, text: Str) {
@@ -102,6 +103,7 @@ fn FakeWiki.render(edit self, form: Map<Text, Text>, at: Moment) -> FakeResponse
   if template.contains(`{{{`) { html = filled_in(template, @texts[revision]) }
   if @footers.get(revision) is some(footer) { html.add(footer) }
   if @markup.get(template) is some(markup) { html.add(markup) }
+  if @markup_in.get((template, revision)) is some(markup) { html.add(markup) }
 
   var fields = "\"revid\":{revision},\"text\":{json.quote(html)}"
   listed =

@@ -6,7 +6,7 @@ import server/scenarios {
   set_disk_fault, set_peer, start_command, wait, write_file,
 }
 import ./fake_wiki { FakeWiki }
-import ./samples { german_timeout, script_error }
+import ./samples { error_page, german_timeout, script_error }
 
 with scenarios
 
@@ -371,6 +371,45 @@ test "an article that leaves a parameter blank doesn't stand for one that omits 
 
     expect once("--articles 3").exit_code == 1 and chosen_titles() == ["Aire", "Bann", "Dee"]
     expect rows_under("Parameters")[0] == ["length", "1", "touched", "[Aire]", "[Bann]", "[Dee]"]
+  })
+}
+
+// Everything that a template can tell about a parameter, short of looking at its value.
+table Given | text: Str {
+  filled    | "|length=1"
+  blank     | "|length= "
+  absent    | ""
+}
+
+type Call { length: Given, has_mouth: Bool }
+type Users = List<(Call, Call?)> where 1 <= it.size <= 5
+type Room = Int where 1 <= it <= 3
+
+test "a draft that breaks on one way of giving a touched parameter never passes" (
+  users: Users,
+  fatal: Given,
+  room: Room,
+) {
+  with_tool(() => {
+    use_wiki([], "Name", "Title")
+    var has_victim = false
+    for at, (first, second) in users {
+      calls: List<Call> = if second is some(other) { [first, other] } else { [first] }
+      texts = calls.map(
+        call => "\{\{Box{call.length.text}{if call.has_mouth { "|mouth=b" } else { "" }}\}\}"
+      )
+      Peers.save("Article {at}", texts.join(""))
+      if calls.any(call => call.length == fatal) {
+        Peers.markup_in[("Title", Peers.texts.size)] = error_page
+        has_victim = true
+      }
+    }
+
+    code = once("--focus length --articles {room}").exit_code
+    if has_victim { expect code is 1 | 3 } else { expect code is 0 | 3 }
+
+    // There's room for an article of each kind.
+    if room == Given.all.size { expect code != 3 }
   })
 }
 
