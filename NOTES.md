@@ -25,7 +25,8 @@
    than the live side.
 8. Every parameter that an article fills is shown either with a compared article whose own text
    fills it, or with the reason that there's none.
-9. `--once` never exits with 0 while a touched parameter is open.
+9. `--once` exits with 0 only if each touched parameter was compared filled, blank and omitted, as
+   far as there are such articles.
 10. A skipped article is never picked for the parameters or patterns that it would add.
 
 ## Other rules that a user would notice
@@ -44,8 +45,9 @@
   in choosing articles, but is always listed as untested, because "its calls can't be read".
 - An article whose text the wiki withholds is listed as unread, and is asked for again at each scan.
   It's only rendered if it broke, and then it goes first like any other.
-- An article *fills* a parameter if some call in its own text gives it a value that isn't blank, and
-  *leaves it out* if some such call doesn't. It may do both. Indirect and unread articles do neither.
+- An article *fills* a parameter if some call in its own text gives it a value that isn't blank. It
+  *leaves it blank* if some such call gives it a blank value, and *omits* it if some such call doesn't
+  give it at all. It may do all three. Indirect and unread articles do none.
 - The live text and the draft's are taken without their comments, and each line is trimmed. An
   unclosed comment runs to the end. A line *reads* a parameter wherever `{{{` is followed by a name
   and then `|` or `}}}`. The name is trimmed, isn't empty, and has no brace or bar.
@@ -54,7 +56,7 @@
   usage error. Trimming only removes ASCII whitespace, as the wiki's does.
 - A parameter is *dropped* if some article fills it, and the live text reads it but the draft's
   doesn't. It's *tested* if a compared article fills it. A touched one is *open* while some article
-  fills it and no compared one does, or some article leaves it out and no compared one does.
+  fills it, leaves it blank or omits it, and no compared one does the same.
 - An article is *skipped* while its title in the latest scan is exactly one that `--skip` gives, in
   the same case. In those an underscore is a space, and each is then trimmed as `--focus` names are.
   An empty one is a usage error. They hold under all of a run's drafts, and aren't saved.
@@ -63,7 +65,7 @@
 - After the broken articles, skipped or not, each pick is the unskipped one that adds most to those
   already chosen, until none adds anything. Each measure settles ties in the one before:
   1. Touched parameters newly filled, each weighted by how many articles fill it.
-  2. The number of touched parameters newly left out.
+  2. The number of touched parameters newly left blank, plus the number newly omitted.
   3. Other parameters newly filled, weighted likewise. Only those that either text reads count,
      unless neither reads any.
   4. New patterns, each weighted by how many articles have it, and then the lowest page id.
@@ -79,8 +81,9 @@
   in `|=x`, has the row "(no name)".
 - A row names the earliest chosen of the compared articles that fill it, or else the first reason
   that applies: "no such article", "not rendered yet", "its comparison was inconclusive", "every
-  such article is skipped", "over the limit on articles". A touched row does the same for leaving it
-  out. A pattern that no chosen article has gets one of the last two, unless it's the indirect one.
+  such article is skipped", "over the limit on articles". A touched row does the same under "Blank
+  in" and then "Omitted in". A pattern that no chosen article has gets one of the last two, unless
+  it's the indirect one.
 - The summary counts the tested parameters out of those that some article fills, and then any open
   and any dropped ones. Those come after the patterns, and before any unread articles.
 - A fault is an error message, a stray `{{` or `}}` outside code, or a link to a missing template.

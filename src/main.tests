@@ -295,15 +295,21 @@ test "if nothing is touched, the articles that fill the most are chosen" {
   })
 }
 
-test "a touched parameter is filled and left out, and a pass exits with 3 while it's open" {
+test "a touched parameter is filled and omitted, and a pass exits with 3 while it's open" {
   with_tool(() => {
     use_infobox(infobox, infobox.replace("image|", "image"))
     short = once("--articles 1")
     expect short.exit_code == 3 and chosen_revisions() == ["6"]
     expect last_line(short.stdout)
       .ends_with("1 of 4 patterns represented; 3 of 5 parameters tested, 1 open")
-    expect rows_under("Parameters")[0]
-      == ["image", "1", "touched, open", "[Article 6]", "over the limit on articles"]
+    expect rows_under("Parameters")[0] == [
+      "image",
+      "1",
+      "touched, open",
+      "[Article 6]",
+      "no such article",
+      "over the limit on articles",
+    ]
 
     expect once("--articles 2").exit_code == 1 and chosen_revisions() == ["6", "5"]
     expect rows_under("Chosen articles").map(row => copy row[2]) == ["unchanged", "broke"]
@@ -322,18 +328,21 @@ test "a typo drops a parameter, which is listed but changes no exit code" {
   with_tool(() => {
     use_infobox(infobox, infobox.replace("length", "lenght"))
     run = once("--articles 2")
-    expect run.exit_code == 0 and chosen_revisions() == ["5", "6"]
+    expect run.exit_code == 3 and chosen_revisions() == ["5", "6"]  // Neither omits length.
     expect last_line(run.stdout)
-      .ends_with("2 of 4 patterns represented; 5 of 5 parameters tested, 1 dropped")
+      .ends_with("2 of 4 patterns represented; 5 of 5 parameters tested, 1 open, 1 dropped")
     expect rows_under("No longer read") == [["length", "2"]]
     expect rows_under("Parameters") == [
-      ["length", "2", "touched", "[Article 5]", "[Article 6]"],
-      ["lenght", "0", "touched", "no such article", "[Article 5]"],
-      ["name", "6", "", "[Article 5]", ""],
-      ["image", "1", "", "[Article 6]", ""],
-      ["mouth", "1", "", "[Article 5]", ""],
-      ["typo", "1", "", "[Article 6]", ""],
+      ["length", "2", "touched, open", "[Article 5]", "[Article 6]", "over the limit on articles"],
+      ["lenght", "0", "touched", "no such article", "no such article", "[Article 5]"],
+      ["name", "6", "", "[Article 5]", "", ""],
+      ["image", "1", "", "[Article 6]", "", ""],
+      ["mouth", "1", "", "[Article 5]", "", ""],
+      ["typo", "1", "", "[Article 6]", "", ""],
     ]
+
+    complete = once("--articles 3")
+    expect complete.exit_code == 0 and last_line(complete.stdout).ends_with("tested, 1 dropped")
   })
 }
 
@@ -523,10 +532,12 @@ test "what only skipped articles could test says so, and stays open if it's touc
     run = once("--skip 'Blue Nile|Elbe|Foyle' --focus image")
     expect run.exit_code == 3
       and last_line(run.stdout).ends_with("3 of 4 parameters tested, 1 open")
-    expect rows_under("Parameters")[0] == ["image", "2", "touched, open", why, "[Congo]"]
+    expect rows_under("Parameters")[0]
+      == ["image", "2", "touched, open", why, "no such article", "[Congo]"]
 
     expect once("--skip 'Aire|Bann|Blue Nile|Congo|Dee' --focus image").exit_code == 3
-    expect rows_under("Parameters")[0] == ["image", "2", "touched, open", "[Elbe]", why]
+    expect rows_under("Parameters")[0]
+      == ["image", "2", "touched, open", "[Elbe]", "no such article", why]
   })
 }
 

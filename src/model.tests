@@ -2,7 +2,16 @@
 // code with the program.
 
 pub type Name = avon | bure | cam
-pub type Letter = a | b | c | d
+
+// Each letter is a parameter, and also a call that fills just that one.
+pub table Letter | pattern: Str {
+  a              | "|a"
+  b              | "|b"
+  c              | "|a=|c"
+  d              | "|b=|d"
+}
+
+pub type Column = filled | blank | omitted
 
 // What the draft's side came back as. The live side is always "same", and `added` is what differs.
 pub table Answer | html: Str? | added: Str? | verdict: Str {
@@ -104,25 +113,30 @@ pub fn Model.answered(self, answer: Answer) -> List<Int> {
   @articles.keys().filter(id => @articles[id].answer == answer).sorted()
 }
 
-// Each letter's call fills the parameter of that name, and no other.
-fn ModelArticle.does(self, letter: Letter, is_filling: Bool) -> Bool {
-  if is_filling { @uses.contains(letter.name) } else { @uses.replace(letter.name, "") != "" }
+pub fn ModelArticle.calls(self) -> List<Letter> {
+  Letter.all.filter(call => @uses.contains(call.name))
 }
 
-// What a parameter's row says about filling it, or about leaving it out.
-pub fn Model.tester_of(self, letter: Letter, is_filling: Bool, chosen: [Int]) -> Text {
-  able = chosen.filter(id => @articles[id].does(letter, is_filling))
+fn ModelArticle.does(self, letter: Letter, column: Column) -> Bool {
+  @calls().any(call => match column {
+    :filled => call == letter
+    :blank => call.pattern.contains("{letter.name}=")
+    :omitted => not call.pattern.contains(letter.name)
+  })
+}
+
+// What a parameter's row says in one of its columns.
+pub fn Model.tester_of(self, letter: Letter, column: Column, chosen: [Int]) -> Text {
+  able = chosen.filter(id => @articles[id].does(letter, column))
   for id in able {
     if @articles[id].answer is some(answer) and answer is not :timeout { return "Article {id}" }
   }
 
-  if not @articles.any((_, article) => article.does(letter, is_filling)) {
-    return "no such article"
-  }
+  if not @articles.any((_, article) => article.does(letter, column)) { return "no such article" }
 
   if able.any(id => @articles[id].answer is none) { return "not rendered yet" }
   if not able.is_empty() { return "its comparison was inconclusive" }
-  if @articles.any((id, article) => article.does(letter, is_filling) and not @skipped.has(id)) {
+  if @articles.any((id, article) => article.does(letter, column) and not @skipped.has(id)) {
     "over the limit on articles"
   } else {
     "every such article is skipped"

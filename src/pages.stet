@@ -178,29 +178,24 @@ fn parameters_section(state: Board, rows: [Parameter]) -> Html {
       ""
     }
 
-    filling = tested_by(state.entries, row.filling)
-    leaving_out: Html = if row.leaving_out is some(status) {
-      tested_by(state.entries, status)
-    } else {
-      ""
-    }
-
-    items.push(
-      "<tr>{parameter_cells(row)}<td>{mark}</td><td>{filling}</td><td>{leaving_out}</td></tr>\n"
+    cells = [row.filling, row.unfilled?.blank, row.unfilled?.omitted].map(
+      status => tested_by(state.entries, status)
     )
+    items.push("<tr>{parameter_cells(row)}<td>{mark}</td>{cells}</tr>\n")
   }
 
   table_section(
     "Parameters",
-    ["Parameter", "Articles that fill it", "", "Filled in", "Left out in"],
+    ["Parameter", "Articles that fill it", "", "Filled in", "Blank in", "Omitted in"],
     items,
   )
 }
 
-fn tested_by(entries: [Entry], status: parameters.Status) -> Html {
+fn tested_by(entries: [Entry], status: parameters.Status?) -> Html {
   match status {
-    :tested(at) => article_link(entries[at])
-    :untested(reason) => "{reason.text}"
+    some(:tested(at)) => "<td>{article_link(entries[at])}</td>"
+    some(:untested(reason)) => "<td>{reason.text}</td>"
+    none => "<td></td>"
   }
 }
 

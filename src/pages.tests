@@ -1,4 +1,5 @@
-import ./model { Answer, Letter, Model, Name }
+import ./model { Answer, Column, Letter, Model, Name }
+import ./patterns { Pattern }
 import ./samples { article, board_of, draft, error_page, finish, run_next, see, texts, titles_of }
 import ./survey { Article, Survey }
 
@@ -59,7 +60,7 @@ test "nothing is said about a touched parameter until the articles have been rea
   state.set_templates(texts("", `{{{a}}}`))
   expect not page_of(state).contains("no such article")
   state.set_survey(Frozen.of(Survey([])))
-  expect after(page_of(state), "Parameters (1)").count("no such article") == 2
+  expect after(page_of(state), "Parameters (1)").count("no such article") == 3
 }
 
 test "titles that match no article come just below the chosen articles" {
@@ -124,7 +125,11 @@ type Trial {
 
 fn Trial.poll(edit self) {
   @state.set_templates(draft(@model.draft))
-  listed = @model.articles.map((id, saved) => article(id, saved.uses, saved.revision))
+  listed = @model.articles.map((id, saved) => Article {
+    ..article(id, "", saved.revision),
+    patterns: saved.calls().map(call => Pattern.direct(call.pattern)),
+  })
+
   @state.set_survey(Frozen.of(Survey(listed, titles_of(@model.skipped))))
 
   // Which unskipped articles are chosen is checked in survey.tests.
@@ -201,7 +206,7 @@ fn listed_under(page: Str, finding: Str) -> List<Int> {
 fn check_page(page: Str, expected: Model) {
   for letter in Letter.all {
     users = expected.users_of(letter).size
-    expect page.count("<code>|{letter.name}</code>") == min(users, 1)
+    expect page.count("<code>{letter.pattern}</code>") == min(users, 1)
     heading = if expected.is_represented(letter) { "Represented" } else { "Untested" }
     if users > 0 {
       expect after(page, heading).contains("|{letter.name}</code></td><td>{users}<")
@@ -237,20 +242,20 @@ fn check_parameters(page: Str, expected: Model, focus: Letter?, chosen: [Int]) {
     expect found.size == if users > 0 or focus == letter { 1 } else { 0 }
     row = found.first() else continue
 
-    filling = expected.tester_of(letter, true, chosen)
-    leaving_out: Text = if focus == letter { expected.tester_of(letter, false, chosen) } else { "" }
+    testers = Column.all.map(column => expected.tester_of(letter, column, chosen))
     if users > 0 and not expected.is_represented(letter) {
       untested = after(page, "Untested").lines().filter(line => line.contains("|{letter.name}<"))
       for reason in ["skipped", "over the limit"] {
-        expect untested[0].contains(reason) == filling.contains(reason)
+        expect untested[0].contains(reason) == testers[0].contains(reason)
       }
     }
 
     cells = row.split_text("<td").list()
-    expect cells[4].contains(">{filling}<") and cells[5].contains(">{leaving_out}<")
+    for at, said in testers {
+      expect cells[4 + at].contains(if at == 0 or focus == letter { ">{said}<" } else { "></td>" })
+    }
 
-    is_closed =
-      [filling, leaving_out].all(said => said.starts_with("Article") or said == "no such article")
+    is_closed = testers.all(said => said.starts_with("Article") or said == "no such article")
     expect cells[3].contains("touched") == (focus == letter)
     expect cells[3].contains("open") == (focus == letter and not is_closed)
   }

@@ -20,18 +20,21 @@ const unchosen = Status.untested(:not_chosen)
 // Whether some article could test it, and none has.
 fn Status.is_gap(self) -> Bool { self is :untested(reason) and reason is not :no_article }
 
+pub data Unfilled { blank: Status, omitted: Status }
+
 pub data Parameter {
   name: Text,
   articles: Int,  // how many fill it
   filling: Status,
-  leaving_out: Status?,  // only for one that's touched
+  unfilled: Unfilled?,  // only for one that's touched
   is_dropped: Bool,
 }
 
-pub fn Parameter.is_touched(self) -> Bool { @leaving_out is not none }
+pub fn Parameter.is_touched(self) -> Bool { @unfilled is not none }
 
 pub fn Parameter.is_open(self) -> Bool {
-  @leaving_out is some(status) and (status.is_gap() or @filling.is_gap())
+  @unfilled is some(unfilled)
+    and (@filling.is_gap() or unfilled.blank.is_gap() or unfilled.omitted.is_gap())
 }
 
 spec fn is_compared(entry: Entry) -> Bool {
@@ -123,16 +126,19 @@ spec fn describes(row: Parameter, state: Board) -> Bool {
   name = row.name
   row.articles == state.survey.articles.values().count(article => article.does(:fill, name))
     and is_right(row.filling, state, :fill, name)
-    and (row.leaving_out is not none) == state.reads.touched.has(name)
-    and (if row.leaving_out is some(status) { is_right(status, state, :leave_out, name) })
+    and (row.unfilled is not none) == state.reads.touched.has(name)
+    and (if row.unfilled is some(unfilled) {
+      is_right(unfilled.blank, state, :leave_blank, name)
+        and is_right(unfilled.omitted, state, :omit, name)
+    })
     and row.is_dropped
       == (some_article_does(state, :fill, name)
         and state.reads.live.has(name)
         and not state.reads.draft.has(name))
 }
 
-// Each touched parameter is filled by a compared article, and left out by one, if any article
-// could.
+// Each touched parameter is filled by a compared article, left blank by one and omitted by one, as
+// far as there are such articles.
 pub spec fn are_touched_tested(state: Board) -> Bool {
   every name in state.reads.touched {
     every way: Way {
@@ -167,8 +173,11 @@ fn row_for(name: Text, state: Board, chosen: [Calls], filling: Status) -> Parame
   claim result.name == name and describes(result, state)
 
   reads = state.reads
-  leaving_out: Status? = if reads.touched.has(name) {
-    leaving_out_status(name, state.entries, chosen).explained(state.survey, :leave_out, name)
+  unfilled: Unfilled? = if reads.touched.has(name) {
+    Unfilled {
+      blank: status_of(:leave_blank, name, state, chosen),
+      omitted: status_of(:omit, name, state, chosen),
+    }
   } else {
     none
   }
@@ -178,7 +187,7 @@ fn row_for(name: Text, state: Board, chosen: [Calls], filling: Status) -> Parame
     name,
     articles: state.survey.articles_filling(name),
     filling: filling.explained(state.survey, :fill, name),
-    leaving_out,
+    unfilled,
     is_dropped: is_filled and reads.live.has(name) and not reads.draft.has(name),
   }
 }
@@ -221,16 +230,18 @@ fn filling_statuses(entries: [Entry], chosen: [Calls]) -> Map<Text, Status> {
   statuses
 }
 
-fn leaving_out_status(name: Text, entries: [Entry], chosen: [Calls]) -> Status {
-  proved require are_calls_of(chosen, entries)
-  claim sums_up(result, entries, entries.size, :leave_out, name)
+fn status_of(way: Way, name: Text, state: Board, chosen: [Calls]) -> Status {
+  proved require are_calls_of(chosen, state.entries)
+  claim is_right(result, state, way, name)
 
   var status = unchosen
-  for at, entry in entries {
-    if chosen[at].do(:leave_out, name) { status = status.given(entry, at) }
+  for at, entry in state.entries {
+    invariant sums_up(status, state.entries, at, way, name)
+
+    if chosen[at].do(way, name) { status = status.given(entry, at) }
   }
 
-  status
+  status.explained(state.survey, way, name)
 }
 
 // Takes account of one more entry whose article could test the parameter.

@@ -31,29 +31,35 @@ test "a row names the earliest compared article, or gives the first reason" {
   expect not rows(state).any(row => row.is_open())
 }
 
-test "a touched parameter is open until it's been compared both ways, and again under a new draft" {
-  var state = board_with(["|t", "?", "|t="], 3, draft: `{{{t}}}`)
-  for _ in 0..3 {
+test "a touched parameter is open until it's been compared each way, and again under a new draft" {
+  var state = board_with(["|t", "?", "|t=", "-"], 4, draft: `{{{t}}}`)
+  for _ in 0..4 {
     expect rows(state)[0].is_open()
     _ = run_next(edit state, "same")
   }
 
-  expect not rows(state)[0].is_open() and rows(state)[0].leaving_out == :tested(2)
+  expect not rows(state)[0].is_open()
+  expect rows(state)[0].unfilled == Unfilled { blank: :tested(2), omitted: :tested(3) }
   state.set_templates(texts("", `{{{t}}}`, revision: 2))
   expect rows(state)[0].is_open()
 }
 
-test "one article is enough if it does both, or if no article does the other" {
-  (calls, filling, leaving_out) = each(
-    ("|t -", Status.tested(0), Status.tested(0)),
-    ("|t", Status.tested(0), Status.untested(:no_article)),
-    ("-", Status.untested(:no_article), Status.tested(0)),
-    ("?", Status.untested(:no_article), Status.untested(:no_article)),
+test "one article is enough if it does all three, or if no article does the rest" {
+  (tested, nobody) = (Status.tested(0), Status.untested(:no_article))
+  (calls, filling, blank, omitted) = each(
+    ("|t |t= -", tested, tested, tested),
+    ("|t -", tested, nobody, tested),
+    ("|t", tested, nobody, nobody),
+    ("|t=", nobody, tested, nobody),
+    ("-", nobody, nobody, tested),
+    ("?", nobody, nobody, nobody),
   )
   var state = board_with([calls, "?", ""], 1, draft: `{{{t}}}`)
   _ = run_next(edit state, "same")
   row = rows(state)[0]
-  expect row.filling == filling and row.leaving_out == leaving_out and not row.is_open()
+  expect row.filling == filling
+    and row.unfilled == (Unfilled { blank, omitted })
+    and not row.is_open()
 }
 
 test "a parameter is only dropped if it's filled, and no line of the draft reads it" {

@@ -29,20 +29,36 @@ pub fn Pattern.label(self) -> Text {
 
 // The parameters that are given a value that isn't blank.
 pub fn Pattern.filled(self) -> List<Text> {
+  @pieces().filter(piece => not piece.ends_with("=")).map(name => copy name)
+}
+
+pub fn Pattern.blank(self) -> List<Text> {
+  @pieces().filter_map(piece => piece.strip_suffix("=").map(name => copy name))
+}
+
+fn Pattern.pieces(self) -> List<Str> {
   :direct(parameters) = self else return []
   names = parameters.strip_prefix("|") else return []
-  names.split('|').filter(name => not name.ends_with("=")).map(name => copy name)
+  names.split('|').list()
 }
 
-// What a call that's been read does with a parameter.
-pub type Way = fill | leave_out
+// What a call that's been read does with a parameter. A template can tell all three apart.
+pub type Way = fill | leave_blank | omit
 
 pub spec fn Pattern.does(self, way: Way, name: Text) -> Bool {
-  self is :direct(_) and @filled().has(name) == (way is :fill)
+  self is :direct(_) and match way {
+    :fill => @filled().has(name)
+    :leave_blank => @blank().has(name)
+    :omit => not @filled().has(name) and not @blank().has(name)
+  }
 }
 
-// What some calls do between them. `always_filled` is none until there's been a call.
-pub type Calls { pub readonly filled: Set<Text> = Set(), always_filled: Set<Text>? = none }
+// What some calls do between them. `always_given` is none until there's been a call.
+pub type Calls {
+  pub readonly filled: Set<Text> = Set(),
+  pub readonly blank: Set<Text> = Set(),
+  always_given: Set<Text>? = none,
+}
 
 pub fn Calls.new(patterns: [Pattern]) -> Calls {
   claim every way: Way {
@@ -58,8 +74,8 @@ pub fn Calls.new(patterns: [Pattern]) -> Calls {
 
 fn Calls.of_one(pattern: Pattern) -> Calls {
   if pattern is :indirect { return Calls {} }
-  filled = Set.of(pattern.filled())
-  Calls { filled, always_filled: filled }
+  (filled, blank) = (Set.of(pattern.filled()), Set.of(pattern.blank()))
+  Calls { always_given: filled.union(blank), filled, blank }
 }
 
 pub fn Calls.add(edit self, other: Calls) {
@@ -70,20 +86,22 @@ pub fn Calls.add(edit self, other: Calls) {
   }
 
   @filled.add_all(other.filled)
-  theirs = other.always_filled else return
-  if edit @always_filled is some(ours) { ours.retain_all(theirs) } else { @always_filled = theirs }
+  @blank.add_all(other.blank)
+  theirs = other.always_given else return
+  if edit @always_given is some(ours) { ours.retain_all(theirs) } else { @always_given = theirs }
 }
 
 // Whether any of the calls does that.
 pub fn Calls.do(self, way: Way, name: Text) -> Bool {
   match way {
     :fill => @filled.has(name)
-    :leave_out => @always_filled is some(names) and not names.has(name)
+    :leave_blank => @blank.has(name)
+    :omit => @always_given is some(names) and not names.has(name)
   }
 }
 
 // This takes no longer for a large set of names.
-pub fn Calls.count_left_out(self, names: Set<Text>) -> Int {
-  always_filled = @always_filled else return 0
-  names.size - always_filled.count(name => names.has(name))
+pub fn Calls.count_omitted(self, names: Set<Text>) -> Int {
+  always_given = @always_given else return 0
+  names.size - always_given.count(name => names.has(name))
 }

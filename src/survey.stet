@@ -11,7 +11,7 @@ pub data Article { id: PageId, title: Text, revision: Revision, patterns: List<P
 // Whether the wiki withheld its text. An article that's been read has at least one pattern.
 pub fn Article.is_unread(self) -> Bool { @patterns.is_empty() }
 
-// An article with several calls may both fill a parameter and leave it out.
+// An article with several calls may treat a parameter in several ways.
 pub spec fn Article.does(self, way: Way, name: Text) -> Bool {
   any pattern in @patterns { pattern.does(way, name) }
 }
@@ -177,7 +177,7 @@ pub fn Survey.choose(self, first: [PageId], limit: Int, reads: Reads) -> List<Ar
 // What an article would add to those that are chosen. Each measure settles ties in the one before.
 type Gain {
   touched_filled: Int = 0,
-  touched_left_out: Int = 0,
+  touched_blank_or_omitted: Int = 0,
   others_filled: Int = 0,
   patterns: Int = 0,
 }
@@ -201,14 +201,16 @@ spec fn Survey.are_unskipped(self, candidates: [Candidate]) -> Bool {
 type Covered {
   patterns: Set<Pattern> = Set(),
   filled: Set<Text> = Set(),
-  never_left_out: Set<Text>,  // of the touched parameters
+  never_blank: Set<Text>,    // of the touched parameters
+  never_omitted: Set<Text>,  // likewise
 }
 
 fn Covered.add(edit self, article: Article) {
   own = Calls(article.patterns)
   @patterns.extend(article.patterns)
   @filled.add_all(own.filled)
-  @never_left_out.retain(name => not own.do(:leave_out, name))
+  @never_blank.retain(name => not own.do(:leave_blank, name))
+  @never_omitted.retain(name => not own.do(:omit, name))
 }
 
 // Repeatedly picks the article that adds most, until none adds anything or there's no room. A gain
@@ -218,7 +220,7 @@ fn Survey.representatives(self, already: [Article], room: Int, reads: Reads) -> 
   claim result.all_distinct(article => article.id)
   claim every article in result { not @skip.has(article.title) }
 
-  var covered = Covered { never_left_out: reads.touched }
+  var covered = Covered { never_blank: reads.touched, never_omitted: reads.touched }
   for article in already { covered.add(article) }
 
   var candidates = Heap<Candidate>(), picked = List<Article>()
@@ -258,8 +260,9 @@ fn Survey.gain(self, article: Article, covered: Covered, reads: Reads) -> Gain {
   if fresh.is_empty() { return Gain {} }
 
   own = Calls(fresh)
+  newly_blank = own.blank.count(name => covered.never_blank.has(name))
   var gain = Gain {
-    touched_left_out: own.count_left_out(covered.never_left_out),
+    touched_blank_or_omitted: newly_blank + own.count_omitted(covered.never_omitted),
     patterns: fresh.sum(pattern => @usage[pattern].articles),
   }
 

@@ -41,9 +41,10 @@ test "an article counts once for a parameter, however many of its calls fill it"
   expect ["a", "b", "c"].map(name => found.articles_filling(name)) == [2, 0, 1]
 }
 
-test "a blank or absent value leaves a parameter out, but an indirect or unread article doesn't" {
-  calls = survey_of_calls(["|a|b= |a|b=|c", "?", ""]).calls
-  expect ["a", "b", "c", "d"].map(name => calls.do(:leave_out, name)) == [false, true, true, true]
+test "each call fills a parameter, leaves it blank or omits it, unless it's indirect or unread" {
+  calls = survey_of_calls(["|a|b=|e= |a|b=|c", "?", ""]).calls
+  expect ["a", "b", "c", "d", "e"].map(name => Way.all.filter(way => calls.do(way, name)))
+    == [[:fill], [:leave_blank], [:fill, :omit], [:omit], [:leave_blank, :omit]]
   expect not survey_of_calls(["?", ""]).calls.do(each(Way.all), "a")
 }
 
@@ -80,9 +81,14 @@ fn picks(calls: [Str], text: Str = "", touched: [Text] = [], first: [Int] = []) 
   survey_of_calls(calls).choose(first, 25, Reads(text, text, touched)).map(chosen => chosen.id)
 }
 
-test "touched parameters are filled first, then left out, and then come the others and patterns" {
+test "touched parameters are filled first, then omitted, and then come the others and patterns" {
   calls: List<Str> = ["|t", "|t", "|t", "|a|t", "-", "|t|u"]
   expect picks(calls, touched: ["t", "u"]) == [6, 5, 4, 1]
+}
+
+test "leaving a touched parameter blank counts one, and so does omitting it" {
+  expect picks(["|t", "|t=", "|t=", "-", "|a|t"], touched: ["t"]) == [5, 2, 4, 1]
+  expect picks(["|t", "|t=", "|t=", "|t= -"], touched: ["t"]) == [1, 4]
 }
 
 test "a parameter that neither text reads only counts if they read none" {
@@ -90,29 +96,33 @@ test "a parameter that neither text reads only counts if they read none" {
   expect picks(calls, `{{{a}}}`) == [1, 3] and picks(calls) == [3, 1]
 }
 
-test "what a broken article fills or leaves out isn't new" {
+test "what a broken article fills or omits isn't new" {
   calls: List<Str> = ["|a|t", "|t", "|b", "|b", "-"]
   expect picks(calls, touched: ["t"], first: [2]) == [2, 3, 1, 5]
 }
 
-table Shape | text: Str | fills: Str {
-  indirect  | "?"       | ""
-  bare      | "-"       | ""
-  blank     | "|a="     | ""
-  a         | "|a"      | "a"
-  ab        | "|a|b"    | "ab"
-  b         | "|a=|b"   | "b"
-  bc        | "|b|c"    | "bc"
-  acd       | "|a|c|d"  | "acd"
-  d         | "|c=|d"   | "d"
+table Shape | text: Str | fills: Str | blanks: Str {
+  indirect  | "?"       | ""         | ""
+  bare      | "-"       | ""         | ""
+  blank     | "|a="     | ""         | "a"
+  a         | "|a"      | "a"        | ""
+  ab        | "|a|b"    | "ab"       | ""
+  b         | "|a=|b"   | "b"        | "a"
+  bc        | "|b|c"    | "bc"       | ""
+  acd       | "|a|c|d"  | "acd"      | ""
+  d         | "|c=|d"   | "d"        | "c"
 }
 
 fn fills(calls: [Shape], letter: Letter) -> Bool {
   calls.any(call => call.fills.contains(letter.name))
 }
 
-fn leaves_out(calls: [Shape], letter: Letter) -> Bool {
-  calls.any(call => call is not :indirect and not call.fills.contains(letter.name))
+fn leaves_blank(calls: [Shape], letter: Letter) -> Bool {
+  calls.any(call => call.blanks.contains(letter.name))
+}
+
+fn omits(calls: [Shape], letter: Letter) -> Bool {
+  calls.any(call => call is not :indirect and not call.text.contains(letter.name))
 }
 
 type Shapes = List<Shape> where it.size <= 3
@@ -140,13 +150,13 @@ test "the choice matches a plain search by all four measures" (
       own = articles[index]
       new = Letter.all.filter(letter => fills(own, letter) and not fills(had, letter))
       read = live + draft
+      watched = Letter.all.filter(letter => touched.has(letter))
       (
         new
           .filter(letter => touched.has(letter))
           .sum(letter => articles.count(other => fills(other, letter))),
-        Letter.all.count(
-          letter => touched.has(letter) and leaves_out(own, letter) and not leaves_out(had, letter)
-        ),
+        watched.count(letter => leaves_blank(own, letter) and not leaves_blank(had, letter))
+          + watched.count(letter => omits(own, letter) and not omits(had, letter)),
         new
           .filter(letter => not touched.has(letter) and (read.has(letter) or read.is_empty()))
           .sum(letter => articles.count(other => fills(other, letter))),
