@@ -22,6 +22,7 @@ pub shared type FakeWiki {
   pub uses: Map<Text, List<Text>> = Map(),  // the pages that a template uses, by its text
   pub only_for: Map<Text, Int> = Map(),  // the one article revision that such a page is used for
   pub markup_in: Map<(Text, Int), Text> = Map(),  // like `markup`, for one article revision
+  pub nodes: Map<Text, Int> = Map(),  // how many a template makes the wiki visit, by its text
 }
 
 pub fn FakeWiki.save(edit self, title: Str, text: Str) {
@@ -110,7 +111,8 @@ fn FakeWiki.render(edit self, form: Map<Text, Text>, at: Moment) -> FakeResponse
     used.map(title => json.object().put("title", title).put("exists", @latest.has(title)).finish())
   fields.add(",\"templates\":[{listed.join(",")}]")
   if wanted.has("limitreportdata") {
-    fields.add("," + limit_report(if @out_of_time.has(revision) { "10.021" } else { "9.500" }))
+    seconds = if @out_of_time.has(revision) { "10.021" } else { "9.500" }
+    fields.add("," + limit_report(seconds, @nodes.get(template) else 100))
   }
 
   FakeResponse {
@@ -134,10 +136,14 @@ fn filled_in(template: Str, article: Str) -> Text {
   html
 }
 
-// The scripts are allowed 10 seconds.
-fn limit_report(seconds: Str) -> Text {
-  `"limitreportdata":[{"name":"limitreport-cputime","0":"11.2"},{"name":"limitreport-expansiondepth","0":100,"1":100},{"name":"scribunto-limitreport-timeusage","0":"USED","1":"10.000"},{"name":"scribunto-limitreport-profile","0":["?",20,0.2]}]`.replace(
-    "USED",
-    seconds,
-  )
+// The scripts are allowed 10 seconds, and the page a million nodes.
+fn limit_report(seconds: Str, nodes: Int) -> Text {
+  lines: List<Text> = [
+    `{"name":"limitreport-cputime","0":"11.2"}`,
+    `{"name":"limitreport-ppvisitednodes","0":USED,"1":1000000}`.replace("USED", "{nodes}"),
+    `{"name":"limitreport-expansiondepth","0":100,"1":100}`,
+    `{"name":"scribunto-limitreport-timeusage","0":"USED","1":"10.000"}`.replace("USED", seconds),
+    `{"name":"scribunto-limitreport-profile","0":["?",20,0.2]}`,
+  ]
+  "\"limitreportdata\":[{lines.join(",")}]"
 }

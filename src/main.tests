@@ -170,6 +170,35 @@ test "scripts that time out are inconclusive even if a template hides the error"
   })
 }
 
+test "a page that the wiki says it didn't finish is inconclusive, unless that's only its prose" {
+  with_tool(() => {
+    set_articles([`{{Box}}`])
+    (footer, code, verdict) = each(
+      (`<span class="error">Node-count limit exceeded</span>`, 3, "1 inconclusive"),
+      (`<span class="error">Expansion depth limit exceeded</span>`, 3, "1 inconclusive"),
+      ("<!-- WARNING: argument omitted, expansion size too large -->", 3, "1 inconclusive"),
+      ("<p>Node-count limit exceeded</p>", 0, "1 unchanged"),
+    )
+    Peers.footers[7] = footer
+    run = once()
+    expect run.exit_code == code and last_line(run.stdout).contains(verdict)
+  })
+}
+
+test "a page that's over a limit is inconclusive, or broke if only the draft's is" {
+  with_tool(() => {
+    set_articles([`{{Box}}`])
+    (live, draft, code, verdict) = each(
+      (1_000_207, 1_000_207, 3, "1 inconclusive"),
+      (100, 1_000_207, 1, "1 broke"),
+      (1_000_000, 1_000_000, 0, "1 unchanged"),
+    )
+    Peers.nodes = Map.of_pairs([("Name", live), ("Name unused", draft)])
+    run = once()
+    expect run.exit_code == code and last_line(run.stdout).contains(verdict)
+  })
+}
+
 test "an article whose text is withheld is listed, and keeps a pass from succeeding" {
   with_tool(() => {
     Peers.withheld.add(4)
