@@ -1,4 +1,5 @@
-import ./samples { article, draft }
+import json
+import ./samples { article, draft, omitted_template }
 
 fn answer(body: Str, status: u16 = 200) -> Attempt {
   attempt_from(:response(web.Response { status, body: body.bytes }))
@@ -52,4 +53,60 @@ test "the scripts are out of time once they've used all that they're allowed" {
   report = `[{"name":"scribunto-limitreport-timeusage","0":` + used + `,"1":"10.000"}]`
   expect answer(`{"parse":{"revid":7,"text":"a","limitreportdata":` + report + `}}`)
     == :rendered(Rendering { revision: 7, html: "a", is_out_of_script_time: is_out })
+}
+
+// ## Pages that are cut short
+
+table Piece | html: Str                                  | is_cut: Bool {
+  text      | "<p>a</p>"                                 | false
+  prose     | "<p>Node-count limit exceeded</p>"         | false
+  quoted    | "&lt;!-- WARNING: argument omitted --&gt;" | false
+  nodes     | "<span class='error'>Node-count limit exceeded</span>" | true
+  depth     | "<pre><span class='error'>Expansion depth limit exceeded</span></pre>" | true
+  nested    | "<b class='error'>Bad: <span class='error'>Node-count limit exceeded</span></b>" | true
+  argument  | "<!-- WARNING: argument omitted, expansion size too large -->" | true
+  template  | omitted_template                           | true
+}
+
+// These sort differently as text and as numbers.
+table Amount | number: Int {
+  few        | 9
+  more       | 10
+  most       | 100
+}
+
+type Limit = ppvisitednodes | postexpandincludesize | unheard_of
+type Line { limit: Limit, used: Amount, allowed: Amount?, is_quoted: Bool }
+type Pieces = List<Piece> where it.size <= 2
+type Lines = List<Line> where it.size <= 3
+type Side { pieces: Pieces, lines: Lines }
+
+fn Side.is_cut_short(self) -> Bool {
+  @pieces.any(piece => piece.is_cut)
+    or @lines.any(line => line.allowed is some(allowed) and line.used.number > allowed.number)
+}
+
+fn Side.attempt(self) -> Attempt {
+  lines = @lines.map(line => {
+    quote = if line.is_quoted { `"` } else { "" }
+    rest = line.allowed.map(allowed => ",\"1\":{quote}{allowed.number}{quote}") else ""
+    "\{\"name\":\"limitreport-{line.limit.name}\",\"0\":{quote}{line.used.number}{quote}{rest}\}"
+  })
+
+  text = json.quote(@pieces.map(piece => piece.html).join(""))
+  answer(`{"parse":{"revid":7,"text":` + text + `,"limitreportdata":[` + lines.join(",") + `]}}`)
+}
+
+test "an article passes exactly when neither page is cut short" (first: Side, second: Side) {
+  whole = Side { pieces: [], lines: [] }
+  for (live, edited) in [(first, second), (first, first), (first, whole), (whole, second)] {
+    verdict = comparison.compare(7, live.attempt(), edited.attempt()).verdict()
+    if live.is_cut_short() {
+      expect verdict == :inconclusive
+    } else if edited.is_cut_short() {
+      expect verdict == :broke
+    } else {
+      expect verdict is :changed | :unchanged
+    }
+  }
 }
