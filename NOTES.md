@@ -16,7 +16,8 @@
    text has a call with it.
 2. Both sides of a comparison use the same article revision.
 3. Articles that broke under the previous draft are tried first.
-4. A timeout never counts as unchanged, and nor does any other render that didn't finish.
+4. A timeout never counts as unchanged, and nor does any other render that didn't finish. A page
+   that's cut short never counts as changed or unchanged.
 5. When the draft changes, work on the old one is canceled, and none of its results is shown as the
    new draft's. Once a poll has seen an edit to any part of the draft, no result from before that
    edit is shown as current.
@@ -99,7 +100,11 @@
   is shown whole. The text shown around a difference is from its first article's live rendering.
 - If a page's scripts time out with the live template, it's inconclusive. If they do only with the
   draft, it broke. That's recognized by the wiki's limit report, or by the English or the German
-  message. The same goes for a page that's so large that the wiki leaves templates out.
+  message. The same goes for a page that's cut short.
+- A page is *cut short* if it has a comment that begins `<!-- WARNING: template omitted` or
+  `<!-- WARNING: argument omitted`, or an error message with "Node-count limit exceeded" or
+  "Expansion depth limit exceeded" anywhere in it, or if any line of its limit report has a used
+  number that's greater than its allowed one.
 - Any other script error may be a timeout too, unless it begins "Lua error in". If the draft's page has
   one, the article broke if it has a new fault, and is otherwise inconclusive.
 - Both sides are rendered afresh for each comparison.

@@ -10,16 +10,28 @@ pub data Rendering {
   templates: List<Text> = [],  // all the templates and modules that it used or looked for
   missing_templates: List<Text> = [],
   is_out_of_script_time: Bool = false,
+  exceeded_limit: Text? = none,  // the first line of its limit report that's over
 }
 
-// A wiki writes this in English, whatever its language.
-const omission_mark = "<!-- WARNING: template omitted"
+// A wiki writes these in English, whatever its language.
+const template_omitted = "<!-- WARNING: template omitted"
+const argument_omitted = "<!-- WARNING: argument omitted"
 
-// Says which of the wiki's limits kept it from finishing the page, if it reported one.
-fn Rendering.limit_reached(self) -> Str? {
+spec fn Rendering.is_cut_short(self) -> Bool {
+  @is_out_of_script_time
+    or @exceeded_limit is not none
+    or @html.contains(template_omitted)
+    or @html.contains(argument_omitted)
+    or faults.in_html(@html).any(fault => faults.is_limit_error(fault))
+}
+
+// Says which of the wiki's limits kept it from finishing the page, if it reported one other than
+// by an error message.
+fn Rendering.limit_reached(self) -> Text? {
   if @is_out_of_script_time { return "the page's scripts ran out of time" }
-  if @html.contains(omission_mark) { return "the page is too large to expand all its templates" }
-  none
+  if @html.contains(template_omitted) { return "the page is too large to expand all its templates" }
+  if @html.contains(argument_omitted) { return "the page is too large to expand all its arguments" }
+  @exceeded_limit.map(name => "the page is over the wiki's limit {name}")
 }
 
 pub type Attempt = rendered(Rendering) | timed_out | failed(Text)
@@ -92,10 +104,12 @@ pub fn compare(revision: Revision, take before: Attempt, take after: Attempt) ->
   claim if result.verdict() is :changed | :unchanged {
     old before is :rendered(live)
       and old after is :rendered(draft)
-      and every side in [live, draft] {
-        not side.is_out_of_script_time and not side.html.contains(omission_mark)
-      }
+      and not live.is_cut_short()
+      and not draft.is_cut_short()
   }
+
+  // The draft is never blamed for a page that's cut short without it.
+  claim if old before is :rendered(live) and live.is_cut_short() { result is :inconclusive(_) }
 
   // Two finished renderings of the revision always get a verdict.
   claim if old before is :rendered(live) and old after is :rendered(draft) {
@@ -104,7 +118,7 @@ pub fn compare(revision: Revision, take before: Attempt, take after: Attempt) ->
       or draft.revision != revision
       or faults_of(live).any(fault => faults.is_script_timeout(fault))
       or faults.may_have_timed_out(draft.html)
-      or live.limit_reached() is not none
+      or live.is_cut_short()
       or draft.limit_reached() is not none
   }
 
@@ -116,8 +130,13 @@ pub fn compare(revision: Revision, take before: Attempt, take after: Attempt) ->
 
   // If only the draft's page is cut short, that's a new fault like any other.
   if live.limit_reached() is some(why) { return :inconclusive("with the live template, {why}") }
-  if faults_of(live).any(fault => faults.is_script_timeout(fault)) {
+  live_faults = faults_of(live)
+  if live_faults.any(fault => faults.is_script_timeout(fault)) {
     return :inconclusive("with the live template, the page's scripts timed out")
+  }
+
+  if live_faults.first_where(fault => faults.is_limit_error(fault)) is some(message) {
+    return :inconclusive("with the live template, the page says: {message}")
   }
 
   new_faults = faults_added(live, draft)

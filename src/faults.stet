@@ -11,6 +11,8 @@ const known_timeouts: List<Text> = [
   "Die zum Ausführen von Skripten vorgesehene Zeit ist abgelaufen",
 ]
 
+const limit_errors: List<Text> = ["Node-count limit exceeded", "Expansion depth limit exceeded"]
+
 const stray_braces = "stray \{\{ or \}\} in the text"
 
 // Returns each error message in the page, and an entry for each leftover pair of braces.
@@ -83,6 +85,9 @@ pub fn introduced(before: [Text], after: [Text]) -> List<Text> {
 pub fn is_script_timeout(fault: Str) -> Bool {
   known_timeouts.any(message => fault.contains(message))
 }
+
+// The wiki shows such a message in place of what it gave up on, which may be inside another error.
+pub fn is_limit_error(fault: Str) -> Bool { limit_errors.any(message => fault.contains(message)) }
 
 // Only its words tell a timeout from a script's other errors. So any of them may be one, unless it
 // says in English which line of the script it came from.

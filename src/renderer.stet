@@ -75,12 +75,16 @@ Measure is Json {
 // This shows a timeout in any language, and even if a template hides the error.
 fn is_script_time_spent(measure: Measure) -> Bool {
   measure.name == "scribunto-limitreport-timeusage"
-    and seconds(measure.used) is some(used)
-    and seconds(measure.allowed) is some(allowed)
+    and number(measure.used) is some(used)
+    and number(measure.allowed) is some(allowed)
     and used >= allowed
 }
 
-fn seconds(value: json.RawJson?) -> F64? { api.text_of(try value).to_float() }
+fn is_exceeded(measure: Measure) -> Bool {
+  number(measure.used) is some(used) and number(measure.allowed) is some(allowed) and used > allowed
+}
+
+fn number(value: json.RawJson?) -> F64? { api.text_of(try value).to_float() }
 
 fn attempt_from(answer: web.SendResult) -> Attempt {
   // A page only ever comes from a response that arrived with status 200.
@@ -114,5 +118,6 @@ fn attempt_from(answer: web.SendResult) -> Attempt {
     templates: page.templates.map(used => copy used.title),
     missing_templates,
     is_out_of_script_time: page.limitreportdata.any(measure => is_script_time_spent(measure)),
+    exceeded_limit: page.limitreportdata.first_where(measure => is_exceeded(measure))?.name,
   })
 }

@@ -49,10 +49,17 @@ test "a service that ignores the draft isn't believed" {
 }
 
 test "the scripts are out of time once they've used all that they're allowed" {
-  (used, is_out) = each((`"9.999"`, false), (`"10.000"`, true), (`10.5`, true))
+  (used, is_out, is_over) =
+    each((`"9.999"`, false, false), (`"10.000"`, true, false), (`10.5`, true, true))
+  exceeded_limit: Text? = if is_over { "scribunto-limitreport-timeusage" } else { none }
   report = `[{"name":"scribunto-limitreport-timeusage","0":` + used + `,"1":"10.000"}]`
   expect answer(`{"parse":{"revid":7,"text":"a","limitreportdata":` + report + `}}`)
-    == :rendered(Rendering { revision: 7, html: "a", is_out_of_script_time: is_out })
+    == :rendered(Rendering {
+      revision: 7,
+      html: "a",
+      is_out_of_script_time: is_out,
+      exceeded_limit,
+    })
 }
 
 // ## Pages that are cut short
