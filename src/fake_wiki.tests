@@ -79,7 +79,8 @@ fn FakeWiki.page(self, title: Str, revision: Int) -> Text {
 }
 
 // A template is a word that's shown, and then any parameters that it can't cope with. Each page
-// that it uses names more of those. But one that reads parameters is filled in as a wiki would.
+// that it uses names more of those. But one that reads parameters is filled in as a wiki would,
+// and one that invokes a module shows that module's text.
 fn FakeWiki.render(edit self, form: Map<Text, Text>, at: Moment) -> FakeResponse {
   expect form["templatesandboxtitle"] == "Template:Box"
   wanted = form["prop"].split('|').list()
@@ -102,6 +103,11 @@ fn FakeWiki.render(edit self, form: Map<Text, Text>, at: Moment) -> FakeResponse
   }
 
   if template.contains(`{{{`) { html = filled_in(template, @texts[revision]) }
+  if template.strip_prefix(`{{#invoke:`) is some(call)
+      and @latest.get("Module:{call.cut('|').0}") is some(latest) {
+    html = copy @texts[latest]
+  }
+
   if @footers.get(revision) is some(footer) { html.add(footer) }
   if @markup.get(template) is some(markup) { html.add(markup) }
   if @markup_in.get((template, revision)) is some(markup) { html.add(markup) }

@@ -994,6 +994,33 @@ test "whenever the draft's pages are edited, the report settles on what they now
   })
 }
 
+// ## The live template's other pages
+
+const live_module = "Module:River"
+const one_unchanged = "draft 3: 0 broke, 0 changed, 1 unchanged"
+
+// Each side of the one article shows its own module, and both of those print `html`.
+fn use_twin_modules(html: Str) {
+  (live, draft) = (`{{#invoke:River|main}}`, `{{#invoke:River/sandbox|main}}`)
+  use_wiki([("Aire", `{{Box|length=5}}`)], live, draft)
+  for (template, title) in [(live, live_module), (draft, module_draft)] {
+    Peers.save(title, html)
+    Peers.uses[template] = [title]
+  }
+}
+
+test "an edit to the live template's module is followed" {
+  with_tool(() => {
+    (html, summary) = each(("Length 5 mi", "0 broke, 1 changed"), (error_page, "1 broke"))
+    use_twin_modules(html)
+    process = start_command(command())
+    expect shows(process, 10s, one_unchanged)
+    Peers.save(live_module, "Length 8 km")
+    expect shows(process, 10s, "draft 3: {summary}")
+    stop(process)
+  })
+}
+
 // ## When things fail
 
 test "whatever fails, a change is never called unchanged, and a later run is complete" {
