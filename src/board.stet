@@ -47,7 +47,8 @@ pub type Board {
       and @survey.articles.get(entry.job.article.id) == entry.job.article
   }
   claim every entry in @entries { is_of_its_revision(entry) }
-  // Nor is a comparison that began before the latest sighting of a part of the draft that it used.
+  // Nor is a comparison that began before the latest sighting of a page that it used. Only a page
+  // that both of its sides used can go unseen.
   claim every entry in @entries { is_of_these_parts(entry, @parts) }
   claim every entry in @entries { entry.job.parts_version <= @parts.version }
   claim if @templates is some(templates) { @parts.draft == templates.draft.revision }
@@ -95,7 +96,7 @@ pub spec fn is_of_these_parts(entry: Entry, known: Parts) -> Bool {
         seen.since <= entry.job.parts_version
           or not (pair.before.templates.has(title) or pair.after.templates.has(title))
       } else {
-        pair.before.templates.has(title) or not pair.after.templates.has(title)
+        pair.before.templates.has(title) == pair.after.templates.has(title)
       }
     }
   } else {

@@ -800,9 +800,11 @@ fn use_modules() {
 }
 
 // The draft's side of the preview that the report links to.
-fn draft_preview(revision: Int) -> Text {
+fn draft_preview(revision: Int) -> Text { preview(revision, "after") }
+
+fn preview(revision: Int, side: Str) -> Text {
   rest = report_text().cut_text("previews/article{revision}-").1 else panic("there's no link")
-  read_file("out/previews/article{revision}-{rest.cut('.').0}.after.html")
+  read_file("out/previews/article{revision}-{rest.cut('.').0}.{side}.html")
     else panic("there's no preview")
 }
 
@@ -951,9 +953,11 @@ test "a module that only exists between two polls leaves no result behind" {
   })
 }
 
-table Module | title: Str {
-  common     | "Module:River/sandbox"
-  for_cam    | "Module:Image"
+table Module   | title: Str {
+  common       | "Module:River/sandbox"
+  for_cam      | "Module:Image"
+  live         | "Module:River"
+  live_for_cam | "Module:Picture"
 }
 
 // `save` with no text deletes the page.
@@ -962,13 +966,14 @@ type Flaw = nothing | image | mouth
 type Pause = Int where 0 <= it < 16
 type Edits = List<(Pause, Edit)> where it.size <= 6
 
-test "whenever the draft's pages are edited, the report settles on what they now hold" (
+test "whenever either side's pages are edited, the report settles on what they now hold" (
   edits: Edits,
 ) {
   with_tool(() => {
     use_modules()
     Peers.uses["Name unused"].push(Module.for_cam.title)
-    Peers.only_for[Module.for_cam.title] = 3
+    Peers.uses["Name"].push(Module.live_for_cam.title)
+    for page in [Module.for_cam, Module.live_for_cam] { Peers.only_for[page.title] = 3 }
     Peers.render_ms = 1000
     process = start_command(command("--poll 1500ms"))
     var flaws = Map<Module, Flaw?>()
@@ -987,9 +992,18 @@ test "whenever the draft's pages are edited, the report settles on what they now
     wait(8s)
     Peers.renders.clear()
     wait(4s)
-    expect Peers.renders.is_empty() and not draft_preview(1).contains("Lua error")
-    expect draft_preview(3).contains("Lua error") == flaws.any((_, flaw) => flaw is some(:image))
-    expect draft_preview(4).contains("Lua error") == (flaws.get(:common) is some(some(:mouth)))
+    expect Peers.renders.is_empty()
+    sides: List<(Str, Module, Module)> = [
+      ("before", :live, :live_for_cam),
+      ("after", :common, :for_cam),
+    ]
+    for (side, common, for_cam) in sides {
+      expect not preview(1, side).contains("Lua error")
+      expect preview(3, side).contains("Lua error")
+        == [common, for_cam].any(page => flaws.get(page) is some(some(:image)))
+      expect preview(4, side).contains("Lua error") == (flaws.get(common) is some(some(:mouth)))
+    }
+
     stop(process)
   })
 }
