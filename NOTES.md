@@ -19,8 +19,8 @@
 4. A timeout never counts as unchanged, and nor does any other render that didn't finish. A page
    that's cut short never counts as changed or unchanged.
 5. When the draft changes, work on the old one is canceled, and none of its results is shown as the
-   new draft's. Once a poll has seen an edit to any part of the draft, no result from before that
-   edit is shown as current.
+   new draft's. Once a poll has seen an edit to a page that only one side uses, no result from
+   before that edit is shown as current.
 6. Identical differences are shown once, with every article that has them.
 7. A missing template breaks a compared article exactly when the draft's side has more links to it
    than the live side.
@@ -120,7 +120,12 @@
   article is redone. If they disagree a second time for that article, the render is believed.
 - `--once` looks at the parts again after its last render, and starts over if one was edited. If it
   could never look at them, it warns and exits by its results.
-- While any article is broken, the parts are saved too, so an edit between runs makes a new draft.
+- While any article is broken, the draft's parts are saved too, so an edit between runs makes a new draft.
+- A page that an article's live side lists and its draft side doesn't is followed as a part is, for
+  just as long, with the same looks and warnings. Editing, creating or deleting one starts over as an
+  edit to the live template does, so the choice is made again, with the broken articles first. Unless
+  the page is also part of the draft, that forgives no broken article, the page isn't saved, and the
+  report has it under "Other pages of the live template".
 - Inconclusive articles are tried again each minute, once no other is waiting, except with `--once`.
 - While a poll is failing, the report keeps its results and warns that they may be out of date. With
   `--once`, the run ends if the first poll of the templates or of the articles fails. If a later

@@ -121,7 +121,7 @@ pub fn Board.set_templates(edit self, take templates: Frozen<Templates>) {
 
   claim if old @templates != old templates { @has_started_over() }
 
-  // A page stays a part of the draft until the draft's own page changes.
+  // A page is followed, and stays a part of the draft, until the draft's own page changes.
   claim if old @parts.draft == old templates.draft.revision { identical(@parts, old @parts) }
 
   if @templates == templates { return }
@@ -144,6 +144,7 @@ pub spec fn Board.has_started_over(self) -> Bool {
 pub fn Board.see_parts(edit self, sightings: Map<Text, Sighting>) {
   claim @templates == old @templates and @survey == old @survey
   claim every title: Text { @parts.pages.has(title) == (old @parts).pages.has(title) }
+  claim @parts.of_draft == old @parts.of_draft
   claim every id: PageId { @broken.has(id) == (old @broken).has(id) }
 
   // Each answer is kept, for the next one to be compared with.
@@ -153,10 +154,17 @@ pub fn Board.see_parts(edit self, sightings: Map<Text, Sighting>) {
     }
   }
 
-  // An edit to any part makes a new draft, which can forgive any article. Nothing else does that.
+  // An edit to a page of either side leaves no result and no work in hand.
   claim if any title, now in sightings { (old @parts).news(title, now) is :edited } {
-    (@templates is none or @has_started_over())
-      and every _, draft in @broken { draft == earlier_draft }
+    @templates is none or @has_started_over()
+  }
+
+  // An edit to a part of the draft makes a new draft, which can forgive any article. Nothing else
+  // does that.
+  claim if any title, now in sightings {
+    (old @parts).news(title, now) is :edited and (old @parts).of_draft.has(title)
+  } {
+    every _, draft in @broken { draft == earlier_draft }
   } else {
     @broken == old @broken
   }
@@ -174,12 +182,13 @@ pub fn Board.see_parts(edit self, sightings: Map<Text, Sighting>) {
       }
   }
 
-  is_edited = sightings.any((title, now) => @parts.news(title, now) is :edited)
-  is_in_doubt = sightings.any((title, now) => @parts.news(title, now) is :perhaps_edited)
+  is_stale = sightings.any((title, now) => @parts.news(title, now) is :edited | :perhaps_edited)
+  is_new_draft =
+    sightings.any((title, now) => @parts.news(title, now) is :edited and @parts.of_draft.has(title))
   version = @parts.version
   @parts.record(sightings)
-  if is_edited { @broken = Map.of(@broken.keys(), id => (id, earlier_draft)) }
-  if (is_edited or is_in_doubt) and @templates is some(templates) {
+  if is_new_draft { @broken = Map.of(@broken.keys(), id => (id, earlier_draft)) }
+  if is_stale and @templates is some(templates) {
     @suspects = Set.of(@broken.keys())
     @entries = plan(templates, @reads, @survey, @suspects.keys(), @limit, [])
   } else if @parts.version > version {
@@ -189,7 +198,7 @@ pub fn Board.see_parts(edit self, sightings: Map<Text, Sighting>) {
   }
 }
 
-// One article can use a page on both sides, before another shows that it's part of the draft.
+// One article can use a page on both sides, before another shows that it has to be followed.
 fn is_outdated(entry: Entry, known: Parts) -> Bool {
   entry.progress is :done(outcome)
     and outcome.value is :compared(pair)
@@ -318,12 +327,22 @@ pub fn Board.finish(edit self, job: Job, take before: Attempt, take after: Attem
 
   claim if not (old self).is_wanted(job) { identical(self, old self) }
 
-  // Exactly the pages that only the draft's side used become parts of the draft.
+  // Exactly the pages that only one side used are followed from now on.
   claim if (old self).is_wanted(job) {
     every title: Text {
       @parts.pages.has(title)
         == ((old @parts).pages.has(title)
-          or comparison.only_in_draft(old before, old after).has(title))
+          or comparison.only_in(old before, old after).has(title)
+          or comparison.only_in(old after, old before).has(title))
+    }
+  }
+
+  // Exactly those that only the draft's side used become parts of the draft.
+  claim if (old self).is_wanted(job) {
+    every title: Text {
+      @parts.of_draft.has(title)
+        == ((old @parts).of_draft.has(title)
+          or comparison.only_in(old after, old before).has(title))
     }
   }
 
@@ -384,9 +403,12 @@ pub fn Board.finish(edit self, job: Job, take before: Attempt, take after: Attem
   }
 
   at = @find_started(job) else return
-  if may_have_missed_an_edit(job, before, after, @parts) {
-    @parts.watch(comparison.only_in_draft(before, after))
-    disputed = @parts.disputed_by(after)
+  must_redo = may_have_missed_an_edit(job, before, after, @parts)
+
+  // Even a result that's kept can show that a page of the live template is part of the draft too.
+  @parts.watch(comparison.only_in(before, after), comparison.only_in(after, before))
+  if must_redo {
+    disputed = @parts.disputed_by(before) + @parts.disputed_by(after)
     @parts.doubt(disputed)
     if not disputed.is_empty() { @entries[at].job.has_disputed = true }
     @entries[at].progress = :waiting
@@ -404,13 +426,16 @@ pub fn Board.finish(edit self, job: Job, take before: Attempt, take after: Attem
   @entries[at].progress = :done(Frozen.of(outcome))
 }
 
+fn may_have_missed_an_edit(job: Job, before: Attempt, after: Attempt, known: Parts) -> Bool {
+  is_in_doubt(before, after, job, known) or is_in_doubt(after, before, job, known)
+}
+
 // Only a render can show that a page came and went between two polls. But the service may always
 // disagree with the wiki about a page, so a job's second dispute doesn't count.
-fn may_have_missed_an_edit(job: Job, before: Attempt, after: Attempt, known: Parts) -> Bool {
-  comparison.only_in_draft(before, after).any(title => known.seen(title) is none)
-    or (before is :rendered(live) and known.has_seen_since(job.parts_version, live.templates))
-    or (after is :rendered(draft) and known.has_seen_since(job.parts_version, draft.templates))
-    or (not job.has_disputed and not known.disputed_by(after).is_empty())
+fn is_in_doubt(side: Attempt, other: Attempt, job: Job, known: Parts) -> Bool {
+  comparison.only_in(side, other).any(title => known.seen(title) is none)
+    or (side is :rendered(page) and known.has_seen_since(job.parts_version, page.templates))
+    or (not job.has_disputed and not known.disputed_by(side).is_empty())
 }
 
 spec fn is_inconclusive(entry: Entry) -> Bool {

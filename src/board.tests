@@ -117,9 +117,9 @@ fn board_with_part(sighting: Sighting) -> Board {
 
 test "a render only counts if it began after the first look at each part that it used" {
   var state = board_of(["a", "b", "c"])
-  _ = run_next(edit state, "same", ["Shared"])
+  _ = run_next(edit state, "same", ["Shared"], live_used: ["Shared"])
   slow = start(edit state)
-  _ = run_next(edit state, error_page, ["Shared", "M"])
+  _ = run_next(edit state, error_page, ["Shared", "M"], live_used: ["Shared"])
   expect state.parts.pages.keys() == ["M"] and state.start_next() is none
 
   see(edit state, "M", :at(1))
@@ -188,4 +188,43 @@ test "a page stays a part until the draft's own page changes" {
   state.set_templates(draft(2))
   finish(edit state, late, "same", ["M"])
   expect state.parts.pages.is_empty()
+}
+
+// ## The live template's other pages
+
+// The live template is known to use the page L, and nothing has been compared yet.
+fn board_with_live_page(sighting: Sighting) -> Board {
+  var state = board_of(["a", "b", "c"])
+  _ = run_next(edit state, "same", live_used: ["L"])
+  see(edit state, "L", sighting)
+  state
+}
+
+test "editing, creating or deleting a live page redoes everything, and forgives nothing" {
+  (was, now) = each(
+    (Sighting.at(1), Sighting.at(2)),
+    (Sighting.missing, Sighting.at(2)),
+    (Sighting.at(1), Sighting.missing),
+  )
+  var state = board_with_live_page(was)
+  late = start(edit state)
+  for after in ["same", error_page] { _ = run_next(edit state, after) }
+  see(edit state, "L", now)
+  expect run_next(edit state, "same") == 3 and state.broken.has(3)
+  expect start_all(edit state) == [1, 2] and not state.is_wanted(late)
+}
+
+test "a live page is part of the draft too, once some article uses it only with the draft" {
+  var state = board_with_live_page(:at(1))
+  expect run_next(edit state, error_page, ["L"]) == 1 and state.broken.has(1)
+  expect run_next(edit state, "same", live_used: ["L"]) == 2
+  see(edit state, "L", :at(2))
+  expect run_next(edit state, "same", ["L"]) == 1 and state.broken.is_empty()
+}
+
+test "a render that finds a missing live page is redone after another look, but only once" {
+  var state = board_with_live_page(:missing)
+  expect run_next(edit state, "same", live_used: ["L"]) == 1 and state.start_next() is none
+  see(edit state, "L", :missing)
+  for id in [1, 2] { expect run_next(edit state, "same", live_used: ["L"]) == id }
 }

@@ -36,20 +36,20 @@ fn Rendering.limit_reached(self) -> Text? {
 
 pub type Attempt = rendered(Rendering) | timed_out | failed(Text)
 
-// The pages that are listed for the draft's side and not for the live one. It takes both to tell.
-pub fn only_in_draft(before: Attempt, after: Attempt) -> List<Text> {
+// The pages that are listed for one side and not for the other. It takes both to tell.
+pub fn only_in(side: Attempt, other: Attempt) -> List<Text> {
   claim every title: Text {
     result.has(title)
-      == (before is :rendered(live)
-        and after is :rendered(draft)
-        and draft.templates.has(title)
-        and not live.templates.has(title))
+      == (side is :rendered(ours)
+        and other is :rendered(theirs)
+        and ours.templates.has(title)
+        and not theirs.templates.has(title))
   }
 
-  :rendered(live) = before else return []
-  :rendered(draft) = after else return []
-  in_live = Set.of(live.templates)
-  draft.templates.filter(title => not in_live.has(title))
+  :rendered(ours) = side else return []
+  :rendered(theirs) = other else return []
+  in_theirs = Set.of(theirs.templates)
+  ours.templates.filter(title => not in_theirs.has(title))
 }
 
 // Only `compare` makes one of these.

@@ -23,7 +23,7 @@ Saved is Json { is_saved = true }
 pub data SavedParts { draft: Revision, pages: Map<Text, Sighting> }
 
 fn Saved.new(state: Board) -> Saved {
-  sightings = state.parts.sightings()
+  sightings = state.parts.draft_sightings()
   is_needed = not state.broken.is_empty() and not sightings.is_empty()
   Saved {
     broken_articles: state.broken.keys(),

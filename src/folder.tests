@@ -77,7 +77,17 @@ test "a part that's found after an article broke is saved too" {
   out.publish(state, "report")
   _ = take out
   known = open_out().saved.known_parts()
-  expect known.draft == 1 and known.sightings() == Map.of_pairs([("M", sighting)])
+  expect known.draft == 1 and known.draft_sightings() == Map.of_pairs([("M", sighting)])
+}
+
+test "a page that only the live template uses isn't saved as a part of the draft" {
+  var out = open_out(), state = board_of(["a", "b"])
+  _ = run_next(edit state, error_page)
+  _ = run_next(edit state, "same", ["M"], live_used: ["L"])
+  for title in ["L", "M"] { see(edit state, title, :at(7)) }
+  out.publish(state, "report")
+  _ = take out
+  expect open_out().saved.known_parts().of_draft.keys() == ["M"]
 }
 
 test "a folder that's in use, or whose saved file is damaged, is refused" {

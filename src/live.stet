@@ -3,7 +3,7 @@
 import tasks
 import ./board { Board, Job, Templates }
 import ./comparison { Attempt }
-import ./parts { Sighting }
+import ./parts { Parts, Sighting }
 import ./survey { Survey }
 
 pub const changed = tasks.Notify.new()
@@ -26,7 +26,7 @@ pub shared port Live = State {
 
 pub type Poll = templates | parts | articles
 
-// How far a look at the draft's other pages has got, of those that began after the latest render.
+// How far a look at the other pages has got, of those that began after the latest render.
 type Look = owed | under_way | done
 
 pub type State {
@@ -60,7 +60,7 @@ fn State.set_templates(edit self, take templates: Frozen<Templates>) {
   @announce()
 }
 
-// Whether work is waiting on a look at the draft's other pages.
+// Whether work is waiting on a look at the pages that only one side uses.
 fn State.is_look_due(self) -> Bool { @board.parts.needs_look() or @needs_last_look() }
 
 // Each render reads those pages for itself, so a pass could otherwise end with two drafts' results.
@@ -68,10 +68,10 @@ fn State.needs_last_look(self) -> Bool {
   @look is not :done and not @board.parts.pages.is_empty() and @board.is_settled()
 }
 
-// Returns the titles to look at.
-fn State.begin_look(edit self) -> List<Text> {
+// Returns the pages to look at.
+fn State.begin_look(edit self) -> Parts {
   if @look is :owed { @look = :under_way }
-  @board.parts.pages.keys()
+  @board.parts
 }
 
 fn State.see_parts(edit self, sightings: Map<Text, Sighting>) {

@@ -26,7 +26,7 @@ data Options {
   skip: Skip?,             // articles not to choose unless they broke, such as "Blue Nile|Congo"
   jobs: Jobs = 2,          // how many articles to render at once, with two requests each
   timeout: Interval = 1m,  // the time limit for a render
-  poll: Interval = 5s,     // how often to look at the template and the draft's pages
+  poll: Interval = 5s,     // how often to look at the template's and the draft's pages
   rescan: Interval = 2m,   // how often to look for edited articles
   once: Bool,              // stop when the report is complete
 }

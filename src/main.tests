@@ -862,12 +862,12 @@ test "an edit to a module cancels the renders in hand" {
 test "many pages are watched, as often as the draft, and those that both sides use aren't" {
   with_tool(() => {
     use_modules()
-    Peers.uses["Name unused"].extend(List.filled_by(99, at => "Template:Part {at}"))
+    Peers.uses["Name unused"].extend(List.filled_by(98, at => "Template:Part {at}"))
     process = start_command(command())
     expect shows(process, 20s, all_unchanged)
     Peers.asked.clear()
     Peers.renders.clear()
-    for title in ["Template:Shared", "Module:River"] { Peers.save(title, "name") }
+    Peers.save("Template:Shared", "name")
     wait(20s)
     expect Peers.asked.count(titles => titles.has("Template:Box/sandbox")) == 4
     expect Peers.asked.count(titles => titles.size == 50) == 8 and Peers.asked.size == 16
@@ -935,7 +935,9 @@ test "a module that's edited between runs makes a new draft, and a restart alone
     Peers.save(module_draft, "")
     Peers.renders.clear()
     expect once("--jobs 1").exit_code == 0 and has_saved("")
-    expect tried_with("Name unused") == [4, 3, 1]
+
+    // The first render finds the live template's module, which isn't saved, so it's done again.
+    expect tried_with("Name unused") == [4, 4, 3, 1]
   })
 }
 
@@ -1031,7 +1033,47 @@ test "an edit to the live template's module is followed" {
     expect shows(process, 10s, one_unchanged)
     Peers.save(live_module, "Length 8 km")
     expect shows(process, 10s, "draft 3: {summary}")
+    expect rows_under("Other pages of the draft") == [[module_draft, "5"]]
+    expect rows_under("Other pages of the live template") == [[live_module, "6"]]
     stop(process)
+  })
+}
+
+test "an edit to the live template's module forgives no broken article, in this run or the next" {
+  with_tool(() => {
+    use_twin_modules(error_page)
+    Peers.save(live_module, "Length 5 mi")
+    process = start_command(command())
+    expect shows(process, 10s, "draft 3: 1 broke")
+    Peers.save(live_module, error_page)
+    expect shows(process, 10s, one_unchanged) and has_saved("0")
+    stop(process)
+
+    Peers.save(live_module, error_page)
+    expect once().exit_code == 0 and has_saved("0")
+  })
+}
+
+test "a single pass doesn't miss an edit to the live template's module during its last render" {
+  with_tool(() => {
+    use_twin_modules(error_page)
+    Peers.uses.retain((_, titles) => titles.has(live_module))
+    process = start_command(command("--once --poll 1h"))
+    expect becomes_true(10s, () => Peers.renders.size == 4)
+    Peers.save(live_module, "Length 8 km")
+    expect process.wait_for_exit(10s) == 1
+  })
+}
+
+test "a single pass that can't look at the live template's module warns, and exits by its results" {
+  with_tool(() => {
+    use_twin_modules("Length 5 mi")
+    Peers.uses.retain((_, titles) => titles.has(live_module))
+    Peers.refused.add(live_module)
+    run = once()
+    expect run.exit_code == 0 and last_line(run.stdout).starts_with(one_unchanged)
+    expect run.stderr.contains("can't read Module:River, which the live template uses")
+    expect report_text().contains("This may be out of date")
   })
 }
 

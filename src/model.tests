@@ -34,10 +34,10 @@ pub data Model {
   broken: Set<Int> = Set(),
   victims: Set<Int> = Set(),   // those that this draft has ever broken
   suspects: Set<Int> = Set(),  // those that were broken when the draft arrived
-  knows_module: Bool = false,  // whether it's been used since the draft's page was saved
+  knows_module: Bool = false,  // whether they've been used since the draft's page was saved
 }
 
-// Every draft has a module of its own, which only some articles need.
+// The draft and the live template each have a module of their own, which only some articles need.
 pub fn needs_module(id: Int) -> Bool { id > 0 }
 
 pub fn Model.save_draft(edit self) {
@@ -50,9 +50,17 @@ pub fn Model.save_module(edit self) {
   if @knows_module { @start_over() }
 }
 
+pub fn Model.save_live_module(edit self) {
+  if @knows_module { @redo() }
+}
+
 fn Model.start_over(edit self) {
-  @suspects = @broken
   @victims.clear()
+  @redo()
+}
+
+fn Model.redo(edit self) {
+  @suspects = @broken
   for id in @articles.keys() { @articles[id].answer = none }
 }
 

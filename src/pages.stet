@@ -36,7 +36,7 @@ pub fn report_page(
     {dropped_section(parameter_rows)}
     {differences_section(state.entries)}
     {articles_section(state)}{unmatched_section(state.survey.unmatched_titles())}
-    {parts_section(state)}
+    {parts_sections(state)}
     {parameters_section(state, parameter_rows)}
     {patterns_sections(state.entries, rows)}
     {section("Articles that couldn't be read", state.survey.unread.map(title => unread(title)))}
@@ -149,8 +149,8 @@ fn unmatched_section(titles: [Text]) -> Html {
   table_section("Titles to skip that match no article", ["Title"], rows)
 }
 
-fn parts_section(state: Board) -> Html {
-  var rows = List<Html>()
+fn parts_sections(state: Board) -> Html {
+  var of_draft = List<Html>(), of_live = List<Html>()
   for title, seen in state.parts.pages {
     revision = match seen?.sighting {
       some(:at(latest)) => "{latest}"
@@ -158,10 +158,14 @@ fn parts_section(state: Board) -> Html {
       some(:unanswered) | none => "not read yet"
     }
 
+    edit rows = if state.parts.of_draft.has(title) { of_draft } else { of_live }
     rows.push("<tr><td>{title}</td><td>{revision}</td></tr>\n")
   }
 
-  table_section("Other pages of the draft", ["Page", "Revision"], rows)
+  """
+    {table_section("Other pages of the draft", ["Page", "Revision"], of_draft)}
+    {table_section("Other pages of the live template", ["Page", "Revision"], of_live)}
+    """
 }
 
 // Until the articles have been read, it's too early to say that there's no such article.
@@ -216,7 +220,7 @@ fn patterns_sections(entries: [Entry], rows: [Coverage]) -> Html {
     """
 }
 
-// The name has every revision in it, and the version of the draft's other pages, so a link never
+// The name has every revision in it, and the version of the other pages, so a link never
 // leads to another of this run's comparisons.
 pub fn preview_name(job: Job) -> Text {
   templates = job.templates

@@ -104,6 +104,7 @@ test "nothing from the wiki becomes markup in the report" {
 type Step =
   | save_draft
   | save_module
+  | save_live_module
   | save_article(Name, List<Letter>)
   | unlist(Name)
   | skip(Name)  // as when it's renamed to a title that's skipped
@@ -121,6 +122,7 @@ type Trial {
   current: List<Job> = [],
   informed: List<Job> = [],
   module_revision: Int = 1,
+  live_module_revision: Int = 1,
 }
 
 fn Trial.poll(edit self) {
@@ -156,8 +158,13 @@ fn Trial.start(edit self) -> Job? {
 
 fn Trial.answer(edit self, job: Job, answer: Answer) {
   expect @state.is_wanted(job) == @current.has(job)
-  used: List<Text> = if model.needs_module(job.article.id) { ["Shared", "M"] } else { ["Shared"] }
-  finish(edit @state, job, answer.html, used)
+  if model.needs_module(job.article.id) {
+    finish(edit @state, job, answer.html, ["Shared", "M"], live_used: ["Shared", "L"])
+  } else {
+    finish(edit @state, job, answer.html, ["Shared"], live_used: ["Shared"])
+  }
+
+  see(edit @state, "L", :at(@live_module_revision))
   see(edit @state, "M", :at(@module_revision))
   if @current.has(job) { @model.record(job.article.id, answer, @informed.has(job)) }
   @current.retain(other => other != job)
@@ -171,6 +178,12 @@ fn Trial.apply(edit self, step: Step) {
       @model.save_module()
       if @model.knows_module { @current.clear() }
       see(edit @state, "M", :at(@module_revision))
+    }
+    :save_live_module => {
+      @live_module_revision += 1
+      @model.save_live_module()
+      if @model.knows_module { @current.clear() }
+      see(edit @state, "L", :at(@live_module_revision))
     }
     :save_article(name, letters) =>
       @model.save_article(Int(name), letters.map(letter => letter.name).join(""))
@@ -189,7 +202,7 @@ fn Trial.apply(edit self, step: Step) {
     }
   }
 
-  if step is :save_draft | :save_module | :save_article(_, _) | :unlist(_) | :skip(_) { @poll() }
+  if step is not :start | :answer(_, _) | :run(_) | :retry { @poll() }
 }
 
 fn section_or_nothing(page: Str, heading: Str) -> Str {

@@ -1,4 +1,5 @@
-// The draft's other pages: the templates and modules that some article only uses under the draft.
+// The other pages that are followed: the templates and modules that some article only uses under
+// the draft, or only under the live template.
 import ./comparison { Attempt }
 import ./survey { Revision }
 
@@ -12,33 +13,39 @@ pub data Seen { sighting: Sighting, since: Int }
 pub type Parts {
   pub readonly draft: Revision,                  // of the draft's own page
   pub readonly pages: Map<Text, Seen?> = Map(),  // none until the wiki has been asked
+  pub readonly of_draft: Set<Text> = Set(),      // the pages that are part of the draft
   pub readonly version: Int = 0,
   doubted: Set<Text> = Set(),  // those to ask about again
 }
   claim @version >= 0
 
-// `sightings` come from the previous run.
+// `sightings` are of the draft's parts, and come from the previous run.
 pub fn Parts.new(draft: Revision, sightings: Map<Text, Sighting> = Map()) -> Parts {
   var pages = Map<Text, Seen?>()
   for title, sighting in sightings { pages[title] = Seen { sighting, since: 0 } }
-  Parts { draft, pages }
+  Parts { draft, pages, of_draft: Set.of(sightings.keys()) }
 }
 
-pub fn Parts.sightings(self) -> Map<Text, Sighting> {
+pub fn Parts.draft_sightings(self) -> Map<Text, Sighting> {
   Map.of_pairs(
-    @pages.filter_map((title, seen) => seen.map(latest => (copy title, latest.sighting)))
+    @of_draft.filter_map(title => @seen(title).map(latest => (copy title, latest.sighting)))
   )
 }
 
-pub fn Parts.watch(edit self, titles: [Text]) {
+pub fn Parts.watch(edit self, live_only: [Text], draft_only: [Text]) {
   claim @draft == old @draft and @version == old @version
   claim every title: Text {
-    @pages.has(title) == ((old @pages).has(title) or titles.has(title))
+    @pages.has(title) == ((old @pages).has(title) or live_only.has(title) or draft_only.has(title))
+  }
+
+  claim every title: Text {
+    @of_draft.has(title) == ((old @of_draft).has(title) or draft_only.has(title))
   }
 
   claim every title: Text { @seen(title) == (old self).seen(title) }
 
-  for title in titles {
+  @of_draft.extend(draft_only)
+  for title in draft_only + live_only {
     if not @pages.has(title) { @pages[title] = none }
   }
 }
@@ -86,7 +93,7 @@ pub fn Parts.news(self, title: Str, now: Sighting) -> News {
 }
 
 pub fn Parts.record(edit self, sightings: Map<Text, Sighting>) {
-  claim @draft == old @draft and @version >= old @version
+  claim @draft == old @draft and @version >= old @version and @of_draft == old @of_draft
   claim every title: Text { @pages.has(title) == (old @pages).has(title) }
   claim every title: Text {
     if sightings.get(title) is some(now) and (old self).news(title, now) is not :nothing {

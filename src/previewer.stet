@@ -82,7 +82,8 @@ fn poll_parts(plan: Plan, source: Wiki) {
 // Each answer goes to the board as it comes, so that a request that fails can't hide an edit that
 // another has seen.
 fn look_at_parts(source: Wiki) {
-  titles = Live.begin_look()
+  known = Live.begin_look()
+  titles = known.pages.keys()
   var is_complete = true
   for batch in titles.chunks(wiki.batch_size) {
     var why = "the wiki's answer left it out"
@@ -93,7 +94,8 @@ fn look_at_parts(source: Wiki) {
     }
 
     if is_complete and batch.first_where(title => sightings[title] is :unanswered) is some(title) {
-      Live.set_problem(:parts, "can't read {title}, which the draft uses: {why}")
+      user = if known.of_draft.has(title) { "the draft" } else { "the live template" }
+      Live.set_problem(:parts, "can't read {title}, which {user} uses: {why}")
       is_complete = false
     }
 

@@ -63,13 +63,7 @@ pub fn script_error(message: Str) -> Text {
 
 // Ends a job whose live side rendered as "same". If `after` is none, the draft's side timed out.
 // Otherwise it used the pages in `used`.
-pub fn finish(
-  edit state: Board,
-  job: Job,
-  after: Str?,
-  used: [Text] = [],
-  live_used: [Text] = ["Shared"],
-) {
+pub fn finish(edit state: Board, job: Job, after: Str?, used: [Text] = [], live_used: [Text] = []) {
   revision = job.article.revision
   attempt: Attempt = if after is some(html) {
     :rendered(Rendering { revision, html, templates: used })
@@ -83,9 +77,9 @@ pub fn finish(
 pub fn start(edit state: Board) -> Job { state.start_next() else panic("no job is waiting") }
 
 // Starts and ends the next job, and returns its article.
-pub fn run_next(edit state: Board, after: Str?, used: [Text] = []) -> Int {
+pub fn run_next(edit state: Board, after: Str?, used: [Text] = [], live_used: [Text] = []) -> Int {
   job = start(edit state)
-  finish(edit state, job, after, used)
+  finish(edit state, job, after, used, live_used)
   job.article.id
 }
 
