@@ -726,6 +726,34 @@ test "an article that's edited during its render is done again, with both sides 
   })
 }
 
+test "a rescan leaves the choice alone after an article broke, even if some prose was edited" {
+  with_tool(() => {
+    live = "abcdef".char_list().map(name => `{{{` + "{name}" + `|}}}`).join("\n")
+    articles: List<(Str, Str)> = [
+      ("1", `{{Box|c=x|d=x|e=x}}`),
+      ("2", `{{Box|b=x|d=x|f=x}}`),
+      ("3", `{{Box|c=x}}`),
+      ("4", `{{Box|a=x|b=x|f=x}}`),
+      ("5", `{{Box|c=x}}`),
+    ]
+    use_wiki(articles, live, "{live}\nFooter")
+    Peers.markup_in[("{live}\nFooter", 3)] = error_page
+    process = start_command(command("--articles 3 --rescan 2s"))
+    for edited in ["", "2", "4"] {
+      if Peers.latest.get(edited) is some(revision) {
+        Peers.save(edited, "It floods. {Peers.texts[revision]}")
+      }
+
+      wait(10s)
+      expect chosen_titles() == ["1", "4", "3"]
+      expect last_line(process.stdout()).ends_with("6 of 6 parameters tested")
+      expect tried_with(live).sorted() == if edited == "4" { [1, 3, 4, 9] } else { [1, 3, 4] }
+    }
+
+    stop(process)
+  })
+}
+
 test "an edit to the live template renews the previews too" {
   with_tool(() => {
     process = start_command(command())
