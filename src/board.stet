@@ -215,6 +215,12 @@ pub fn Board.set_survey(edit self, take survey: Frozen<Survey>) {
     }
   }
 
+  // The choice and its order stay as they are, unless the articles' use of the template changed.
+  claim if (old @survey).has_same_uses(@survey) {
+    @entries.size == old @entries.size
+      and every at, entry in old @entries { @entries[at].job.article.id == entry.job.article.id }
+  }
+
   // An article that's still chosen, and hasn't been edited, keeps its result or its work in hand.
   claim every entry in old @entries {
     every kept in @entries {

@@ -120,6 +120,18 @@ pub fn Survey.articles_filling(self, name: Text) -> Int {
 
 pub fn Survey.skips(self, article: Article) -> Bool { @skip.has(article.title) }
 
+// No article came, went, was renamed, became read or unread, or had its patterns changed. The order
+// of the wiki's list doesn't count, and nor does that of an article's calls.
+pub spec fn Survey.has_same_uses(self, other: Survey) -> Bool {
+  @skip == other.skip
+    and (every id, _ in other.articles { @articles.has(id) })
+    and every id, ours in @articles {
+      other.articles.get(id) is some(theirs)
+        and ours.title == theirs.title
+        and every pattern: Pattern { ours.patterns.has(pattern) == theirs.patterns.has(pattern) }
+    }
+}
+
 // The titles to skip that no article has, in the order given.
 pub fn Survey.unmatched_titles(self) -> List<Text> {
   claim every title: Text {
