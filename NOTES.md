@@ -70,8 +70,10 @@
   3. Other parameters newly filled, weighted likewise. Only those that either text reads count,
      unless neither reads any.
   4. New patterns, each weighted by how many articles have it, and then the lowest page id.
-- The choice is made again when either text or the articles change. An inconclusive article isn't
-  replaced by another with its patterns or parameters.
+- The choice is made again when either text changes. A rescan leaves it and its order alone, unless an
+  article came, went, was renamed, became read or unread, or had its patterns changed, which moving
+  its calls doesn't do. A chosen article that was edited is still rendered again. An inconclusive
+  article isn't replaced by another with its patterns or parameters.
 - "Titles to skip that match no article" comes just below "Chosen articles", once the articles have
   been read. It has each such title once, as it was matched, in the order given. An unread article
   is a match. The list changes neither the summary nor the exit code.

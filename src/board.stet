@@ -58,10 +58,15 @@ pub type Board {
   }
   claim every name in @focus { @reads.touched.has(name) }
   claim every name in @reads.live { @reads.draft.has(name) or @reads.touched.has(name) }
-  // No article is chosen twice, and no step can drop one that has to go first.
+  // No article is chosen twice, and no step can drop one that has to go first, or that broke.
   claim @entries.all_distinct(entry => entry.job.article.id)
   claim if @templates is not none {
     every id in @suspects {
+      if @survey.articles.has(id) { @entries.any(entry => entry.job.article.id == id) }
+    }
+  }
+  claim if @templates is not none {
+    every id, _ in @broken {
       if @survey.articles.has(id) { @entries.any(entry => entry.job.article.id == id) }
     }
   }
@@ -235,12 +240,21 @@ pub fn Board.set_survey(edit self, take survey: Frozen<Survey>) {
     }
   }
 
-  if @templates is some(templates) {
+  // Choosing again would put the articles that have broken since first, and so displace others.
+  if @survey.differs_only_in_revisions(survey) {
+    @entries = @entries.map(entry => entry.at_revision_in(survey))
+  } else if @templates is some(templates) {
     @entries = plan(templates, @reads, survey, @suspects.keys() + @broken.keys(), @limit, @entries)
   }
 
   @survey = survey
   @is_surveyed = true
+}
+
+fn Entry.at_revision_in(self, survey: Survey) -> Entry {
+  article = survey.articles[@job.article.id]
+  if article == @job.article { return self }
+  Entry { job: Job { article, templates: @job.templates }, progress: :waiting }
 }
 
 // Chooses the articles, and keeps the progress of each job that's still the same.

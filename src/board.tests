@@ -43,6 +43,25 @@ test "an edit to one article only redoes that article" {
   expect start_all(edit state) == [2]
 }
 
+test "a scan only chooses again if an article came, went, was renamed or has other patterns" {
+  (first, second, spare) = (article(1, "ab"), article(2, "c"), article(3, "ab"))
+  var state = board_of(["ab", "c", "ab"])
+  for after in ["same", error_page] { _ = run_next(edit state, after) }
+  rescans: List<(List<Article>, List<Int>)> = [
+    ([spare, second, first], [1, 2]),
+    ([first, second, article(3, "ba", revision: 2)], [1, 2]),
+    ([first, second, spare, article(4, "a")], [2, 1]),
+    ([first, second], [2, 1]),
+    ([first, second, article(4, "ab")], [2, 1]),
+    ([first, second, Article { ..spare, title: "Renamed" }], [2, 1]),
+    ([first, second, article(3, "")], [2, 1]),
+    ([first, second, article(3, "a", revision: 2)], [2, 1]),
+  ]
+  (listed, chosen) = rescans[each(0..rescans.size)]
+  state.set_survey(Frozen.of(Survey(listed)))
+  expect state.entries.map(entry => entry.job.article.id) == chosen and state.is_settled()
+}
+
 test "an article that broke goes first until it's seen to work" {
   var state = board_of(["a", "b", "c"])
   for after in ["same", "other", error_page] { _ = run_next(edit state, after) }

@@ -132,6 +132,18 @@ pub spec fn Survey.has_same_uses(self, other: Survey) -> Bool {
     }
 }
 
+pub fn Survey.differs_only_in_revisions(self, other: Survey) -> Bool {
+  claim result == @has_same_uses(other)
+
+  @skip == other.skip
+    and other.articles.all((id, _) => @articles.has(id))
+    and @articles.all(
+      (id, ours) => other.articles.get(id) is some(theirs)
+        and ours.title == theirs.title
+        and Set.of(ours.patterns) == Set.of(theirs.patterns)
+    )
+}
+
 // The titles to skip that no article has, in the order given.
 pub fn Survey.unmatched_titles(self) -> List<Text> {
   claim every title: Text {
