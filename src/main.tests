@@ -599,6 +599,44 @@ test "--skip only refuses an empty title" {
   })
 }
 
+test "every --skip counts, in the order given" {
+  with_tool(() => {
+    use_slow_river()
+    run = once("--skip 'Blue Nile|Volga' --skip Congo --skip 'Thames|Volga'")
+    expect run.exit_code == 0 and chosen_titles() == ["Dee", "Elbe", "Aire"]
+    expect unmatched_titles() == ["Volga", "Thames"]
+  })
+}
+
+test "every --focus counts, and only the last of any other option does" {
+  with_tool(() => {
+    use_slow_river()
+    Peers.hung.clear()
+    run = once("--focus length --articles 3 --focus name --articles 1")
+    expect run.exit_code == 3 and chosen_titles() == ["Blue Nile"]
+    expect rows_under("Parameters")[..2].map(row => (copy row[0], copy row[2]))
+      == [("name", "touched"), ("length", "touched, open")]
+  })
+}
+
+test "a bad name in any --skip or --focus is refused" {
+  with_tool(() => {
+    _ = peer_address("wiki")
+    set_peer("wiki", :down)
+    accepted = once("--skip 'Blue Nile' --focus length --skip 'Congo|Blue Nile' --focus mouth")
+    expect accepted.exit_code == 3 and accepted.stderr.contains("read")
+    expect accepted.stdout == "waiting for the template and its draft\n"
+
+    (options, blamed) = each(
+      ("--skip 'Blue Nile|' --skip Congo", "skip"),
+      ("--focus length=3 --focus mouth", "focus"),
+      ("--skip Aire --skip ' _ ' --skip Congo", "skip"),
+    )
+    refused = once(options)
+    expect refused.exit_code == 2 and refused.stdout == "" and refused.stderr.contains(blamed)
+  })
+}
+
 test "an article that broke goes first even if it's skipped, until it has passed" {
   with_tool(() => {
     Peers.save("Template:Box/sandbox", "A mouth")
