@@ -61,6 +61,8 @@
 - An article is *skipped* while its title in the latest scan is exactly one that `--skip` gives, in
   the same case. In those an underscore is a space, and each is then trimmed as `--focus` names are.
   An empty one is a usage error. They hold under all of a run's drafts, and aren't saved.
+- Every `--skip` counts, and every `--focus`, as if they were joined by bars in the order given. A bad
+  name in any of them is a usage error. Of any other option, the last one counts.
 - A skipped article still counts in every weight and total, and as unread if its text is withheld.
   Passing over it uses up none of `--articles`.
 - After the broken articles, skipped or not, each pick is the unskipped one that adds most to those

@@ -22,8 +22,8 @@ data Options {
   draft: Title?,           // the draft's page, if it isn't the template's /sandbox
   renderer: cli.Setting?,  // the api.php that renders, if it isn't the wiki's
   articles: Count = 25,    // the most articles to preview
-  focus: Focus?,           // more parameters to count as touched, such as "length|mouth"
-  skip: Skip?,             // articles not to choose unless they broke, such as "Blue Nile|Congo"
+  focus: List<Focus>,      // more parameters to count as touched, such as "length|mouth"
+  skip: List<Skip>,        // articles not to choose unless they broke, such as "Blue Nile|Congo"
   jobs: Jobs = 2,          // how many articles to render at once, with two requests each
   timeout: Interval = 1m,  // the time limit for a render
   poll: Interval = 5s,     // how often to look at the template's and the draft's pages
@@ -117,8 +117,8 @@ fn run(options: Options) -> Exit {
     template: full_title(options.template),
     draft: options.draft.map(title => full_title(title)),
     article_limit: options.articles,
-    focus: options.focus.map(names => names_in(names)) else [],
-    skip: options.skip.map(titles => titles_in(titles)) else [],
+    focus: options.focus.flat_map(names => names_in(names)),
+    skip: options.skip.flat_map(titles => titles_in(titles)),
     jobs: options.jobs,
     poll: options.poll,
     rescan: options.rescan,
