@@ -1,14 +1,7 @@
 # Notes
 
 ## Open questions about the spec
-- **Should `--skip` keep out an article that broke?** Rule 3 says that it goes first, so it does. If
-  it then always times out, each `--once` run with that output folder waits for it and can't exit
-  with 0.
-- **What if only skipped articles could test a pattern or a parameter?** The ticket gives no reason
-  for that, and "over the limit on articles" would be false, so the report says "every such article
-  is skipped". A touched parameter stays open, by rule 9.
-- **Should `--once` exit with 3 if every article is skipped?** The ticket changes no exit code, so
-  with no open parameter it exits with 0, though nothing was compared.
+None.
 
 ## Rules that must always hold
 1. Every way that articles use the template is either represented by an article that really was
@@ -26,8 +19,8 @@
    than the live side.
 8. Every parameter that an article fills is shown either with a compared article whose own text
    fills it, or with the reason that there's none.
-9. `--once` exits with 0 only if each touched parameter was compared filled, blank and omitted, as
-   far as there are such articles.
+9. `--once` exits with 0 only if some article was compared, and each touched parameter was compared
+   filled, blank and omitted, as far as there are such articles.
 10. A skipped article is never picked for the parameters or patterns that it would add.
 
 ## Other rules that a user would notice

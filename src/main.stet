@@ -68,11 +68,12 @@ spec fn has_broken_article(state: Board) -> Bool {
   }
 }
 
-// This is false if an article timed out, is still to be rendered or couldn't be read, or if a
-// touched parameter is open.
+// This is false if no article was compared, if one timed out, is still to be rendered or couldn't
+// be read, or if a touched parameter is open.
 spec fn has_passed(state: Board) -> Bool {
   state.templates is not none
     and state.is_surveyed
+    and (any entry in state.entries { report.comparison_of(entry) is not none })
     and (every _, article in state.survey.articles { not article.is_unread() })
     and every entry in state.entries { report.verdict_of(entry) is some(:changed | :unchanged) }
     and parameters.are_touched_tested(state)
@@ -85,6 +86,7 @@ fn exit_for(state: Board) -> Exit {
 
   if report.count(state, :broke) > 0 { return :broke }
   is_complete = state.is_settled()
+    and not state.entries.is_empty()
     and report.count(state, :inconclusive) == 0
     and state.survey.unread.is_empty()
     and not parameters.has_open(state)

@@ -570,12 +570,24 @@ test "what only skipped articles could test says so, and stays open if it's touc
   })
 }
 
-test "if every article is skipped, nothing is rendered, and only an open parameter fails the pass" {
+test "if every article is skipped, nothing is rendered, and a pass exits with 3" {
   with_tool(() => {
     expect once("--skip 'Avon|Bure|Cam|Dee' --focus name").exit_code == 3
     run = once("--skip 'Avon|Bure|Cam|Dee|Esk'")
-    expect run.exit_code == 0 and Peers.renders.is_empty() and unmatched_titles() == ["Esk"]
+    expect run.exit_code == 3 and Peers.renders.is_empty() and unmatched_titles() == ["Esk"]
     expect last_line(run.stdout).ends_with("0 of 3 patterns represented; 0 of 3 parameters tested")
+  })
+}
+
+test "a pass that compares no article exits with 3, even if the draft is the same as the template" {
+  with_tool(() => {
+    use_lengths()
+    Peers.save("Template:Box/sandbox", two_rows)
+    expect once("--skip 'Aire|Bann' --skip 'Clyde|Dee'").exit_code == 3
+    expect chosen_titles().is_empty()
+
+    use_wiki([], two_rows, two_rows)
+    expect once().exit_code == 3
   })
 }
 
