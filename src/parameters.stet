@@ -140,11 +140,13 @@ spec fn describes(row: Parameter, state: Board) -> Bool {
 // Each touched parameter is filled by a compared article, left blank by one and omitted by one, as
 // far as there are such articles.
 pub spec fn are_touched_tested(state: Board) -> Bool {
-  every name in state.reads.touched {
-    every way: Way {
-      if some_article_does(state, way, name) {
-        any entry in state.entries { tests(entry, way, name) }
-      }
+  every name in state.reads.touched { is_tested_every_way(state, name) }
+}
+
+spec fn is_tested_every_way(state: Board, name: Text) -> Bool {
+  every way: Way {
+    if some_article_does(state, way, name) {
+      any entry in state.entries { tests(entry, way, name) }
     }
   }
 }
@@ -163,7 +165,13 @@ pub fn has_open(state: Board) -> Bool {
     }
   }
 
-  rows(state).any(row => row.is_open())
+  found = rows(state)
+  prove every row in found {
+    row.is_open()
+      == (state.reads.touched.has(row.name) and not is_tested_every_way(state, row.name))
+  }
+
+  found.any(row => row.is_open())
 }
 
 // `chosen` has each entry's calls, and `filling` is what those do for this parameter.
