@@ -35,6 +35,7 @@ class Wiki(ThreadingHTTPServer):
         self.parameters, self.prose = parameters, prose
         self.template_revisions = [LIVE]
         self.modules = {}  # the revisions of the draft's own modules, with None for a missing one
+        self.live_modules = {}  # the same for the live template's
         self.render_seconds = 1.0
         self.renders_begun, self.renders_dropped = [], []
 
@@ -69,7 +70,7 @@ class Wiki(ThreadingHTTPServer):
         return {"batchcomplete": True, "query": {"pages": pages}}
 
     def module(self, title):
-        revision = self.modules.get(title)
+        revision = self.modules.get(title) or self.live_modules.get(title)
         return page(title, 828, revision, "") if revision else {"title": title, "missing": True}
 
     def parse(self, form):
@@ -81,7 +82,7 @@ class Wiki(ThreadingHTTPServer):
             form["templatesandboxtext"],
         )
         prose = re.sub(r"\{\{.*?\}\}", "", self.prose)
-        modules = {} if form["templatesandboxtext"] == LIVE else self.modules
+        modules = self.live_modules if form["templatesandboxtext"] == LIVE else self.modules
         used = [{"title": title, "exists": bool(revision)} for title, revision in modules.items()]
         links = "".join(f"<a>{each['title']}</a>" for each in used if not each["exists"])
         text = f"{box}{links}<p>{html.escape(prose)}</p>"

@@ -72,6 +72,38 @@ def one_deletion_among_thousands_of_modules_is_followed():
     assert len(wiki.renders_begun) == (2 * 25 + 2) * 2
 
 
+def a_large_rescan_costs_no_render_and_a_live_module_is_followed():
+    wiki = demo_wiki.Wiki(PORT + 5, lambda: demo_wiki.SAMPLE_DRAFT, 20_000)
+    wiki.live_modules = {f"Module:Part {n}": 30_000 + n for n in range(2000)}
+    wiki.render_seconds = 0
+    scans, query = [], wiki.query
+
+    def count_scans(form):
+        if "generator" in form and "geicontinue" not in form:
+            scans.append(form)
+        return query(form)
+
+    wiki.query = count_scans
+    demo_wiki.start(wiki)
+    watch = command(PORT + 5, "rescans", "--poll", "200ms", "--rescan", "200ms")
+    process = subprocess.Popen(watch, stdout=subprocess.DEVNULL)
+    report = Path("rescans/report.html")
+    try:
+        wait_for("the report", lambda: report.exists() and " 0 pending" in report.read_text())
+        assert "What the draft breaks" in report.read_text()
+        earlier = len(scans)
+        wait_for("two whole rescans", lambda: len(scans) >= earlier + 3)
+        # 25 articles, and each worker's first again, with two sides each.
+        assert len(wiki.renders_begun) == (25 + 2) * 2
+        wiki.live_modules["Module:Part 1999"] = None
+        deleted = "<del>&lt;a&gt;Module:Part 1999"
+        wait_for("the deletion", lambda: deleted in report.read_text())
+    finally:
+        process.kill()
+
+    assert report.read_text().count("<td>Module:Part ") == 2000
+
+
 def every_pattern_of_a_much_used_template_is_listed():
     parameters = [f"parameter_{n}" for n in range(20)]
     prose = "It joins the [[Sea|sea]].<ref>{{cite web|url=x|title=y}}</ref>\n" * 100
@@ -117,17 +149,19 @@ def thousands_of_articles_can_be_skipped():
     demo_wiki.start(wiki)
     # Linux allows 128 KiB in one argument.
     titles = [f"River_{n}" for n in range(1, 10_001)] + ["E=mc2", "Rivers: A History"]
-    once = command(PORT + 4, "skip", "--once", "--skip", "|".join(titles))
-    run = subprocess.run(once, capture_output=True, text=True, timeout=300)
-    assert run.returncode == 0, run.stderr
-    text = Path("skip/report.html").read_text()
-    chosen = {int(n) for n in re.findall(r">River (\d+)</a>", text)}
-    assert len(chosen) == 25 and min(chosen) > 10_000
-    assert re.findall(r"<tr><td>([^<]*)</td></tr>", text) == titles[-2:]
+    for options in [["--skip", "|".join(titles)], [f"--skip={title}" for title in titles]]:
+        once = command(PORT + 4, "skip", "--once", *options)
+        run = subprocess.run(once, capture_output=True, text=True, timeout=300)
+        assert run.returncode == 0, run.stderr
+        text = Path("skip/report.html").read_text()
+        chosen = {int(n) for n in re.findall(r">River (\d+)</a>", text)}
+        assert len(chosen) == 25 and min(chosen) > 10_000
+        assert re.findall(r"<tr><td>([^<]*)</td></tr>", text) == titles[-2:]
 
 
 a_new_draft_hangs_up_on_the_old_renders()
 one_deletion_among_thousands_of_modules_is_followed()
+a_large_rescan_costs_no_render_and_a_live_module_is_followed()
 every_pattern_of_a_much_used_template_is_listed()
 a_row_that_no_common_pattern_fills_is_tested()
 thousands_of_articles_can_be_skipped()
