@@ -1,5 +1,9 @@
 # Reviews
 
+Each review is as it was written. Since then, the first one's bugs 1 and 2 and the second one's bug 1
+have been fixed. So have three of the first one's gaps: a second `--skip` or `--focus`, exit 0 with
+nothing compared, and a blank value that counted as leaving out.
+
 ## 2027-01-07, at 7e5b67a
 I ran the built program against a fake wiki. What a real wiki sends is from my knowledge of
 MediaWiki, which bugs 1, 4 and 5 rely on.
