@@ -122,6 +122,60 @@ test "no script error is unchanged unless it names the line that it came from" (
   expect verdict(failed, failed) == :inconclusive
 }
 
+// ## Which sign of an unfinished page is named
+
+// Each sign wins over those below it.
+table Sign    | why: Str {
+  script_time | "the page's scripts ran out of time"
+  template    | "the page is too large to expand all its templates"
+  argument    | "the page is too large to expand all its arguments"
+  other_limit | "the page is over the wiki's limit nodes"
+  timeout     | "the page's scripts timed out"
+  limit_error | "the page says: Node-count limit exceeded"
+}
+
+fn page_with(signs: [Sign]) -> Attempt {
+  var marked = Rendering { revision: 7, html: "" }
+  for sign in signs {
+    match sign {
+      :script_time => marked.is_out_of_script_time = true
+      :template => marked.html.add(omitted_template)
+      :argument => marked.html.add("<!-- WARNING: argument omitted -->")
+      :other_limit => marked.exceeded_limit = "nodes"
+      :timeout => marked.html.add(lua_timeout)
+      :limit_error => marked.html.add("<b class='error'>Node-count limit exceeded</b>")
+    }
+  }
+
+  :rendered(marked)
+}
+
+test "a live page with two signs is explained by the one that wins" {
+  signs = [each(Sign.all), each(Sign.all)]
+  winner = Sign.all.first_where(sign => signs.has(sign)) else panic("one of them is first")
+  expect compare(7, page_with(signs), page_with(Sign.all))
+    == :inconclusive("with the live template, {winner.why}")
+}
+
+test "a draft's page has a new fault for each error message, and one for all its other signs" {
+  expect compare(7, page("a"), page_with(Sign.all)) is :compared(pair)
+    and pair.new_faults == [english_timeout, "Node-count limit exceeded", Sign.script_time.why]
+}
+
+test "a draft's render that failed is named before any sign on the live page" {
+  expect compare(7, page_with(Sign.all), :timed_out)
+    == :inconclusive("with the draft, the render timed out")
+}
+
+test "with no new fault, the draft's limit is named before a script error that may be a timeout" {
+  why = Sign.template.why
+  live = scripts_failed(french_timeout, "<b class='error'>{why}</b>")
+  expect compare(7, live, scripts_failed(french_timeout, omitted_template))
+    == :inconclusive("with the draft, {why}")
+  expect compare(7, live, live)
+    == :inconclusive("the page has a script error, which may be a timeout")
+}
+
 // ## Pages that are written with a known number of links
 
 table Linked | title: Str                 | markup: Str {

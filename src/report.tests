@@ -1,5 +1,5 @@
 import ./comparison { Rendering }
-import ./samples { board_of, draft, error_page, run_next, start, survey_of_calls }
+import ./samples { board_of, draft, error_page, finish, run_next, start, survey_of_calls }
 
 fn statuses(state: Board) -> List<(Text, Status)> {
   coverage(state).map(row => (row.pattern.label(), row.status))
@@ -28,6 +28,15 @@ test "a pattern is only put down to skipping if all of its articles are skipped"
     ("|c", :untested(:skipped)),
     ("(through another template)", :untested(:unreadable)),
   ]
+}
+
+test "a pattern takes its reason from its last article, and a parameter from any that's pending" {
+  var state = board_of(["ab", "ac"])
+  jobs = [start(edit state), start(edit state)]
+  (timed_out, reason) = each((0, Reason.pending), (1, Reason.inconclusive))
+  finish(edit state, jobs[timed_out], none)
+  expect statuses(state)[0] == ("|a", :untested(reason))
+  expect parameters.rows(state)[0].filling == :untested(:pending)
 }
 
 test "one comparison is enough for a pattern, but only until the draft changes" {
