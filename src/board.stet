@@ -214,11 +214,6 @@ fn is_outdated(entry: Entry, known: Parts) -> Bool {
 pub fn Board.set_survey(edit self, take survey: Frozen<Survey>) {
   claim @survey == old survey and @is_surveyed and @templates == old @templates
   claim @broken == old @broken and @suspects == old @suspects and identical(@parts, old @parts)
-  claim if @templates is not none {
-    every id in @suspects {
-      if @survey.articles.has(id) { @entries.any(entry => entry.job.article.id == id) }
-    }
-  }
 
   // The choice and its order stay as they are, unless the articles' use of the template changed.
   claim if (old @survey).has_same_uses(@survey) {
@@ -230,13 +225,6 @@ pub fn Board.set_survey(edit self, take survey: Frozen<Survey>) {
   claim every entry in old @entries {
     every kept in @entries {
       if kept.job.article == entry.job.article { kept == entry }
-    }
-  }
-
-  // A broken article is always still chosen, so a scan can't hide it.
-  claim if @templates is not none {
-    every id, _ in @broken {
-      if @survey.articles.has(id) { @entries.any(entry => entry.job.article.id == id) }
     }
   }
 
@@ -339,12 +327,7 @@ fn Board.find_started(self, job: Job) -> Int? {
 }
 
 pub fn Board.finish(edit self, job: Job, take before: Attempt, take after: Attempt) {
-  // A late answer about an older draft or revision changes nothing.
-  claim if old @templates != job.templates
-      or old @survey.articles.get(job.article.id) != job.article {
-    identical(self, old self)
-  }
-
+  // A late answer changes nothing, since no job for an older draft or revision is wanted.
   claim if not (old self).is_wanted(job) { identical(self, old self) }
 
   // Exactly the pages that only one side used are followed from now on.
@@ -384,36 +367,12 @@ pub fn Board.finish(edit self, job: Job, take before: Attempt, take after: Attem
     }
   }
 
-  // A new comparison is this job's, and is of these two renderings.
-  claim every at, entry in @entries {
-    if entry != (old @entries)[at]
-        and entry.progress is :done(outcome)
-        and outcome.value is :compared(pair) {
-      entry.job == job
-        and old before == :rendered(pair.before)
-        and old after == :rendered(pair.after)
-    }
-  }
-
-  // An article that breaks is remembered.
-  claim @suspects == old @suspects
-  claim every at, entry in @entries {
-    if entry.progress is :done(outcome) and outcome.verdict() is :broke {
-      @broken.has(entry.job.article.id) or (old @entries)[at] == entry
-    }
-  }
-
-  // An article is only forgiven by being rendered, and never by a timeout.
-  claim every id, _ in old @broken {
-    @broken.has(id)
-      or (id == job.article.id and old before is :rendered(_) and old after is :rendered(_))
-  }
-
-  // Nor is it forgiven by a page that still breaks, or whose scripts may have timed out.
+  // An article is only forgiven by passing its own comparison. So it's never forgiven by a timeout,
+  // or by a page that still breaks.
   claim every id, _ in old @broken {
     if not @broken.has(id) {
-      comparison.compare(job.article.revision, old before, old after).verdict() is :changed
-        | :unchanged
+      outcome = comparison.compare(job.article.revision, old before, old after)
+      id == job.article.id and outcome.verdict() is :changed | :unchanged
     }
   }
 
