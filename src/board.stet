@@ -61,14 +61,10 @@ pub type Board {
   // No article is chosen twice, and no step can drop one that has to go first, or that broke.
   claim @entries.all_distinct(entry => entry.job.article.id)
   claim if @templates is not none {
-    every id in @suspects {
-      if @survey.articles.has(id) { @entries.any(entry => entry.job.article.id == id) }
-    }
+    every id in @suspects { is_chosen_if_listed(id, @survey, @entries) }
   }
   claim if @templates is not none {
-    every id, _ in @broken {
-      if @survey.articles.has(id) { @entries.any(entry => entry.job.article.id == id) }
-    }
+    every id, _ in @broken { is_chosen_if_listed(id, @survey, @entries) }
   }
   // A skipped article is only ever chosen because it broke, under an earlier draft or this one.
   claim every entry in @entries {
@@ -85,6 +81,11 @@ pub type Board {
       @broken.get(entry.job.article.id) == entry.job.templates.draft.revision
     }
   }
+
+// An article can only be chosen while the wiki lists it as using the template.
+pub spec fn is_chosen_if_listed(id: PageId, listed: Survey, entries: [Entry]) -> Bool {
+  if listed.articles.has(id) { entries.any(entry => entry.job.article.id == id) }
+}
 
 pub spec fn is_of_its_revision(entry: Entry) -> Bool {
   if entry.progress is :done(outcome) and outcome.value is :compared(pair) {
@@ -131,18 +132,28 @@ pub fn Board.set_templates(edit self, take templates: Frozen<Templates>) {
 
   if @templates == templates { return }
   if @parts.draft != templates.draft.revision { @parts = Parts(templates.draft.revision) }
-  @suspects = Set.of(@broken.keys())
   @reads = Frozen.of(Reads(templates.live.text, templates.draft.text, @focus))
-  @entries = plan(templates, @reads, @survey, @suspects.keys(), @limit, [])
+  (@suspects, @entries) = fresh_start(templates, @reads, @survey, @broken, @limit)
   @templates = templates
 }
 
-// Under a new draft, there's no result and no work in hand, and each article that's broken is
-// waiting for its turn as a suspect.
+// Returns the suspects and the entries to start over with, after an edit to either side.
+fn fresh_start(
+  templates: Frozen<Templates>,
+  reads: Reads,
+  survey: Survey,
+  broken: Broken,
+  limit: Int,
+) -> (Set<PageId>, List<Entry>) {
+  suspects = broken.keys()
+  (Set.of(suspects), plan(templates, reads, survey, suspects, limit, []))
+}
+
+// There's no result and no work in hand, and each article that's broken is waiting for its turn as
+// a suspect.
 pub spec fn Board.has_started_over(self) -> Bool {
   @entries.all(entry => entry.progress is :waiting) and every id, _ in @broken {
-    @suspects.has(id)
-      and if @survey.articles.has(id) { @entries.any(entry => entry.job.article.id == id) }
+    @suspects.has(id) and is_chosen_if_listed(id, @survey, @entries)
   }
 }
 
@@ -194,8 +205,7 @@ pub fn Board.see_parts(edit self, sightings: Map<Text, Sighting>) {
   @parts.record(sightings)
   if is_new_draft { @broken = Map.of(@broken.keys(), id => (id, earlier_draft)) }
   if is_stale and @templates is some(templates) {
-    @suspects = Set.of(@broken.keys())
-    @entries = plan(templates, @reads, @survey, @suspects.keys(), @limit, [])
+    (@suspects, @entries) = fresh_start(templates, @reads, @survey, @broken, @limit)
   } else if @parts.version > version {
     for edit entry in @entries {
       if is_outdated(entry, @parts) { entry.progress = :waiting }
@@ -260,10 +270,7 @@ fn plan(
       and ((entry.progress is :waiting and entry.job.parts_version == 0) or earlier.has(entry))
   }
 
-  claim every id in first {
-    if survey.articles.has(id) { result.any(entry => entry.job.article.id == id) }
-  }
-
+  claim every id in first { is_chosen_if_listed(id, survey, result) }
   claim every entry in result {
     first.has(entry.job.article.id) or not survey.skip.has(entry.job.article.title)
   }
