@@ -1,5 +1,5 @@
 // All that the previewer knows, and the rules for what to render next. It uses no ports.
-import ./comparison { Attempt, Outcome }
+import ./comparison { Attempt, Comparison, Outcome, Verdict }
 import ./parts { Parts, Sighting }
 import ./reads { Reads }
 import ./survey { Article, PageId, Revision, Survey }
@@ -18,6 +18,14 @@ pub data Job {
 
 pub type Progress = waiting | rendering | done(Frozen<Outcome>)
 pub data Entry { job: Job, progress: Progress }
+
+pub fn Entry.verdict(self) -> Verdict? {
+  if @progress is :done(outcome) { outcome.verdict() } else { none }
+}
+
+pub fn Entry.comparison(self) -> read Comparison? {
+  if @progress is :done(outcome) and outcome.value is :compared(pair) { pair } else { none }
+}
 
 // The articles that broke, each with the revision of the latest draft that broke it.
 pub type Broken = Map<PageId, Revision>
@@ -449,6 +457,11 @@ pub fn Board.retry(edit self) {
       entry.progress = :waiting
     }
   }
+}
+
+// With no verdict, this counts the articles that are still pending.
+pub fn Board.count(self, verdict: Verdict?) -> Int {
+  @entries.count(entry => entry.verdict() == verdict)
 }
 
 // Whether there's nothing left to do until something changes.

@@ -7,7 +7,6 @@ import markup
 import ./board { Board, Broken }
 import ./pages
 import ./parts { Parts, Sighting }
-import ./report
 import ./survey { PageId, Revision }
 
 // `drafts` has the draft that broke each article. A file from an earlier version doesn't say.
@@ -78,7 +77,7 @@ pub fn Folder.publish(edit self, state: Board, report_page: Html) {
 
   var linked = Set<Text>()
   for entry in state.entries {
-    pair = report.comparison_of(entry) else continue
+    pair = entry.comparison() else continue
     name = pages.preview_name(entry.job)
     linked.add(name)
     if @previews.has(name) { continue }

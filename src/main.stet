@@ -11,7 +11,6 @@ import ./folder
 import ./parameters
 import ./previewer
 import ./renderer { Renderer }
-import ./report
 import ./wiki { Wiki }
 
 // Keeps before-and-after previews of a wiki template's draft current.
@@ -73,9 +72,9 @@ spec fn has_broken_article(state: Board) -> Bool {
 spec fn has_passed(state: Board) -> Bool {
   state.templates is not none
     and state.is_surveyed
-    and (any entry in state.entries { report.comparison_of(entry) is not none })
+    and (any entry in state.entries { entry.comparison() is not none })
     and (every _, article in state.survey.articles { not article.is_unread() })
-    and every entry in state.entries { report.verdict_of(entry) is some(:changed | :unchanged) }
+    and every entry in state.entries { entry.verdict() is some(:changed | :unchanged) }
     and parameters.are_touched_tested(state)
 }
 
@@ -84,10 +83,10 @@ fn exit_for(state: Board) -> Exit {
   claim (result.code == 1) == has_broken_article(state)
   claim result.code is 0 | 1 | 3
 
-  if report.count(state, :broke) > 0 { return :broke }
+  if state.count(:broke) > 0 { return :broke }
   is_complete = state.is_settled()
     and not state.entries.is_empty()
-    and report.count(state, :inconclusive) == 0
+    and state.count(:inconclusive) == 0
     and state.survey.unread.is_empty()
     and not parameters.has_open(state)
   if is_complete { :nothing_broke } else { :incomplete }

@@ -2,8 +2,10 @@
 import markup
 import time
 import ./board { Board, Entry, Job }
+import ./coverage { Coverage }
+import ./groups
 import ./parameters { Parameter }
-import ./report { Coverage }
+import ./summary
 
 const style: Html = embed "style.html"
 
@@ -31,7 +33,7 @@ pub fn report_page(
     <h1>{heading.template}</h1>
     <p class="note">{versions(state)}Written at {written_at}. {liveness}</p>
     {warnings}
-    <p><b>{report.summary(state, rows, parameter_rows)}</b></p>
+    <p><b>{summary.of(state, rows, parameter_rows)}</b></p>
     {faults_section(state.entries)}
     {dropped_section(parameter_rows)}
     {differences_section(state.entries)}
@@ -68,7 +70,7 @@ fn column_heading(text: Str) -> Html { "<th>{text}</th>" }
 
 fn faults_section(entries: [Entry]) -> Html {
   var items = List<Html>()
-  for group in report.fault_groups(entries) {
+  for group in groups.of_faults(entries) {
     items.push("<pre class='broke'>{group.finding}</pre>{found_in(entries, group.entries)}")
   }
 
@@ -91,7 +93,7 @@ fn parameter_cells(row: Parameter) -> Html {
 
 fn differences_section(entries: [Entry]) -> Html {
   var items = List<Html>()
-  for group in report.difference_groups(entries) {
+  for group in groups.of_differences(entries) {
     found = group.finding
     change: Html = "<del>{found.change.removed}</del><ins>{found.change.added}</ins>"
     items.push("<pre>{found.lead}{change}{found.trail}</pre>{found_in(entries, group.entries)}")
@@ -113,7 +115,7 @@ fn found_in(entries: [Entry], indexes: [Int]) -> Html {
 // Only an article that's been compared has a preview to link to.
 fn article_link(entry: Entry) -> Html {
   title = entry.job.article.title
-  if report.comparison_of(entry) is none { return "{title}" }
+  if entry.comparison() is none { return "{title}" }
   "<a href='previews/{preview_name(entry.job)}.html'>{title}</a>"
 }
 

@@ -5,7 +5,7 @@ import ./survey { Article, Survey }
 
 fn page_of(state: Board, is_live: Bool = true, problems: [Text] = []) -> Text {
   heading = Heading { template: "Template:Box", written_at: Moment.epoch(), is_live, problems }
-  report_page(state, report.coverage(state), parameters.rows(state), heading).into_text()
+  report_page(state, coverage.rows(state), parameters.rows(state), heading).into_text()
 }
 
 fn after(page: Str, heading: Str) -> Str {

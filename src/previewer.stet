@@ -3,14 +3,15 @@
 import io
 import tasks
 import ./board { Board }
+import ./coverage
 import ./folder { Folder }
 import ./live { Live, State, changed }
 import ./pages
 import ./parameters
 import ./parts { Sighting }
 import ./renderer { Renderer }
-import ./report
 import ./scanner { Scanner }
+import ./summary
 import ./wiki { Wiki }
 
 pub data Plan {
@@ -155,7 +156,7 @@ fn Publisher.follow(edit self) {
 }
 
 fn Publisher.publish(edit self, state: State, is_live: Bool) {
-  rows = report.coverage(state.board)
+  rows = coverage.rows(state.board)
   parameter_rows = parameters.rows(state.board)
   problems = state.problems.values()
   heading = pages.Heading { template: @plan.template, written_at: Clock.now(), is_live, problems }
@@ -166,7 +167,7 @@ fn Publisher.publish(edit self, state: State, is_live: Bool) {
   }
 
   @problems = problems
-  summary = report.summary(state.board, rows, parameter_rows)
-  if summary != @summary { io.write_stdout("{summary}\n") }
-  @summary = summary
+  line = summary.of(state.board, rows, parameter_rows)
+  if line != @summary { io.write_stdout("{line}\n") }
+  @summary = line
 }

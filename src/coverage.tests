@@ -1,8 +1,9 @@
-import ./comparison { Rendering }
+import ./parameters
 import ./samples { board_of, draft, error_page, finish, run_next, start, survey_of_calls }
+import ./summary
 
 fn statuses(state: Board) -> List<(Text, Status)> {
-  coverage(state).map(row => (row.pattern.label(), row.status))
+  rows(state).map(row => (row.pattern.label(), row.status))
 }
 
 test "each pattern is represented, or untested for a reason" {
@@ -15,7 +16,7 @@ test "each pattern is represented, or untested for a reason" {
     ("|c", :untested(:pending)),
     ("|d", :untested(:not_chosen)),
   ]
-  expect summary(state, coverage(state), parameters.rows(state))
+  expect summary.of(state, rows(state), parameters.rows(state))
     == "draft 1: 1 broke, 0 changed, 0 unchanged, 1 inconclusive, 1 pending; 1 of 4 patterns represented; 1 of 4 parameters tested"
 }
 
@@ -45,34 +46,5 @@ test "one comparison is enough for a pattern, but only until the draft changes" 
   _ = run_next(edit state, none)
   expect statuses(state)[0] == ("|a", :represented(0))
   state.set_templates(draft(2))
-  expect coverage(state).all(row => row.status == :untested(:pending))
-}
-
-test "identical differences are grouped, whatever else differs" {
-  var state = board_of(["a", "b", "c", "d", "e"])
-  for after in ["? same", "same!", "same", "# same!"] { _ = run_next(edit state, after) }
-  groups =
-    difference_groups(state.entries).map(group => (group.finding.change.added, group.entries))
-  expect groups == [("!", [1, 3]), ("? ", [0]), ("# ", [3])]
-}
-
-test "identical faults are grouped" {
-  var state = board_of(["a", "b", "c"])
-  for after in [error_page, "other", "Ann" + error_page] { _ = run_next(edit state, after) }
-  expect fault_groups(state.entries) == [Group { finding: "Lua error", entries: [0, 2] }]
-}
-
-test "a row that the draft adds is one difference, whatever follows it in each article" {
-  var state = board_of(["a", "b", "c"])
-  row = "<tr><th>Status</th><td>Draft</td></tr>"
-  for rest in ["", "<tr><th>Died</th><td>1852</td></tr>", "<tr><td colspan=2>Map</td></tr>"] {
-    state.finish(
-      start(edit state),
-      :rendered(Rendering { revision: 1, html: "<table>{rest}</table>" }),
-      :rendered(Rendering { revision: 1, html: "<table>{row}{rest}</table>" }),
-    )
-  }
-
-  expect difference_groups(state.entries).map(group => (group.finding.change, group.entries))
-    == [(Change { removed: "", added: row }, [0, 1, 2])]
+  expect rows(state).all(row => row.status == :untested(:pending))
 }
