@@ -1,27 +1,18 @@
 // What editors are told about each pattern: which article represents it, or why none does.
 import ./board { Board, Entry }
 import ./patterns { Pattern }
+import ./status { Status }
 import ./survey { Usage }
-
-// `represented` holds the index of an entry on the board.
-pub type Status = represented(Int) | untested(Reason)
-
-pub table Reason | text: Str {
-  not_chosen     | "over the limit on articles"
-  skipped        | "every such article is skipped"
-  pending        | "not rendered yet"
-  inconclusive   | "its comparison was inconclusive"
-  unreadable     | "its calls can't be read"
-}
 
 pub data Coverage { pattern: Pattern, usage: Usage, status: Status }
 
 // Only a `direct` pattern comes from a call that was read.
+spec fn has_call(entry: Entry, pattern: Pattern) -> Bool {
+  pattern is :direct(_) and entry.job.article.patterns.has(pattern)
+}
+
 spec fn represents(entry: Entry, pattern: Pattern) -> Bool {
-  pattern is :direct(_)
-    and entry.job.article.patterns.has(pattern)
-    and entry.progress is :done(outcome)
-    and outcome.value is :compared(_)
+  has_call(entry, pattern) and entry.progress is :done(outcome) and outcome.value is :compared(_)
 }
 
 spec fn is_passed_over(pattern: Pattern, state: Board) -> Bool {
@@ -44,8 +35,7 @@ pub fn rows(state: Board) -> List<Coverage> {
   // A pattern is represented exactly when a compared article's own text has a call with it.
   claim every row in result {
     match row.status {
-      :represented(at) =>
-        0 <= at < state.entries.size and represents(state.entries[at], row.pattern)
+      :tested(at) => 0 <= at < state.entries.size and represents(state.entries[at], row.pattern)
       :untested(_) => every entry in state.entries { not represents(entry, row.pattern) }
     }
   }
@@ -60,18 +50,16 @@ pub fn rows(state: Board) -> List<Coverage> {
     (row.status is :untested(:skipped)) == is_passed_over(row.pattern, state)
   }
 
-  compared = representatives(state.entries)
-  reasons = reasons_among(state.entries)
+  // Every pattern comes from some article.
+  claim every row in result { row.status is not :untested(:no_article) }
+
+  chosen = chosen_statuses(state.entries)
   var found = List<Coverage>()
   for pattern, usage in state.survey.usage {
-    status: Status = if compared.get(pattern) is some(at) {
-      :represented(at)
-    } else if pattern is :indirect {
+    status: Status = if pattern is :indirect {
       :untested(:unreadable)
     } else {
-      :untested(
-        reasons.get(pattern) else if usage.are_all_skipped { :skipped } else { :not_chosen }
-      )
+      chosen.get(pattern) else Status.of_unchosen(usage.has_unskipped_article)
     }
 
     found.push(Coverage { pattern, usage, status })
@@ -81,42 +69,33 @@ pub fn rows(state: Board) -> List<Coverage> {
   found
 }
 
-// Finds the first compared entry that has a call with each pattern.
-fn representatives(entries: [Entry]) -> Map<Pattern, Int> {
-  claim every pattern, at in result { 0 <= at < entries.size and represents(entries[at], pattern) }
+// Each of the chosen articles' patterns gets the first compared entry that has it. If there's none,
+// the last entry that has it gives the reason, even if an earlier one is pending.
+fn chosen_statuses(entries: [Entry]) -> Map<Pattern, Status> {
+  claim every pattern: Pattern {
+    result.has(pattern) == any entry in entries { has_call(entry, pattern) }
+  }
+
+  claim every pattern, status in result {
+    match status {
+      :tested(at) => 0 <= at < entries.size and represents(entries[at], pattern)
+      :untested(reason) => reason is :pending | :inconclusive
+    }
+  }
+
   claim every entry in entries {
     every pattern in entry.job.article.patterns {
-      if represents(entry, pattern) { result.has(pattern) }
+      if represents(entry, pattern) { result.get(pattern) is some(:tested(_)) }
     }
   }
 
-  var found = Map<Pattern, Int>()
+  var statuses = Map<Pattern, Status>()
   for at, entry in entries {
-    if entry.comparison() is none { continue }
     for pattern in entry.job.article.patterns {
-      if pattern is :direct(_) and not found.has(pattern) { found[pattern] = at }
+      if pattern is :indirect or statuses.get(pattern) is some(:tested(_)) { continue }
+      statuses[pattern] = Status.of_entry(entry, at)
     }
   }
 
-  found
-}
-
-// Says why each chosen article that hasn't been compared leaves its patterns untested.
-fn reasons_among(entries: [Entry]) -> Map<Pattern, Reason> {
-  claim every _, reason in result { reason is :pending | :inconclusive }
-  claim every pattern: Pattern {
-    result.has(pattern) == any entry in entries {
-      entry.comparison() is none and entry.job.article.patterns.has(pattern)
-    }
-  }
-
-  var reasons = Map<Pattern, Reason>()
-  for entry in entries {
-    if entry.comparison() is not none { continue }
-    for pattern in entry.job.article.patterns {
-      reasons[pattern] = if entry.progress is :done(_) { :inconclusive } else { :pending }
-    }
-  }
-
-  reasons
+  statuses
 }

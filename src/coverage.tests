@@ -1,5 +1,6 @@
 import ./parameters
 import ./samples { board_of, draft, error_page, finish, run_next, start, survey_of_calls }
+import ./status { Reason }
 import ./summary
 
 fn statuses(state: Board) -> List<(Text, Status)> {
@@ -11,7 +12,7 @@ test "each pattern is represented, or untested for a reason" {
   _ = run_next(edit state, error_page)
   _ = run_next(edit state, none)
   expect statuses(state) == [
-    ("|a", :represented(0)),
+    ("|a", :tested(0)),
     ("|b", :untested(:inconclusive)),
     ("|c", :untested(:pending)),
     ("|d", :untested(:not_chosen)),
@@ -44,7 +45,7 @@ test "one comparison is enough for a pattern, but only until the draft changes" 
   var state = board_of(["ab", "ac"])
   _ = run_next(edit state, "same")
   _ = run_next(edit state, none)
-  expect statuses(state)[0] == ("|a", :represented(0))
+  expect statuses(state)[0] == ("|a", :tested(0))
   state.set_templates(draft(2))
   expect rows(state).all(row => row.status == :untested(:pending))
 }

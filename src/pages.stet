@@ -5,6 +5,7 @@ import ./board { Board, Entry, Job }
 import ./coverage { Coverage }
 import ./groups
 import ./parameters { Parameter }
+import ./status { Status }
 import ./summary
 
 const style: Html = embed "style.html"
@@ -197,7 +198,7 @@ fn parameters_section(state: Board, rows: [Parameter]) -> Html {
   )
 }
 
-fn tested_by(entries: [Entry], status: parameters.Status?) -> Html {
+fn tested_by(entries: [Entry], status: Status?) -> Html {
   match status {
     some(:tested(at)) => "<td>{article_link(entries[at])}</td>"
     some(:untested(reason)) => "<td>{reason.text}</td>"
@@ -210,7 +211,7 @@ fn patterns_sections(entries: [Entry], rows: [Coverage]) -> Html {
   for row in rows {
     cells: Html = "<td><code>{row.pattern.label()}</code></td><td>{row.usage.articles}</td>"
     match row.status {
-      :represented(at) => represented.push("<tr>{cells}<td>{article_link(entries[at])}</td></tr>\n")
+      :tested(at) => represented.push("<tr>{cells}<td>{article_link(entries[at])}</td></tr>\n")
       :untested(reason) =>
         untested.push("<tr>{cells}<td>{row.usage.example}</td><td>{reason.text}</td></tr>\n")
     }

@@ -1,24 +1,13 @@
 // What editors are told about each parameter: which article tests it, or why none does.
 import ./board { Board, Entry }
 import ./patterns { Calls, Way }
+import ./status { Status }
 import ./survey { Survey }
-
-// Where several reasons apply, the first is given.
-pub table Reason | text: Str {
-  no_article     | "no such article"
-  pending        | "not rendered yet"
-  inconclusive   | "its comparison was inconclusive"
-  skipped        | "every such article is skipped"
-  not_chosen     | "over the limit on articles"
-}
-
-// `tested` holds the index of an entry on the board.
-pub type Status = tested(Int) | untested(Reason)
 
 const unchosen = Status.untested(:not_chosen)
 
 // Whether some article could test it, and none has.
-fn Status.is_gap(self) -> Bool { self is :untested(reason) and reason is not :no_article }
+fn is_gap(status: Status) -> Bool { status is :untested(reason) and reason is not :no_article }
 
 pub data Unfilled { blank: Status, omitted: Status }
 
@@ -34,7 +23,7 @@ pub fn Parameter.is_touched(self) -> Bool { @unfilled is not none }
 
 pub fn Parameter.is_open(self) -> Bool {
   @unfilled is some(unfilled)
-    and (@filling.is_gap() or unfilled.blank.is_gap() or unfilled.omitted.is_gap())
+    and (is_gap(@filling) or is_gap(unfilled.blank) or is_gap(unfilled.omitted))
 }
 
 spec fn is_compared(entry: Entry) -> Bool {
@@ -194,16 +183,17 @@ fn row_for(name: Text, state: Board, chosen: [Calls], filling: Status) -> Parame
   Parameter {
     name,
     articles: state.survey.articles_filling(name),
-    filling: filling.explained(state.survey, :fill, name),
+    filling: explained(filling, state.survey, :fill, name),
     unfilled,
     is_dropped: is_filled and reads.live.has(name) and not reads.draft.has(name),
   }
 }
 
-// The limit is only to blame if some article could have been picked.
-fn Status.explained(self, found: Survey, way: Way, name: Text) -> Status {
-  if self != unchosen or found.unskipped_calls.do(way, name) { return self }
-  :untested(if found.calls.do(way, name) { :skipped } else { :no_article })
+// If no chosen article could test the parameter that way, the survey says why.
+fn explained(status: Status, found: Survey, way: Way, name: Text) -> Status {
+  if status != unchosen { return status }
+  if not found.calls.do(way, name) { return :untested(:no_article) }
+  Status.of_unchosen(found.unskipped_calls.do(way, name))
 }
 
 // Articles can fill any number of misspelled names, so one pass settles them all.
@@ -231,7 +221,7 @@ fn filling_statuses(entries: [Entry], chosen: [Calls]) -> Map<Text, Status> {
         )
       }
 
-      statuses[name] = (statuses.get(name) else unchosen).given(entry, at)
+      statuses[name] = with_entry(statuses.get(name) else unchosen, entry, at)
     }
   }
 
@@ -246,16 +236,16 @@ fn status_of(way: Way, name: Text, state: Board, chosen: [Calls]) -> Status {
   for at, entry in state.entries {
     invariant sums_up(status, state.entries, at, way, name)
 
-    if chosen[at].do(way, name) { status = status.given(entry, at) }
+    if chosen[at].do(way, name) { status = with_entry(status, entry, at) }
   }
 
-  status.explained(state.survey, way, name)
+  explained(status, state.survey, way, name)
 }
 
-// Takes account of one more entry whose article could test the parameter.
-fn Status.given(self, entry: Entry, at: Int) -> Status {
-  if self is :tested(_) { return self }
-  :done(outcome) = entry.progress else return :untested(:pending)
-  if outcome.value is :compared(_) { return :tested(at) }
-  if self is :untested(:pending) { self } else { :untested(:inconclusive) }
+// Takes account of one more entry whose article could test the parameter. Unlike a pattern, it's
+// pending while any such entry is, unless one has been compared.
+fn with_entry(status: Status, entry: Entry, at: Int) -> Status {
+  if status is :tested(_) { return status }
+  next = Status.of_entry(entry, at)
+  if status is :untested(:pending) and next is :untested(_) { status } else { next }
 }

@@ -12,7 +12,7 @@ pub fn of(state: Board, rows: [Coverage], parameter_rows: [Parameter]) -> Text {
 
   var counts = Verdict.all.map(verdict => "{state.count(verdict)} {verdict.name}")
   counts.push("{state.count(none)} pending")
-  represented = rows.count(row => row.status is :represented(_))
+  represented = rows.count(row => row.status is :tested(_))
   var line = "draft {templates.draft.revision}: {counts.join(", ")}"
   line.add("; {represented} of {rows.size.with_noun("pattern", "patterns")} represented")
   line.add("; {parameter_counts(parameter_rows)}")

@@ -17,7 +17,7 @@ pub spec fn Article.does(self, way: Way, name: Text) -> Bool {
 }
 
 // How many articles have a pattern, and the title of one of them.
-pub data Usage { articles: Int, example: Text, are_all_skipped: Bool = true }
+pub data Usage { articles: Int, example: Text, has_unskipped_article: Bool = false }
 
 // Every article that uses the template. One that's unread represents no pattern, but can still be
 // chosen because it broke. `unread` has the titles of those.
@@ -52,8 +52,8 @@ pub type Survey {
     }
   }
   claim every pattern, usage in @usage {
-    usage.are_all_skipped == every _, article in @articles {
-      if article.patterns.has(pattern) { @skip.has(article.title) }
+    usage.has_unskipped_article == any _, article in @articles {
+      article.patterns.has(pattern) and not @skip.has(article.title)
     }
   }
   claim every name: Text {
@@ -91,15 +91,15 @@ fn count_patterns(edit usages: Map<Pattern, Usage>, article: Article, is_skipped
   }
 
   claim every pattern, usage in usages {
-    usage.are_all_skipped
-      == (((old usages).get(pattern)?.are_all_skipped else true)
-        and (is_skipped or not article.patterns.has(pattern)))
+    usage.has_unskipped_article
+      == (((old usages).get(pattern)?.has_unskipped_article else false)
+        or (article.patterns.has(pattern) and not is_skipped))
   }
 
   for pattern in article.patterns {
     edit usage = usages.get_or_insert(pattern, Usage { articles: 0, example: article.title })
     usage.articles += 1
-    if not is_skipped { usage.are_all_skipped = false }
+    if not is_skipped { usage.has_unskipped_article = true }
   }
 }
 
