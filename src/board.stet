@@ -1,6 +1,6 @@
 // All that the previewer knows, and the rules for what to render next. It uses no ports.
 import ./comparison { Attempt, Comparison, Outcome, Verdict }
-import ./parts { Parts, Sighting }
+import ./followed { Followed, Sighting }
 import ./reads { Reads }
 import ./survey { Article, PageId, Revision, Survey }
 
@@ -11,8 +11,8 @@ pub data Templates { live: Page, draft: Page }
 pub data Job {
   article: Article,
   templates: Frozen<Templates>,
-  parts_version: Int = 0,  // as it was when the job last started
-  // whether an earlier try disagreed with the wiki on which parts exist
+  followed_version: Int = 0,  // as it was when the job last started
+  // whether an earlier try disagreed with the wiki on which followed pages exist
   has_disputed: Bool = false,
 }
 
@@ -39,7 +39,7 @@ pub type Board {
   pub readonly focus: List<Text>,
   pub readonly templates: Frozen<Templates>? = none,
   pub readonly reads: Frozen<Reads>,
-  pub readonly parts: Parts,
+  pub readonly followed: Followed,
   pub readonly survey: Frozen<Survey> = Frozen.of(Survey([])),
   pub readonly is_surveyed: Bool = false,
   // The chosen articles.
@@ -57,9 +57,9 @@ pub type Board {
   claim every entry in @entries { is_of_its_revision(entry) }
   // Nor is a comparison that began before the latest sighting of a page that it used. Only a page
   // that both of its sides used can go unseen.
-  claim every entry in @entries { is_of_these_parts(entry, @parts) }
-  claim every entry in @entries { entry.job.parts_version <= @parts.version }
-  claim if @templates is some(templates) { @parts.draft == templates.draft.revision }
+  claim every entry in @entries { is_of_latest_sightings(entry, @followed) }
+  claim every entry in @entries { entry.job.followed_version <= @followed.version }
+  claim if @templates is some(templates) { @followed.draft == templates.draft.revision }
   // The touched parameters are those of the current texts.
   claim if @templates is some(templates) {
     @reads.value == Reads(templates.live.text, templates.draft.text, @focus)
@@ -103,11 +103,11 @@ pub spec fn is_of_its_revision(entry: Entry) -> Bool {
   }
 }
 
-pub spec fn is_of_these_parts(entry: Entry, known: Parts) -> Bool {
+pub spec fn is_of_latest_sightings(entry: Entry, known: Followed) -> Bool {
   if entry.progress is :done(outcome) and outcome.value is :compared(pair) {
     every title: Text {
       if known.seen(title) is some(seen) {
-        seen.since <= entry.job.parts_version
+        seen.since <= entry.job.followed_version
           or not (pair.before.templates.has(title) or pair.after.templates.has(title))
       } else {
         pair.before.templates.has(title) == pair.after.templates.has(title)
@@ -118,14 +118,14 @@ pub spec fn is_of_these_parts(entry: Entry, known: Parts) -> Bool {
   }
 }
 
-// `broken` and `known_parts` come from the previous run.
+// `broken` and `followed` come from the previous run.
 pub fn Board.new(
   limit: Int,
   take focus: List<Text> = [],
   take broken: Broken = Map(),
-  take known_parts: Parts = Parts(earlier_draft),
+  take followed: Followed = Followed(earlier_draft),
 ) -> Board {
-  Board { limit, reads: Frozen.of(Reads("", "", focus)), focus, broken, parts: known_parts }
+  Board { limit, reads: Frozen.of(Reads("", "", focus)), focus, broken, followed }
 }
 
 pub fn Board.set_templates(edit self, take templates: Frozen<Templates>) {
@@ -136,10 +136,12 @@ pub fn Board.set_templates(edit self, take templates: Frozen<Templates>) {
   claim if old @templates != old templates { @has_started_over() }
 
   // A page is followed, and stays a part of the draft, until the draft's own page changes.
-  claim if old @parts.draft == old templates.draft.revision { identical(@parts, old @parts) }
+  claim if old @followed.draft == old templates.draft.revision {
+    identical(@followed, old @followed)
+  }
 
   if @templates == templates { return }
-  if @parts.draft != templates.draft.revision { @parts = Parts(templates.draft.revision) }
+  if @followed.draft != templates.draft.revision { @followed = Followed(templates.draft.revision) }
   @reads = Frozen.of(Reads(templates.live.text, templates.draft.text, @focus))
   (@suspects, @entries) = fresh_start(templates, @reads, @survey, @broken, @limit)
   @templates = templates
@@ -165,28 +167,31 @@ pub spec fn Board.has_started_over(self) -> Bool {
   }
 }
 
-pub fn Board.see_parts(edit self, sightings: Map<Text, Sighting>) {
+pub fn Board.see_followed(edit self, sightings: Map<Text, Sighting>) {
   claim @templates == old @templates and @survey == old @survey
-  claim every title: Text { @parts.pages.has(title) == (old @parts).pages.has(title) }
-  claim @parts.of_draft == old @parts.of_draft
+  claim every title: Text {
+    @followed.pages.has(title) == (old @followed).pages.has(title)
+  }
+
+  claim @followed.of_draft == old @followed.of_draft
   claim every id: PageId { @broken.has(id) == (old @broken).has(id) }
 
   // Each answer is kept, for the next one to be compared with.
   claim every title, now in sightings {
-    if @parts.pages.has(title) {
-      @parts.seen(title) is some(seen) and (seen.sighting == now or now is :unanswered)
+    if @followed.pages.has(title) {
+      @followed.seen(title) is some(seen) and (seen.sighting == now or now is :unanswered)
     }
   }
 
   // An edit to a page of either side leaves no result and no work in hand.
-  claim if any title, now in sightings { (old @parts).news(title, now) is :edited } {
+  claim if any title, now in sightings { (old @followed).news(title, now) is :edited } {
     @templates is none or @has_started_over()
   }
 
   // An edit to a part of the draft makes a new draft, which can forgive any article. Nothing else
   // does that.
   claim if any title, now in sightings {
-    (old @parts).news(title, now) is :edited and (old @parts).of_draft.has(title)
+    (old @followed).news(title, now) is :edited and (old @followed).of_draft.has(title)
   } {
     every _, draft in @broken { draft == earlier_draft }
   } else {
@@ -196,42 +201,49 @@ pub fn Board.see_parts(edit self, sightings: Map<Text, Sighting>) {
   // A quiet wiki costs no work, and the first look at a page only costs the comparisons that used
   // it.
   claim if every title, now in sightings {
-    (old @parts).news(title, now) is :nothing | :first_sighting
+    (old @followed).news(title, now) is :nothing | :first_sighting
   } {
     @suspects == old @suspects
       and @entries.size == old @entries.size
       and every index, entry in old @entries {
         @entries[index]
-          == if is_outdated(entry, @parts) { Entry { ..entry, progress: :waiting } } else { entry }
+          == if is_outdated(entry, @followed) {
+            Entry { ..entry, progress: :waiting }
+          } else {
+            entry
+          }
       }
   }
 
-  is_stale = sightings.any((title, now) => @parts.news(title, now) is :edited | :perhaps_edited)
-  is_new_draft =
-    sightings.any((title, now) => @parts.news(title, now) is :edited and @parts.of_draft.has(title))
-  version = @parts.version
-  @parts.record(sightings)
+  is_stale = sightings.any((title, now) => @followed.news(title, now) is :edited | :perhaps_edited)
+  is_new_draft = sightings.any(
+    (title, now) => @followed.news(title, now) is :edited and @followed.of_draft.has(title)
+  )
+  version = @followed.version
+  @followed.record(sightings)
   if is_new_draft { @broken = Map.of(@broken.keys(), id => (id, earlier_draft)) }
   if is_stale and @templates is some(templates) {
     (@suspects, @entries) = fresh_start(templates, @reads, @survey, @broken, @limit)
-  } else if @parts.version > version {
+  } else if @followed.version > version {
     for edit entry in @entries {
-      if is_outdated(entry, @parts) { entry.progress = :waiting }
+      if is_outdated(entry, @followed) { entry.progress = :waiting }
     }
   }
 }
 
 // One article can use a page on both sides, before another shows that it has to be followed.
-fn is_outdated(entry: Entry, known: Parts) -> Bool {
+fn is_outdated(entry: Entry, known: Followed) -> Bool {
   entry.progress is :done(outcome)
     and outcome.value is :compared(pair)
-    and (known.has_seen_since(entry.job.parts_version, pair.before.templates)
-      or known.has_seen_since(entry.job.parts_version, pair.after.templates))
+    and (known.has_seen_since(entry.job.followed_version, pair.before.templates)
+      or known.has_seen_since(entry.job.followed_version, pair.after.templates))
 }
 
 pub fn Board.set_survey(edit self, take survey: Frozen<Survey>) {
   claim @survey == old survey and @is_surveyed and @templates == old @templates
-  claim @broken == old @broken and @suspects == old @suspects and identical(@parts, old @parts)
+  claim @broken == old @broken
+    and @suspects == old @suspects
+    and identical(@followed, old @followed)
 
   // The choice and its order stay as they are, unless the articles' use of the template changed.
   claim if (old @survey).has_same_uses(@survey) {
@@ -275,7 +287,7 @@ fn plan(
   claim every entry in result {
     entry.job.templates == templates
       and survey.articles.get(entry.job.article.id) == entry.job.article
-      and ((entry.progress is :waiting and entry.job.parts_version == 0) or earlier.has(entry))
+      and ((entry.progress is :waiting and entry.job.followed_version == 0) or earlier.has(entry))
   }
 
   claim every id in first { is_chosen_if_listed(id, survey, result) }
@@ -292,9 +304,9 @@ fn plan(
 pub fn Board.start_next(edit self) -> Job? {
   claim identical(self, Board { ..old self, entries: @entries })
   claim (result is none)
-    == (@parts.needs_look() or (old @entries).all(entry => entry.progress is not :waiting))
+    == (@followed.needs_look() or (old @entries).all(entry => entry.progress is not :waiting))
   claim if result is some(job) {
-    job.parts_version == @parts.version
+    job.followed_version == @followed.version
       and (old @entries).any(
         entry => entry.job.article == job.article and entry.progress is :waiting
       )
@@ -319,12 +331,12 @@ pub fn Board.start_next(edit self) -> Job? {
 
   // A render that used a page before the look that it's waiting for would only have to be done
   // again.
-  if @parts.needs_look() { return none }
+  if @followed.needs_look() { return none }
 
   at = @entries.find_where(
     entry => entry.progress is :waiting and @suspects.has(entry.job.article.id)
   ) else try @entries.find_where(entry => entry.progress is :waiting)
-  @entries[at].job.parts_version = @parts.version
+  @entries[at].job.followed_version = @followed.version
   @entries[at].progress = :rendering
   @entries[at].job
 }
@@ -348,8 +360,8 @@ pub fn Board.finish(edit self, job: Job, take before: Attempt, take after: Attem
   // Exactly the pages that only one side used are followed from now on.
   claim if (old self).is_wanted(job) {
     every title: Text {
-      @parts.pages.has(title)
-        == ((old @parts).pages.has(title)
+      @followed.pages.has(title)
+        == ((old @followed).pages.has(title)
           or comparison.only_in(old before, old after).has(title)
           or comparison.only_in(old after, old before).has(title))
     }
@@ -358,20 +370,26 @@ pub fn Board.finish(edit self, job: Job, take before: Attempt, take after: Attem
   // Exactly those that only the draft's side used become parts of the draft.
   claim if (old self).is_wanted(job) {
     every title: Text {
-      @parts.of_draft.has(title)
-        == ((old @parts).of_draft.has(title)
+      @followed.of_draft.has(title)
+        == ((old @followed).of_draft.has(title)
           or comparison.only_in(old after, old before).has(title))
     }
   }
 
   // A job that's still wanted gets its result, unless it may have missed an edit to one of those
   // pages, and then it's queued again. Every other entry is left alone.
-  claim identical(self, Board { ..old self, entries: @entries, broken: @broken, parts: @parts })
+  claim identical(self, Board {
+    ..old self,
+    entries: @entries,
+    broken: @broken,
+    followed: @followed,
+  })
+
   claim @entries.size == old @entries.size
   claim every index, entry in old @entries {
     if entry != (Entry { job, progress: :rendering }) {
       @entries[index] == entry
-    } else if not may_have_missed_an_edit(job, old before, old after, old @parts) {
+    } else if not may_have_missed_an_edit(job, old before, old after, old @followed) {
       @entries[index].job == job
         and @entries[index].progress is :done(recorded)
         and recorded.value == comparison.compare(job.article.revision, old before, old after)
@@ -397,13 +415,13 @@ pub fn Board.finish(edit self, job: Job, take before: Attempt, take after: Attem
   }
 
   at = @find_started(job) else return
-  must_redo = may_have_missed_an_edit(job, before, after, @parts)
+  must_redo = may_have_missed_an_edit(job, before, after, @followed)
 
   // Even a result that's kept can show that a page of the live template is part of the draft too.
-  @parts.watch(comparison.only_in(before, after), comparison.only_in(after, before))
+  @followed.watch(comparison.only_in(before, after), comparison.only_in(after, before))
   if must_redo {
-    disputed = @parts.disputed_by(before) + @parts.disputed_by(after)
-    @parts.doubt(disputed)
+    disputed = @followed.disputed_by(before) + @followed.disputed_by(after)
+    @followed.doubt(disputed)
     if not disputed.is_empty() { @entries[at].job.has_disputed = true }
     @entries[at].progress = :waiting
     return
@@ -420,15 +438,15 @@ pub fn Board.finish(edit self, job: Job, take before: Attempt, take after: Attem
   @entries[at].progress = :done(Frozen.of(outcome))
 }
 
-fn may_have_missed_an_edit(job: Job, before: Attempt, after: Attempt, known: Parts) -> Bool {
+fn may_have_missed_an_edit(job: Job, before: Attempt, after: Attempt, known: Followed) -> Bool {
   is_in_doubt(before, after, job, known) or is_in_doubt(after, before, job, known)
 }
 
 // Only a render can show that a page came and went between two polls. But the service may always
 // disagree with the wiki about a page, so a job's second dispute doesn't count.
-fn is_in_doubt(side: Attempt, other: Attempt, job: Job, known: Parts) -> Bool {
+fn is_in_doubt(side: Attempt, other: Attempt, job: Job, known: Followed) -> Bool {
   comparison.only_in(side, other).any(title => known.seen(title) is none)
-    or (side is :rendered(page) and known.has_seen_since(job.parts_version, page.templates))
+    or (side is :rendered(page) and known.has_seen_since(job.followed_version, page.templates))
     or (not job.has_disputed and not known.disputed_by(side).is_empty())
 }
 

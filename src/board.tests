@@ -139,7 +139,7 @@ test "a render only counts if it began after the first look at each part that it
   _ = run_next(edit state, "same", ["Shared"], live_used: ["Shared"])
   slow = start(edit state)
   _ = run_next(edit state, error_page, ["Shared", "M"], live_used: ["Shared"])
-  expect state.parts.pages.keys() == ["M"] and state.start_next() is none
+  expect state.followed.pages.keys() == ["M"] and state.start_next() is none
 
   see(edit state, "M", :at(1))
   finish(edit state, slow, error_page, ["M"])
@@ -203,10 +203,10 @@ test "a page stays a part until the draft's own page changes" {
   late = start(edit state)
   state.set_templates(Frozen.of(Templates { live: draft(2).draft, draft: draft(1).draft }))
   state.set_survey(Frozen.of(survey_of([])))
-  expect state.parts.pages.keys() == ["M"]
+  expect state.followed.pages.keys() == ["M"]
   state.set_templates(draft(2))
   finish(edit state, late, "same", ["M"])
-  expect state.parts.pages.is_empty()
+  expect state.followed.pages.is_empty()
 }
 
 // ## The live template's other pages

@@ -5,8 +5,8 @@ import io
 import json { Json }
 import markup
 import ./board { Board, Broken }
+import ./followed { Followed, Sighting }
 import ./pages
-import ./parts { Parts, Sighting }
 import ./survey { PageId, Revision }
 
 // `drafts` has the draft that broke each article. A file from an earlier version doesn't say.
@@ -22,12 +22,16 @@ Saved is Json { is_saved = true }
 pub data SavedParts { draft: Revision, pages: Map<Text, Sighting> }
 
 fn Saved.new(state: Board) -> Saved {
-  sightings = state.parts.draft_sightings()
+  sightings = state.followed.draft_sightings()
   is_needed = not state.broken.is_empty() and not sightings.is_empty()
   Saved {
     broken_articles: state.broken.keys(),
     drafts: state.broken,
-    parts: if is_needed { SavedParts { draft: state.parts.draft, pages: sightings } } else { none },
+    parts: if is_needed {
+      SavedParts { draft: state.followed.draft, pages: sightings }
+    } else {
+      none
+    },
   }
 }
 
@@ -35,8 +39,12 @@ pub fn Saved.broken(self) -> Broken {
   Map.of(@broken_articles, id => (id, @drafts.get(id) else board.earlier_draft))
 }
 
-pub fn Saved.known_parts(self) -> Parts {
-  if @parts is some(known) { Parts(known.draft, known.pages) } else { Parts(board.earlier_draft) }
+pub fn Saved.known_parts(self) -> Followed {
+  if @parts is some(known) {
+    Followed(known.draft, known.pages)
+  } else {
+    Followed(board.earlier_draft)
+  }
 }
 
 pub type Folder {

@@ -52,11 +52,11 @@ type Count = Int where it >= 1
 type Jobs = Int where 1 <= it <= 256
 type Interval = Duration where it > 0s, "must be longer than 0s"
 
-table Exit      | code: u8 {
-  nothing_broke | 0
-  broke         | 1
-  cannot_run    | 2
-  incomplete    | 3
+table Exit   | code: u8 {
+  passed     | 0
+  broke      | 1
+  cannot_run | 2
+  incomplete | 3
 }
 
 spec fn has_broken_article(state: Board) -> Bool {
@@ -89,7 +89,7 @@ fn exit_for(state: Board) -> Exit {
     and state.count(:inconclusive) == 0
     and state.survey.unread.is_empty()
     and not parameters.has_open(state)
-  if is_complete { :nothing_broke } else { :incomplete }
+  if is_complete { :passed } else { :incomplete }
 }
 
 fn full_title(title: Str) -> Text {

@@ -841,7 +841,7 @@ test "while the wiki is down, the report keeps its results and warns that they m
   })
 }
 
-test "a signal stops the renders, and the report says that it's no longer live" {
+test "a signal stops the renders, and the report says that the previewer has stopped" {
   with_tool(() => {
     Peers.hung.add(1)
     process = start_command(command())

@@ -11,7 +11,7 @@ import ./summary
 const style: Html = embed "style.html"
 
 // What the report says apart from the board. `problems` are the reasons it may be out of date.
-pub data Heading { template: Text, written_at: Moment, is_live: Bool, problems: List<Text> }
+pub data Heading { template: Text, written_at: Moment, is_running: Bool, problems: List<Text> }
 
 pub fn report_page(
   state: Board,
@@ -20,8 +20,8 @@ pub fn report_page(
   heading: Heading,
 ) -> Html {
   written_at = time.format(heading.written_at).cut('.').0.replace("T", " ") + " UTC"
-  refresh: Html = if heading.is_live { "<meta http-equiv='refresh' content='5'>" } else { "" }
-  liveness = if heading.is_live {
+  refresh: Html = if heading.is_running { "<meta http-equiv='refresh' content='5'>" } else { "" }
+  running_note = if heading.is_running {
     "While the previewer runs, it writes this page at least once a minute."
   } else {
     "The previewer has stopped."
@@ -32,14 +32,14 @@ pub fn report_page(
     <!doctype html><meta charset="utf-8">{refresh}
     <title>{heading.template}: draft preview</title>{style}
     <h1>{heading.template}</h1>
-    <p class="note">{versions(state)}Written at {written_at}. {liveness}</p>
+    <p class="note">{versions(state)}Written at {written_at}. {running_note}</p>
     {warnings}
     <p><b>{summary.of(state, rows, parameter_rows)}</b></p>
     {faults_section(state.entries)}
     {dropped_section(parameter_rows)}
     {differences_section(state.entries)}
     {articles_section(state)}{unmatched_section(state.survey.unmatched_titles())}
-    {parts_sections(state)}
+    {followed_sections(state)}
     {parameters_section(state, parameter_rows)}
     {patterns_sections(state.entries, rows)}
     {section("Articles that couldn't be read", state.survey.unread.map(title => unread(title)))}
@@ -152,16 +152,16 @@ fn unmatched_section(titles: [Text]) -> Html {
   table_section("Titles to skip that match no article", ["Title"], rows)
 }
 
-fn parts_sections(state: Board) -> Html {
+fn followed_sections(state: Board) -> Html {
   var of_draft = List<Html>(), of_live = List<Html>()
-  for title, seen in state.parts.pages {
+  for title, seen in state.followed.pages {
     revision = match seen?.sighting {
       some(:at(latest)) => "{latest}"
       some(:missing) => "missing"
       some(:unanswered) | none => "not read yet"
     }
 
-    edit rows = if state.parts.of_draft.has(title) { of_draft } else { of_live }
+    edit rows = if state.followed.of_draft.has(title) { of_draft } else { of_live }
     rows.push("<tr><td>{title}</td><td>{revision}</td></tr>\n")
   }
 
@@ -223,13 +223,13 @@ fn patterns_sections(entries: [Entry], rows: [Coverage]) -> Html {
     """
 }
 
-// The name has every revision in it, and the version of the other pages, so a link never
+// The name has every revision in it, and the version of the followed pages, so a link never
 // leads to another of this run's comparisons.
 pub fn preview_name(job: Job) -> Text {
   templates = job.templates
   name =
     "article{job.article.revision}-live{templates.live.revision}-draft{templates.draft.revision}"
-  if job.parts_version == 0 { name } else { "{name}-parts{job.parts_version}" }
+  if job.followed_version == 0 { name } else { "{name}-parts{job.followed_version}" }
 }
 
 // Whether a file is named as one of a preview's three pages is.

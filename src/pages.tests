@@ -3,8 +3,8 @@ import ./patterns { Pattern }
 import ./samples { article, board_of, draft, error_page, finish, run_next, see, texts, titles_of }
 import ./survey { Article, Survey }
 
-fn page_of(state: Board, is_live: Bool = true, problems: [Text] = []) -> Text {
-  heading = Heading { template: "Template:Box", written_at: Moment.epoch(), is_live, problems }
+fn page_of(state: Board, is_running: Bool = true, problems: [Text] = []) -> Text {
+  heading = Heading { template: "Template:Box", written_at: Moment.epoch(), is_running, problems }
   report_page(state, coverage.rows(state), parameters.rows(state), heading).into_text()
 }
 
@@ -83,7 +83,7 @@ test "the report says when it can't be trusted to be current" {
   expect page_of(state).contains("refresh") and not page_of(state).contains("out of date")
   expect page_of(state, problems: ["no wiki"]).contains("This may be out of date: no wiki")
   expect page_of(state).contains("Written at 1970-01-01 00:00:00 UTC.")
-  stopped = page_of(state, is_live: false)
+  stopped = page_of(state, is_running: false)
   expect stopped.contains("has stopped") and not stopped.contains("refresh")
 }
 

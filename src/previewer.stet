@@ -5,12 +5,12 @@ import tasks
 import ./board { Board }
 import ./coverage
 import ./folder { Folder }
-import ./live { Live, State, changed }
+import ./followed { Sighting }
 import ./pages
 import ./parameters
-import ./parts { Sighting }
 import ./renderer { Renderer }
 import ./scanner { Scanner }
+import ./shared_state { Shared, State, changed }
 import ./summary
 import ./wiki { Wiki }
 
@@ -37,17 +37,17 @@ const heartbeat = 50s
 pub fn run(plan: Plan, source: Wiki, service: Renderer, take out: Folder) -> Board {
   resumed = Board(plan.article_limit, plan.focus, out.saved.broken(), out.saved.known_parts())
   var publisher = Publisher { plan, out }
-  with Live = State(resumed) {
+  with Shared = State(resumed) {
     tasks.cancel_when(
       () => publisher.follow(),
       () => {
         _ = tasks.all(
           () => poll_templates(plan, source),
-          () => poll_parts(plan, source),
+          () => poll_followed(plan, source),
           () => poll_articles(plan, source),
           () => tasks.each_index(plan.jobs, _ => work(service)),
           () => while tasks.sleep(retry_interval) is :woke {
-            if not plan.is_once { Live.retry() }
+            if not plan.is_once { Shared.retry() }
           },
         )
       },
@@ -56,34 +56,34 @@ pub fn run(plan: Plan, source: Wiki, service: Renderer, take out: Folder) -> Boa
       if not tasks.is_canceled() { fail e }
     }
 
-    last = Live.snapshot()
-    as_cleanup(() => publisher.publish(last, is_live: false))
+    last = Shared.snapshot()
+    as_cleanup(() => publisher.publish(last, is_running: false))
     last.board
   }
 }
 
 fn poll_templates(plan: Plan, source: Wiki) {
   loop {
-    Live.set_templates(Frozen.of(source.templates(plan.template, plan.draft))) catch e {
+    Shared.set_templates(Frozen.of(source.templates(plan.template, plan.draft))) catch e {
       if tasks.is_canceled() { return }
-      Live.set_problem(:templates, "can't read the template or its draft: {e.operator_message()}")
+      Shared.set_problem(:templates, "can't read the template or its draft: {e.operator_message()}")
     }
 
     if tasks.sleep(plan.poll) is not :woke { return }
   }
 }
 
-fn poll_parts(plan: Plan, source: Wiki) {
+fn poll_followed(plan: Plan, source: Wiki) {
   while not tasks.is_canceled() {
-    look_at_parts(source)
-    _ = changed.wait_until(plan.poll, () => Live.is_look_due())
+    look_at_followed(source)
+    _ = changed.wait_until(plan.poll, () => Shared.is_look_due())
   }
 }
 
 // Each answer goes to the board as it comes, so that a request that fails can't hide an edit that
 // another has seen.
-fn look_at_parts(source: Wiki) {
-  known = Live.begin_look()
+fn look_at_followed(source: Wiki) {
+  known = Shared.begin_look()
   titles = known.pages.keys()
   var is_complete = true
   for batch in titles.chunks(wiki.batch_size) {
@@ -96,23 +96,23 @@ fn look_at_parts(source: Wiki) {
 
     if is_complete and batch.first_where(title => sightings[title] is :unanswered) is some(title) {
       user = if known.of_draft.has(title) { "the draft" } else { "the live template" }
-      Live.set_problem(:parts, "can't read {title}, which {user} uses: {why}")
+      Shared.set_problem(:followed, "can't read {title}, which {user} uses: {why}")
       is_complete = false
     }
 
-    Live.see_parts(sightings)
+    Shared.see_followed(sightings)
   }
 
-  Live.end_look(is_complete)
+  Shared.end_look(is_complete)
 }
 
 fn poll_articles(plan: Plan, source: Wiki) {
   var articles = Scanner()
   loop {
     var pause = plan.rescan
-    Live.set_survey(Frozen.of(articles.scan(source, plan.template, plan.skip))) catch e {
+    Shared.set_survey(Frozen.of(articles.scan(source, plan.template, plan.skip))) catch e {
       if tasks.is_canceled() { return }
-      Live.set_problem(:articles, "can't read the articles: {e.operator_message()}")
+      Shared.set_problem(:articles, "can't read the articles: {e.operator_message()}")
       pause = min(pause, rescan_after_failure)
     }
 
@@ -123,20 +123,20 @@ fn poll_articles(plan: Plan, source: Wiki) {
 // Renders one job after another. A job's requests are dropped as soon as it's out of date.
 fn work(service: Renderer) {
   // The board is only told what the service answered for that job, with the sides in their order.
-  claim before Live.finish(finished, live_side, draft_side) {
+  claim before Shared.finish(finished, live_side, draft_side) {
     any Renderer.render_both(_, rendered) returned sides {
       rendered == finished and sides.0 == live_side and sides.1 == draft_side
     }
   }
 
-  while not tasks.is_canceled() and changed.wait_for_item(() => Live.start_next()) is :ok(job) {
+  while not tasks.is_canceled() and changed.wait_for_item(() => Shared.start_next()) is :ok(job) {
     tasks.cancel_when(
       () => {
         (before, after) = service.render_both(job)
-        if not tasks.is_canceled() { Live.finish(job, before, after) }
+        if not tasks.is_canceled() { Shared.finish(job, before, after) }
       },
       () => {
-        _ = changed.wait_until(forever, () => not Live.is_wanted(job))
+        _ = changed.wait_until(forever, () => not Shared.is_wanted(job))
       },
     )
   }
@@ -147,19 +147,25 @@ type Publisher { plan: Plan, out: Folder, summary: Text = "", problems: List<Tex
 
 fn Publisher.follow(edit self) {
   loop {
-    state = Live.snapshot()
+    state = Shared.snapshot()
     if @plan.is_once and state.is_over() { return }
-    @publish(state, is_live: true)
+    @publish(state, is_running: true)
     if tasks.sleep(publish_pause) is not :woke { return }
-    _ = changed.wait_until(heartbeat, () => Live.version() != state.changes)
+    _ = changed.wait_until(heartbeat, () => Shared.version() != state.changes)
   }
 }
 
-fn Publisher.publish(edit self, state: State, is_live: Bool) {
+fn Publisher.publish(edit self, state: State, is_running: Bool) {
   rows = coverage.rows(state.board)
   parameter_rows = parameters.rows(state.board)
   problems = state.problems.values()
-  heading = pages.Heading { template: @plan.template, written_at: Clock.now(), is_live, problems }
+  heading = pages.Heading {
+    template: @plan.template,
+    written_at: Clock.now(),
+    is_running,
+    problems,
+  }
+
   @out.publish(state.board, pages.report_page(state.board, rows, parameter_rows, heading))
 
   for problem in problems {

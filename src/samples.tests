@@ -1,7 +1,7 @@
 // Sample values that several modules' tests share.
 import ./board { Board, Job, Page, Templates }
 import ./comparison { Attempt, Rendering }
-import ./parts { Sighting }
+import ./followed { Sighting }
 import ./patterns { Pattern }
 import ./survey { Article, Survey }
 
@@ -84,5 +84,5 @@ pub fn run_next(edit state: Board, after: Str?, used: [Text] = [], live_used: [T
 }
 
 pub fn see(edit state: Board, title: Text, sighting: Sighting) {
-  state.see_parts(Map.of_pairs([(title, sighting)]))
+  state.see_followed(Map.of_pairs([(title, sighting)]))
 }

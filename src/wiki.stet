@@ -4,8 +4,8 @@ import json { Json }
 import web
 import ./api
 import ./board { Page, Templates }
+import ./followed { Sighting }
 import ./names { Title }
-import ./parts { Sighting }
 import ./survey { PageId, Revision }
 
 // The most pages or revisions that the API gives in answer to one request.

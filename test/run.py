@@ -31,13 +31,13 @@ def a_new_draft_hangs_up_on_the_old_renders():
     wiki.render_seconds = 300
     demo_wiki.start(wiki)
     options = ["--poll", "100ms", "--timeout", "10m", "--articles", "40"]
-    process = subprocess.Popen(command(PORT, "live", *options), stdout=subprocess.DEVNULL)
+    process = subprocess.Popen(command(PORT, "hang-ups", *options), stdout=subprocess.DEVNULL)
     try:
         wait_for("two articles to start", lambda: len(wiki.renders_begun) == 4)
         wiki.render_seconds = 0
         drafts.append(demo_wiki.SAMPLE_DRAFT)
         wait_for("the hang-ups", lambda: len(wiki.renders_dropped) == 4)
-        report = Path("live/report.html")
+        report = Path("hang-ups/report.html")
         wait_for("the report", lambda: "32 of 32 patterns represented" in report.read_text())
         process.send_signal(signal.SIGINT)
         assert process.wait(30) == -signal.SIGINT
@@ -49,7 +49,7 @@ def a_new_draft_hangs_up_on_the_old_renders():
     assert text.count("<del>Mouth</del><ins>Flows into</ins>") == 1 and "In 32 articles" in text
     assert wiki.renders_begun.count("abandoned") == 2
     links = set(re.findall(r"href='(previews/[^']+)'", text))
-    assert len(links) == 32 and all(Path("live", link).exists() for link in links)
+    assert len(links) == 32 and all(Path("hang-ups", link).exists() for link in links)
 
 
 def one_deletion_among_thousands_of_modules_is_followed():

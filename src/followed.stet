@@ -1,16 +1,16 @@
-// The other pages that are followed: the templates and modules that some article only uses under
-// the draft, or only under the live template.
+// The followed pages: the templates and modules that some article uses on only one side. One that's
+// used only with the draft is also a *part* of the draft, so that editing it makes a new draft.
 import ./comparison { Attempt }
 import ./survey { Revision }
 
 // What came of asking the wiki for a page's latest revision.
 pub type Sighting = at(Revision) | missing | unanswered
 
-// `since` is the first version of the Parts that had this sighting.
+// `since` is the first version of the Followed that had this sighting.
 pub data Seen { sighting: Sighting, since: Int }
 
 // `version` goes up with each new sighting, so it tells what was known when a render began.
-pub type Parts {
+pub type Followed {
   pub readonly draft: Revision,                  // of the draft's own page
   pub readonly pages: Map<Text, Seen?> = Map(),  // none until the wiki has been asked
   pub readonly of_draft: Set<Text> = Set(),      // the pages that are part of the draft
@@ -20,19 +20,19 @@ pub type Parts {
   claim @version >= 0
 
 // `sightings` are of the draft's parts, and come from the previous run.
-pub fn Parts.new(draft: Revision, sightings: Map<Text, Sighting> = Map()) -> Parts {
+pub fn Followed.new(draft: Revision, sightings: Map<Text, Sighting> = Map()) -> Followed {
   var pages = Map<Text, Seen?>()
   for title, sighting in sightings { pages[title] = Seen { sighting, since: 0 } }
-  Parts { draft, pages, of_draft: Set.of(sightings.keys()) }
+  Followed { draft, pages, of_draft: Set.of(sightings.keys()) }
 }
 
-pub fn Parts.draft_sightings(self) -> Map<Text, Sighting> {
+pub fn Followed.draft_sightings(self) -> Map<Text, Sighting> {
   Map.of_pairs(
     @of_draft.filter_map(title => @seen(title).map(latest => (copy title, latest.sighting)))
   )
 }
 
-pub fn Parts.watch(edit self, live_only: [Text], draft_only: [Text]) {
+pub fn Followed.watch(edit self, live_only: [Text], draft_only: [Text]) {
   claim @draft == old @draft and @version == old @version
   claim every title: Text {
     @pages.has(title) == ((old @pages).has(title) or live_only.has(title) or draft_only.has(title))
@@ -50,16 +50,16 @@ pub fn Parts.watch(edit self, live_only: [Text], draft_only: [Text]) {
   }
 }
 
-pub fn Parts.seen(self, title: Str) -> Seen? { try @pages.get(title) }
+pub fn Followed.seen(self, title: Str) -> Seen? { try @pages.get(title) }
 
-pub fn Parts.doubt(edit self, titles: [Text]) { @doubted.extend(titles) }
+pub fn Followed.doubt(edit self, titles: [Text]) { @doubted.extend(titles) }
 
-pub fn Parts.needs_look(self) -> Bool {
+pub fn Followed.needs_look(self) -> Bool {
   not @doubted.is_empty() or @pages.any((_, seen) => seen is none)
 }
 
 // The pages that a render found and the latest look didn't, or the other way around.
-pub fn Parts.disputed_by(self, attempt: Attempt) -> List<Text> {
+pub fn Followed.disputed_by(self, attempt: Attempt) -> List<Text> {
   :rendered(rendering) = attempt else return []
   missing = Set.of(rendering.missing_templates)
   rendering.templates.filter(title => match @seen(title)?.sighting {
@@ -71,14 +71,14 @@ pub fn Parts.disputed_by(self, attempt: Attempt) -> List<Text> {
 
 // Whether any of these pages got its sighting after a render began at `version`. If so, an edit
 // could have come between that render and the sighting, and no later one would show it.
-pub fn Parts.has_seen_since(self, version: Int, titles: [Text]) -> Bool {
+pub fn Followed.has_seen_since(self, version: Int, titles: [Text]) -> Bool {
   titles.any(title => @seen(title) is some(seen) and seen.since > version)
 }
 
 // A page is `perhaps_edited` if it's been rendered before the wiki would say anything about it.
 pub type News = nothing | first_sighting | perhaps_edited | edited
 
-pub fn Parts.news(self, title: Str, now: Sighting) -> News {
+pub fn Followed.news(self, title: Str, now: Sighting) -> News {
   // Editing, creating and deleting a page all count, and a failure to answer never does.
   claim (result is :edited)
     == (@seen(title) is some(was)
@@ -92,7 +92,7 @@ pub fn Parts.news(self, title: Str, now: Sighting) -> News {
   if earlier.sighting is :unanswered { :perhaps_edited } else { :edited }
 }
 
-pub fn Parts.record(edit self, sightings: Map<Text, Sighting>) {
+pub fn Followed.record(edit self, sightings: Map<Text, Sighting>) {
   claim @draft == old @draft and @version >= old @version and @of_draft == old @of_draft
   claim every title: Text { @pages.has(title) == (old @pages).has(title) }
   claim every title: Text {

@@ -3,18 +3,18 @@
 import tasks
 import ./board { Board, Job, Templates }
 import ./comparison { Attempt }
-import ./parts { Parts, Sighting }
+import ./followed { Followed, Sighting }
 import ./survey { Survey }
 
 pub const changed = tasks.Notify.new()
 
-pub shared port Live = State {
+pub shared port Shared = State {
   snapshot,
   version,
   set_templates,
   is_look_due,
   begin_look,
-  see_parts,
+  see_followed,
   end_look,
   set_survey,
   set_problem,
@@ -24,9 +24,9 @@ pub shared port Live = State {
   retry,
 }
 
-pub type Poll = templates | parts | articles
+pub type Poll = templates | followed | articles
 
-// How far a look at the other pages has got, of those that began after the latest render.
+// How far a look at the followed pages has got, of those that began after the latest render.
 type Look = owed | under_way | done
 
 pub type State {
@@ -61,34 +61,34 @@ fn State.set_templates(edit self, take templates: Frozen<Templates>) {
 }
 
 // Whether work is waiting on a look at the pages that only one side uses.
-fn State.is_look_due(self) -> Bool { @board.parts.needs_look() or @needs_last_look() }
+fn State.is_look_due(self) -> Bool { @board.followed.needs_look() or @needs_last_look() }
 
 // Each render reads those pages for itself, so a pass could otherwise end with two drafts' results.
 fn State.needs_last_look(self) -> Bool {
-  @look is not :done and not @board.parts.pages.is_empty() and @board.is_settled()
+  @look is not :done and not @board.followed.pages.is_empty() and @board.is_settled()
 }
 
 // Returns the pages to look at.
-fn State.begin_look(edit self) -> Parts {
+fn State.begin_look(edit self) -> Followed {
   if @look is :owed { @look = :under_way }
-  @board.parts
+  @board.followed
 }
 
-fn State.see_parts(edit self, sightings: Map<Text, Sighting>) {
+fn State.see_followed(edit self, sightings: Map<Text, Sighting>) {
   // An edit to one of those pages always reaches the board, and wakes the workers.
-  claim Board.see_parts(_, sightings) called
+  claim Board.see_followed(_, sightings) called
   claim if @board.entries != old @board.entries { State.announce called }
 
-  has_news = sightings.any((title, now) => @board.parts.news(title, now) is not :nothing)
-  was_awaited = @board.parts.needs_look()
-  @board.see_parts(sightings)
+  has_news = sightings.any((title, now) => @board.followed.news(title, now) is not :nothing)
+  was_awaited = @board.followed.needs_look()
+  @board.see_followed(sightings)
   if has_news or was_awaited { @announce() }
 }
 
 fn State.end_look(edit self, is_complete: Bool) {
   was_awaited = @needs_last_look()
   if @look is :under_way { @look = :done }
-  has_recovered = is_complete and @problems.swap_remove(:parts) is not none
+  has_recovered = is_complete and @problems.swap_remove(:followed) is not none
   if was_awaited or has_recovered { @announce() }
 }
 
