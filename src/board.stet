@@ -1,7 +1,8 @@
 // All that the previewer knows, and the rules for what to render next. It uses no ports.
-import ./comparison { Attempt, Comparison, Outcome, Verdict }
+import ./comparison { Comparison, Outcome, Verdict }
 import ./followed { Followed, Sighting }
 import ./reads { Reads }
+import ./rendering { Attempt, only_in }
 import ./survey { Article, PageId, Revision, Survey }
 
 pub data Page { title: Text, revision: Revision, text: Text }
@@ -362,8 +363,8 @@ pub fn Board.finish(edit self, job: Job, take before: Attempt, take after: Attem
     every title: Text {
       @followed.pages.has(title)
         == ((old @followed).pages.has(title)
-          or comparison.only_in(old before, old after).has(title)
-          or comparison.only_in(old after, old before).has(title))
+          or only_in(old before, old after).has(title)
+          or only_in(old after, old before).has(title))
     }
   }
 
@@ -371,8 +372,7 @@ pub fn Board.finish(edit self, job: Job, take before: Attempt, take after: Attem
   claim if (old self).is_wanted(job) {
     every title: Text {
       @followed.of_draft.has(title)
-        == ((old @followed).of_draft.has(title)
-          or comparison.only_in(old after, old before).has(title))
+        == ((old @followed).of_draft.has(title) or only_in(old after, old before).has(title))
     }
   }
 
@@ -418,7 +418,7 @@ pub fn Board.finish(edit self, job: Job, take before: Attempt, take after: Attem
   must_redo = may_have_missed_an_edit(job, before, after, @followed)
 
   // Even a result that's kept can show that a page of the live template is part of the draft too.
-  @followed.watch(comparison.only_in(before, after), comparison.only_in(after, before))
+  @followed.watch(only_in(before, after), only_in(after, before))
   if must_redo {
     disputed = @followed.disputed_by(before) + @followed.disputed_by(after)
     @followed.doubt(disputed)
@@ -445,7 +445,7 @@ fn may_have_missed_an_edit(job: Job, before: Attempt, after: Attempt, known: Fol
 // Only a render can show that a page came and went between two polls. But the service may always
 // disagree with the wiki about a page, so a job's second dispute doesn't count.
 fn is_in_doubt(side: Attempt, other: Attempt, job: Job, known: Followed) -> Bool {
-  comparison.only_in(side, other).any(title => known.seen(title) is none)
+  only_in(side, other).any(title => known.seen(title) is none)
     or (side is :rendered(page) and known.has_seen_since(job.followed_version, page.templates))
     or (not job.has_disputed and not known.disputed_by(side).is_empty())
 }

@@ -1,56 +1,9 @@
 // The verdict on one article, from the two attempts to render it.
 import ./differences { Difference }
 import ./faults
+import ./rendering { Attempt, Rendering }
 import ./survey { Revision }
-
-// `revision` is the one that the service says it rendered.
-pub data Rendering {
-  revision: Revision,
-  html: Text,
-  templates: List<Text> = [],  // all the templates and modules that it used or looked for
-  missing_templates: List<Text> = [],
-  is_out_of_script_time: Bool = false,
-  exceeded_limit: Text? = none,  // the first line of its limit report that's over
-}
-
-// A wiki writes these in English, whatever its language.
-const template_omitted = "<!-- WARNING: template omitted"
-const argument_omitted = "<!-- WARNING: argument omitted"
-
-spec fn Rendering.is_cut_short(self) -> Bool {
-  @is_out_of_script_time
-    or @exceeded_limit is not none
-    or @html.contains(template_omitted)
-    or @html.contains(argument_omitted)
-    or faults.in_html(@html).any(fault => faults.is_limit_error(fault))
-}
-
-// Says which of the wiki's limits kept it from finishing the page, if it reported one other than
-// by an error message.
-fn Rendering.limit_reached(self) -> Text? {
-  if @is_out_of_script_time { return "the page's scripts ran out of time" }
-  if @html.contains(template_omitted) { return "the page is too large to expand all its templates" }
-  if @html.contains(argument_omitted) { return "the page is too large to expand all its arguments" }
-  @exceeded_limit.map(name => "the page is over the wiki's limit {name}")
-}
-
-pub type Attempt = rendered(Rendering) | timed_out | failed(Text)
-
-// The pages that are listed for one side and not for the other. It takes both to tell.
-pub fn only_in(side: Attempt, other: Attempt) -> List<Text> {
-  claim every title: Text {
-    result.has(title)
-      == (side is :rendered(ours)
-        and other is :rendered(theirs)
-        and ours.templates.has(title)
-        and not theirs.templates.has(title))
-  }
-
-  :rendered(ours) = side else return []
-  :rendered(theirs) = other else return []
-  in_theirs = Set.of(theirs.templates)
-  ours.templates.filter(title => not in_theirs.has(title))
-}
+import ./unfinished
 
 // Only `compare` makes one of these.
 pub type Comparison {
@@ -97,29 +50,31 @@ pub fn compare(revision: Revision, take before: Attempt, take after: Attempt) ->
 
   // Nor does a draft pass on a page whose own scripts may not have finished.
   claim if result.verdict() is :changed | :unchanged {
-    old after is :rendered(draft) and not faults.may_have_timed_out(draft.html)
+    old after is :rendered(draft) and not unfinished.may_have_timed_out(draft.html)
   }
 
   // Nor if the wiki says that it gave up on part of either page, whatever readers would see.
   claim if result.verdict() is :changed | :unchanged {
     old before is :rendered(live)
       and old after is :rendered(draft)
-      and not live.is_cut_short()
-      and not draft.is_cut_short()
+      and not unfinished.is_cut_short(live)
+      and not unfinished.is_cut_short(draft)
   }
 
   // The draft is never blamed for a page that's cut short without it.
-  claim if old before is :rendered(live) and live.is_cut_short() { result is :inconclusive(_) }
+  claim if old before is :rendered(live) and unfinished.is_cut_short(live) {
+    result is :inconclusive(_)
+  }
 
   // Two finished renderings of the revision always get a verdict.
   claim if old before is :rendered(live) and old after is :rendered(draft) {
     result is :compared(_)
       or live.revision != revision
       or draft.revision != revision
-      or faults_of(live).any(fault => faults.is_script_timeout(fault))
-      or faults.may_have_timed_out(draft.html)
-      or live.is_cut_short()
-      or draft.limit_reached() is not none
+      or faults_of(live).any(fault => unfinished.is_script_timeout(fault))
+      or unfinished.may_have_timed_out(draft.html)
+      or unfinished.is_cut_short(live)
+      or unfinished.silent_sign(draft) is not none
   }
 
   live = usable(before, revision) catch e {
@@ -128,23 +83,12 @@ pub fn compare(revision: Revision, take before: Attempt, take after: Attempt) ->
 
   draft = usable(after, revision) catch e { return :inconclusive("with the draft, {e.why}") }
 
+  if unfinished.live_reason(live) is some(why) { return :inconclusive(why) }
+
   // If only the draft's page is cut short, that's a new fault like any other.
-  if live.limit_reached() is some(why) { return :inconclusive("with the live template, {why}") }
-  live_faults = faults_of(live)
-  if live_faults.any(fault => faults.is_script_timeout(fault)) {
-    return :inconclusive("with the live template, the page's scripts timed out")
-  }
-
-  if live_faults.first_where(fault => faults.is_limit_error(fault)) is some(message) {
-    return :inconclusive("with the live template, the page says: {message}")
-  }
-
   new_faults = faults_added(live, draft)
-  if new_faults.is_empty() {
-    if draft.limit_reached() is some(why) { return :inconclusive("with the draft, {why}") }
-    if faults.may_have_timed_out(draft.html) {
-      return :inconclusive("the page has a script error, which may be a timeout")
-    }
+  if new_faults.is_empty() and unfinished.draft_reason(draft) is some(why) {
+    return :inconclusive(why)
   }
 
   :compared(Comparison {
@@ -171,10 +115,10 @@ fn usable(take attempt: Attempt, revision: Revision) -> Rendering {
   }
 }
 
-// The faults that a page shows by itself.
+// The faults that a page has by itself.
 fn faults_of(rendering: Rendering) -> List<Text> {
   var found = faults.in_html(rendering.html)
-  if rendering.limit_reached() is some(limit) { found.push(limit) }
+  if unfinished.silent_sign(rendering) is some(limit) { found.push(limit) }
   found
 }
 

@@ -5,14 +5,6 @@ import html
 const script_error_class = "scribunto-error"
 const error_classes: List<Text> = ["error", script_error_class]
 
-// A wiki words this in its own language, so there are many more.
-const known_timeouts: List<Text> = [
-  "The time allocated for running scripts has expired",
-  "Die zum Ausführen von Skripten vorgesehene Zeit ist abgelaufen",
-]
-
-const limit_errors: List<Text> = ["Node-count limit exceeded", "Expansion depth limit exceeded"]
-
 const stray_braces = "stray \{\{ or \}\} in the text"
 
 // Returns each error message in the page, and an entry for each leftover pair of braces.
@@ -81,22 +73,12 @@ pub fn introduced(before: [Text], after: [Text]) -> List<Text> {
   increase.filter_map((fault, count) => if count > 0 { copy fault } else { none })
 }
 
-// A wiki that runs out of time for a page's Lua scripts still responds with a page.
-pub fn is_script_timeout(fault: Str) -> Bool {
-  known_timeouts.any(message => fault.contains(message))
-}
-
-// The wiki shows such a message in place of what it gave up on, which may be inside another error.
-pub fn is_limit_error(fault: Str) -> Bool { limit_errors.any(message => fault.contains(message)) }
-
-// Only its words tell a timeout from a script's other errors. So any of them may be one, unless it
-// says in English which line of the script it came from.
-pub fn may_have_timed_out(page: Str) -> Bool {
+// Whether the page has a script error whose message `matches`.
+pub fn any_script_error(page: Str, matches: fn(Str) -> Bool) -> Bool {
   var tokens = html.tokenizer(page)
   while tokens.next() is some(token) {
     if token is :start(tag) and has_class(tag, script_error_class) {
-      message = text_inside(tag, edit tokens)
-      if is_script_timeout(message) or not message.starts_with("Lua error in ") { return true }
+      if matches(text_inside(tag, edit tokens)) { return true }
     }
   }
 

@@ -1,6 +1,6 @@
 // The followed pages: the templates and modules that some article uses on only one side. One that's
 // used only with the draft is also a *part* of the draft, so that editing it makes a new draft.
-import ./comparison { Attempt }
+import ./rendering { Attempt }
 import ./survey { Revision }
 
 // What came of asking the wiki for a page's latest revision.

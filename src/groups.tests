@@ -1,4 +1,4 @@
-import ./comparison { Rendering }
+import ./rendering { Rendering }
 import ./samples { board_of, error_page, run_next, start }
 
 test "identical differences are grouped, whatever else differs" {

@@ -4,8 +4,9 @@ import tasks
 import web
 import ./api
 import ./board { Job }
-import ./comparison { Attempt, Rendering }
+import ./rendering { Attempt, Rendering }
 import ./survey { Revision }
+import ./unfinished { Limit }
 
 pub type Renderer { client: web.Client }
 
@@ -72,16 +73,9 @@ Measure is Json {
   allowed as "1"
 }
 
-// This shows a timeout in any language, and even if a template hides the error.
-fn is_script_time_spent(measure: Measure) -> Bool {
-  measure.name == "scribunto-limitreport-timeusage"
-    and number(measure.used) is some(used)
-    and number(measure.allowed) is some(allowed)
-    and used >= allowed
-}
-
-fn is_exceeded(measure: Measure) -> Bool {
-  number(measure.used) is some(used) and number(measure.allowed) is some(allowed) and used > allowed
+// Only a line with two numbers is a limit.
+fn Measure.limit(self) -> Limit? {
+  Limit { used: try number(@used), allowed: try number(@allowed), name: @name }
 }
 
 fn number(value: json.RawJson?) -> F64? { api.text_of(try value).to_float() }
@@ -112,12 +106,13 @@ fn attempt_from(answer: web.SendResult) -> Attempt {
 
   page = reply.parse else return :failed("the service's answer had no page")
   missing_templates = page.templates.filter(used => not used.exists).map(used => copy used.title)
+  limits = page.limitreportdata.filter_map(measure => measure.limit())
   :rendered(Rendering {
     revision: page.revid,
     html: page.text,
     templates: page.templates.map(used => copy used.title),
     missing_templates,
-    is_out_of_script_time: page.limitreportdata.any(measure => is_script_time_spent(measure)),
-    exceeded_limit: page.limitreportdata.first_where(measure => is_exceeded(measure))?.name,
+    is_out_of_script_time: unfinished.is_out_of_script_time(limits),
+    exceeded_limit: unfinished.exceeded_limit(limits),
   })
 }

@@ -1,4 +1,5 @@
 import json
+import ./comparison
 import ./samples { article, draft, omitted_template }
 
 fn answer(body: Str, status: u16 = 200) -> Attempt {
@@ -82,8 +83,8 @@ table Amount | number: Int {
   most       | 100
 }
 
-type Limit = ppvisitednodes | postexpandincludesize | unheard_of
-type Line { limit: Limit, used: Amount, allowed: Amount?, is_quoted: Bool }
+type LimitName = ppvisitednodes | postexpandincludesize | unheard_of
+type Line { limit: LimitName, used: Amount, allowed: Amount?, is_quoted: Bool }
 type Pieces = List<Piece> where it.size <= 2
 type Lines = List<Line> where it.size <= 3
 type Side { pieces: Pieces, lines: Lines }

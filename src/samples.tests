@@ -1,8 +1,8 @@
 // Sample values that several modules' tests share.
 import ./board { Board, Job, Page, Templates }
-import ./comparison { Attempt, Rendering }
 import ./followed { Sighting }
 import ./patterns { Pattern }
+import ./rendering { Attempt, Rendering }
 import ./survey { Article, Survey }
 
 // Each letter of `uses` is a pattern. With none, the article is unread.

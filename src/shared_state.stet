@@ -2,8 +2,8 @@
 // `changed`.
 import tasks
 import ./board { Board, Job, Templates }
-import ./comparison { Attempt }
 import ./followed { Followed, Sighting }
+import ./rendering { Attempt }
 import ./survey { Survey }
 
 pub const changed = tasks.Notify.new()
