@@ -31,6 +31,16 @@ pub fn FakeWiki.save(edit self, title: Str, text: Str) {
   @latest[title] = revision
 }
 
+// Leaves the wiki with just these articles, each a title and a text, and the two templates. Their
+// revisions are numbered from 1 again, in that order.
+pub fn FakeWiki.reset(edit self, articles: [(Str, Str)], live: Str, draft: Str) {
+  @texts.clear()
+  @latest.clear()
+  for (title, text) in articles { @save(title, text) }
+  @save("Template:Box", live)
+  @save("Template:Box/sandbox", draft)
+}
+
 pub FakeWiki is Peers {
   fn respond(edit self, request: PeerRequest) -> FakeResponse {
     form = Map.of(request.body.split('&').list(), field => {

@@ -131,7 +131,7 @@ fn run(options: Options) -> Exit {
   exit_for(previewer.run(plan, source, service, folder.open(options.out.path(), wiki_url)))
 }
 
-fn main() -> u8 {
+pub fn main() -> u8 {
   // A run's answer is the exit code, and no failure is passed off as an answer.
   claim every run(_) returned exit { result == exit.code }
   claim if run failed _ { result == 2 }

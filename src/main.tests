@@ -2,39 +2,17 @@
 import html
 import sim
 import server/scenarios {
-  CommandResult, HostProcess, Peers, becomes_true, peer_address, read_file, run_command,
-  set_disk_fault, set_peer, start_command, wait, write_file,
+  CommandResult, Peers, becomes_true, peer_address, read_file, run_command, set_disk_fault,
+  set_peer, start_command, wait, write_file,
 }
-import ./fake_wiki { FakeWiki }
 import ./samples { error_page, german_timeout, script_error }
+import ./scenes {
+  chosen_revisions, chosen_titles, command, last_line, once, report_text, river_wiki, rows_under,
+  save_draft, save_live, shows, stop, take_wiki_down, tried_with, unmatched_titles, with_tool,
+}
 
 with scenarios
-
-// The articles are at revisions 1 to 4, and the draft is at 6.
-fn rivers() -> FakeWiki {
-  var fake = FakeWiki {}
-  fake.save("Avon", `{{Box|name=Avon}}`)
-  fake.save("Bure", `{{Box|name=Bure}}`)
-  fake.save("Cam", `{{Box|name=Cam|image=cam.jpg}}`)
-  fake.save("Dee", `{{Box|name=Dee|mouth=Irish Sea}}`)
-  fake.save("Template:Box", "Name")
-  fake.save("Template:Box/sandbox", "Title")
-  fake
-}
-
-with Peers = rivers()
-
-fn with_tool(scene: fn()) { scenarios.run(main, autostart: false, scene) }
-
-fn command(options: Str = "") -> Text {
-  "Box --wiki {peer_address("wiki")} --renderer {peer_address("renderer")} --out out {options}".trim()
-}
-
-fn once(options: Str = "") -> CommandResult { run_command(command("--once {options}")) }
-
-fn last_line(output: Str) -> Text { output.lines().last() else "" }
-
-fn report_text() -> Text { read_file("out/report.html") else "" }
+with Peers = river_wiki()
 
 test "one pass previews an article for each pattern, and groups their difference" {
   with_tool(() => {
@@ -59,16 +37,13 @@ test "patterns over the limit are listed as untested" {
   })
 }
 
-// Leaves the wiki with just these articles, at revisions from 7, and a draft that changes nothing.
-fn set_articles(texts: [Str]) {
-  Peers.latest.retain((title, _) => title.contains(":"))
-  for at, text in texts { Peers.save("Article {at + 1}", text) }
-  Peers.save("Template:Box/sandbox", "Name unused")
-}
-
 test "a < in a tag's attribute doesn't add a parameter" {
   with_tool(() => {
-    set_articles([`{{Box|name=Avon<ref name="a<b">Atlas|page=3</ref>}}`])
+    Peers.reset(
+      [("Avon", `{{Box|name=Avon<ref name="a<b">Atlas|page=3</ref>}}`)],
+      "Name",
+      "Name unused",
+    )
     expect last_line(once().stdout).ends_with("1 of 1 pattern represented; 1 of 1 parameter tested")
     expect report_text().contains("<code>|name</code>")
   })
@@ -76,10 +51,14 @@ test "a < in a tag's attribute doesn't add a parameter" {
 
 test "calls through other templates are untested, even once one of their articles is compared" {
   with_tool(() => {
-    set_articles([`{{Box|name=x}}`, `{{Infobox stream}}`, `{{Infobox canal|locks=2}}`])
-    Peers.save("Template:Box/sandbox", "Name locks")
+    articles: [(Str, Str)] = [
+      ("Avon", `{{Box|name=x}}`),
+      ("Beck", `{{Infobox stream}}`),
+      ("Canal", `{{Infobox canal|locks=2}}`),
+    ]
+    Peers.reset(articles, "Name", "Name locks")
     run = once()
-    expect run.exit_code == 0 and tried_with("Name locks").sorted() == [7, 8]
+    expect run.exit_code == 0 and tried_with("Name locks").sorted() == [1, 2]
     expect last_line(run.stdout).ends_with(
       "2 unchanged, 0 inconclusive, 0 pending; 1 of 2 patterns represented; 1 of 1 parameter tested"
     )
@@ -91,7 +70,7 @@ test "calls through other templates are untested, even once one of their article
 
 test "a missing template doesn't break an article that only has its name inside another" {
   with_tool(() => {
-    set_articles([`{{Box}}`])
+    Peers.reset([("Avon", `{{Box}}`)], "Name", "Name unused")
     for side in ["Name", "Name unused"] {
       Peers.markup[side] = `<a title="Template:Flags of Europe">v</a>`
     }
@@ -104,7 +83,7 @@ test "a missing template doesn't break an article that only has its name inside 
 
 test "a second link to a missing template breaks an article" {
   with_tool(() => {
-    set_articles([`{{Box}}`])
+    Peers.reset([("Avon", `{{Box}}`)], "Name", "Name unused")
     for at, side in ["Name", "Name unused"] {
       Peers.markup[side] = `<a class="new">Template:Flag</a>`.repeat(at + 1)
       Peers.uses[side] = ["Template:Flag"]
@@ -125,7 +104,7 @@ test "a draft that breaks an article exits with 1" {
 
 test "a broken article exits with 1 even if another timed out" {
   with_tool(() => {
-    Peers.save("Template:Box/sandbox", "Name mouth")
+    save_draft("Name mouth")
     Peers.hung.add(3)
     run = once()
     expect run.exit_code == 1
@@ -135,7 +114,7 @@ test "a broken article exits with 1 even if another timed out" {
 
 test "a timeout is inconclusive, even for a draft that changes nothing" {
   with_tool(() => {
-    Peers.save("Template:Box/sandbox", "Name")
+    save_draft("Name")
     Peers.hung.add(3)
     run = once()
     expect run.exit_code == 3
@@ -148,7 +127,7 @@ test "a timeout is inconclusive, even for a draft that changes nothing" {
 
 test "scripts that time out on a German wiki are inconclusive too" {
   with_tool(() => {
-    Peers.save("Template:Box/sandbox", "Name")
+    save_draft("Name")
     Peers.footers[3] = script_error(german_timeout)
     run = once()
     expect run.exit_code == 3
@@ -160,7 +139,7 @@ test "scripts that time out on a German wiki are inconclusive too" {
 
 test "scripts that time out are inconclusive even if a template hides the error" {
   with_tool(() => {
-    Peers.save("Template:Box/sandbox", "Name")
+    save_draft("Name")
     Peers.out_of_time.add(3)
     run = once()
     expect run.exit_code == 3
@@ -172,14 +151,14 @@ test "scripts that time out are inconclusive even if a template hides the error"
 
 test "a page that the wiki says it didn't finish is inconclusive, unless that's only its prose" {
   with_tool(() => {
-    set_articles([`{{Box}}`])
+    Peers.reset([("Avon", `{{Box}}`)], "Name", "Name unused")
     (footer, code, verdict) = each(
       (`<span class="error">Node-count limit exceeded</span>`, 3, "1 inconclusive"),
       (`<span class="error">Expansion depth limit exceeded</span>`, 3, "1 inconclusive"),
       ("<!-- WARNING: argument omitted, expansion size too large -->", 3, "1 inconclusive"),
       ("<p>Node-count limit exceeded</p>", 0, "1 unchanged"),
     )
-    Peers.footers[7] = footer
+    Peers.footers[1] = footer
     run = once()
     expect run.exit_code == code and last_line(run.stdout).contains(verdict)
   })
@@ -187,7 +166,7 @@ test "a page that the wiki says it didn't finish is inconclusive, unless that's 
 
 test "a page that's over a limit is inconclusive, or broke if only the draft's is" {
   with_tool(() => {
-    set_articles([`{{Box}}`])
+    Peers.reset([("Avon", `{{Box}}`)], "Name", "Name unused")
     (live, draft, code, verdict) = each(
       (1_000_207, 1_000_207, 3, "1 inconclusive"),
       (100, 1_000_207, 1, "1 broke"),
@@ -213,12 +192,12 @@ test "an article whose text is withheld is listed, and keeps a pass from succeed
 
 test "an article that broke goes first even if its text is withheld now" {
   with_tool(() => {
-    Peers.save("Template:Box/sandbox", "A mouth")
+    save_draft("A mouth")
     expect once().exit_code == 1
 
     Peers.save("Dee", `{{Box|name=Dee|mouth=Dee Estuary}}`)
     Peers.withheld.add(8)
-    Peers.save("Template:Box/sandbox", "B mouth")
+    save_draft("B mouth")
     run = once("--jobs 1")
     expect tried_with("B mouth") == [8, 3, 1]
     expect run.exit_code == 1 and last_line(run.stdout).ends_with("1 article unread")
@@ -230,15 +209,14 @@ test "a single pass gives up if the draft is missing or the wiki is down" {
     missing = once("--draft Nothing")
     expect missing.exit_code == 3
       and missing.stderr.contains("the wiki has no page Template:Nothing")
-    set_peer("wiki", :down)
+    take_wiki_down()
     expect once().exit_code == 3 and report_text().contains("This may be out of date")
   })
 }
 
 test "with no wiki, a pass exits with 3 whichever version saved broken.json, or 2 if it's damaged" {
   with_tool(() => {
-    _ = peer_address("wiki")
-    set_peer("wiki", :down)
+    take_wiki_down()
     saved = each("", `{"broken_articles":[3],"drafts":[[3,9000002]]}`, `{"broken_articles":[2,9]}`)
     if not saved.is_empty() { write_file("out/broken.json", saved) }
     run = once()
@@ -291,33 +269,18 @@ const infobox = [
 ].join("\n")
 
 // Article n is at revision n.
-fn use_infobox(live: Str, draft: Str) {
-  Peers.texts.clear()
-  Peers.latest.clear()
-  for at, rest in ["", "", "", "|length=1", "|length=1|mouth=b", "|length=|image=c|typo=d"] {
-    Peers.save("Article {at + 1}", "\{\{Box|name=a{rest}\}\}")
-  }
-
-  Peers.save("Template:Box", live)
-  Peers.save("Template:Box/sandbox", draft)
-}
-
-// The cells of each row in one of the report's tables. A link is shown in square brackets.
-fn rows_under(heading: Str) -> List<List<Text>> {
-  rest = report_text().cut_text("<h2>{heading} (").1 else return []
-  rest.cut_text("</table>").0.lines()[2..].map(row => {
-    cells = row.replace("<a ", "[<a ").replace("</a>", "]").split_text("</td>").list()
-    cells[..cells.size - 1].map(
-      cell => cell.split('<').map(piece => piece.cut('>').1 else piece).join("")
-    )
-  })
-}
-
-fn chosen_revisions() -> List<Text> { rows_under("Chosen articles").map(row => copy row[1]) }
+const six_articles: [(Str, Str)] = [
+  ("Article 1", `{{Box|name=a}}`),
+  ("Article 2", `{{Box|name=a}}`),
+  ("Article 3", `{{Box|name=a}}`),
+  ("Article 4", `{{Box|name=a|length=1}}`),
+  ("Article 5", `{{Box|name=a|length=1|mouth=b}}`),
+  ("Article 6", `{{Box|name=a|length=|image=c|typo=d}}`),
+]
 
 test "if nothing is touched, the articles that fill the most are chosen" {
   with_tool(() => {
-    use_infobox(infobox, "{infobox}\nFooter")
+    Peers.reset(six_articles, infobox, "{infobox}\nFooter")
     run = once("--articles 3")
     expect run.exit_code == 0 and chosen_revisions() == ["5", "6", "1"]
     expect last_line(run.stdout).ends_with("3 of 4 patterns represented; 5 of 5 parameters tested")
@@ -326,7 +289,7 @@ test "if nothing is touched, the articles that fill the most are chosen" {
 
 test "a touched parameter is filled and omitted, and a pass exits with 3 while it's open" {
   with_tool(() => {
-    use_infobox(infobox, infobox.replace("image|", "image"))
+    Peers.reset(six_articles, infobox, infobox.replace("image|", "image"))
     short = once("--articles 1")
     expect short.exit_code == 3 and chosen_revisions() == ["6"]
     expect last_line(short.stdout)
@@ -347,7 +310,7 @@ test "a touched parameter is filled and omitted, and a pass exits with 3 while i
 
 test "a broken article exits with 1 even if a parameter is open" {
   with_tool(() => {
-    use_infobox(infobox, infobox.replace("length|", "lenght"))
+    Peers.reset(six_articles, infobox, infobox.replace("length|", "lenght"))
     run = once("--articles 1")
     expect run.exit_code == 1 and last_line(run.stdout).ends_with("tested, 1 open, 1 dropped")
   })
@@ -355,7 +318,7 @@ test "a broken article exits with 1 even if a parameter is open" {
 
 test "a typo drops a parameter, which is listed but changes no exit code" {
   with_tool(() => {
-    use_infobox(infobox, infobox.replace("length", "lenght"))
+    Peers.reset(six_articles, infobox, infobox.replace("length", "lenght"))
     run = once("--articles 2")
     expect run.exit_code == 3 and chosen_revisions() == ["5", "6"]  // Neither omits length.
     expect last_line(run.stdout)
@@ -375,15 +338,6 @@ test "a typo drops a parameter, which is listed but changes no exit code" {
   })
 }
 
-// Leaves the wiki with just these articles, at revisions from 1, and the two templates.
-fn use_wiki(articles: [(Str, Str)], live: Str, draft: Str) {
-  Peers.texts.clear()
-  Peers.latest.clear()
-  for (title, text) in articles { Peers.save(title, text) }
-  Peers.save("Template:Box", live)
-  Peers.save("Template:Box/sandbox", draft)
-}
-
 const two_rows = `{{{name|}}}` + "\n" + `{{{length|}}}`
 
 // The draft breaks Dee, which is the only article with no length at all.
@@ -394,7 +348,7 @@ fn use_lengths() {
     ("Clyde", `{{Box|name=a|length=}}`),
     ("Dee", `{{Box|name=a}}`),
   ]
-  use_wiki(articles, two_rows, two_rows.replace("length|", "length"))
+  Peers.reset(articles, two_rows, two_rows.replace("length|", "length"))
 }
 
 test "an article that leaves a parameter blank doesn't stand for one that omits it" {
@@ -429,7 +383,7 @@ test "a draft that breaks on one way of giving a touched parameter never passes"
   room: Room,
 ) {
   with_tool(() => {
-    use_wiki([], "Name", "Title")
+    Peers.reset([], "Name", "Title")
     var has_victim = false
     for at, (first, second) in users {
       calls: List<Call> = if second is some(other) { [first, other] } else { [first] }
@@ -453,7 +407,7 @@ test "a draft that breaks on one way of giving a touched parameter never passes"
 
 test "--focus touches a parameter that only a module reads" {
   with_tool(() => {
-    use_infobox(`{{#invoke:River|box}}`, `{{#invoke:River|box}}`)
+    Peers.reset(six_articles, `{{#invoke:River|box}}`, `{{#invoke:River|box}}`)
     expect once("--articles 2").exit_code == 0 and chosen_revisions() == ["5", "6"]
     expect once("--articles 2 --focus ' typo '").exit_code == 0 and chosen_revisions() == ["6", "5"]
   })
@@ -461,8 +415,7 @@ test "--focus touches a parameter that only a module reads" {
 
 test "--focus refuses a name that's empty or has an =" {
   with_tool(() => {
-    _ = peer_address("wiki")
-    set_peer("wiki", :down)
+    take_wiki_down()
     accepted = once("--focus ' length | basin size|1'")
     expect accepted.exit_code == 3 and accepted.stderr.contains("read")
     expect accepted.stdout == "waiting for the template and its draft\n"
@@ -476,24 +429,17 @@ test "--focus refuses a name that's empty or has an =" {
 
 // The articles are at revisions 1 to 7, and every render of Blue Nile times out.
 fn use_slow_river() {
-  Peers.texts.clear()
-  Peers.latest.clear()
-  for title in ["Aire", "Bann"] { Peers.save(title, `{{Box|name=a}}`) }
-  for title in ["Blue Nile", "Congo", "Dee"] { Peers.save(title, long_call) }
-  for title in ["Elbe", "Foyle"] { Peers.save(title, `{{Box|name=a|image=c}}`) }
-  Peers.save("Template:Box", infobox)
-  Peers.save("Template:Box/sandbox", "{infobox}\nFooter")
+  articles: [(Str, Str)] = [
+    ("Aire", `{{Box|name=a}}`),
+    ("Bann", `{{Box|name=a}}`),
+    ("Blue Nile", `{{Box|name=a|length=1|mouth=b}}`),
+    ("Congo", `{{Box|name=a|length=1|mouth=b}}`),
+    ("Dee", `{{Box|name=a|length=1|mouth=b}}`),
+    ("Elbe", `{{Box|name=a|image=c}}`),
+    ("Foyle", `{{Box|name=a|image=c}}`),
+  ]
+  Peers.reset(articles, infobox, "{infobox}\nFooter")
   Peers.hung.add(Peers.latest["Blue Nile"])
-}
-
-const long_call = `{{Box|name=a|length=1|mouth=b}}`
-
-fn chosen_titles() -> List<Text> {
-  rows_under("Chosen articles").map(row => copy row[0].trim_prefix("[").trim_suffix("]"))
-}
-
-fn unmatched_titles() -> List<Text> {
-  rows_under("Titles to skip that match no article").map(row => copy row[0])
 }
 
 test "--skip gives a slow article's place to the best of the others, for one run" {
@@ -582,19 +528,18 @@ test "if every article is skipped, nothing is rendered, and a pass exits with 3"
 test "a pass that compares no article exits with 3, even if the draft is the same as the template" {
   with_tool(() => {
     use_lengths()
-    Peers.save("Template:Box/sandbox", two_rows)
+    save_draft(two_rows)
     expect once("--skip 'Aire|Bann' --skip 'Clyde|Dee'").exit_code == 3
     expect chosen_titles().is_empty()
 
-    use_wiki([], two_rows, two_rows)
+    Peers.reset([], two_rows, two_rows)
     expect once().exit_code == 3
   })
 }
 
 test "--skip only refuses an empty title" {
   with_tool(() => {
-    _ = peer_address("wiki")
-    set_peer("wiki", :down)
+    take_wiki_down()
     for given in ["' Blue_Nile |Congo|Congo'", "'E=mc2|Rivers: A History' --focus length"] {
       accepted = once("--skip {given}")
       expect accepted.exit_code == 3 and accepted.stderr.contains("read")
@@ -633,8 +578,7 @@ test "every --focus counts, and only the last of any other option does" {
 
 test "a bad name in any --skip or --focus is refused" {
   with_tool(() => {
-    _ = peer_address("wiki")
-    set_peer("wiki", :down)
+    take_wiki_down()
     accepted = once("--skip 'Blue Nile' --focus length --skip 'Congo|Blue Nile' --focus mouth")
     expect accepted.exit_code == 3 and accepted.stderr.contains("read")
     expect accepted.stdout == "waiting for the template and its draft\n"
@@ -651,12 +595,12 @@ test "a bad name in any --skip or --focus is refused" {
 
 test "an article that broke goes first even if it's skipped, until it has passed" {
   with_tool(() => {
-    Peers.save("Template:Box/sandbox", "A mouth")
+    save_draft("A mouth")
     expect once().exit_code == 1
     expect once("--skip Dee").exit_code == 1
 
     for text in ["Mended", "Later"] {
-      Peers.save("Template:Box/sandbox", text)
+      save_draft(text)
       expect once("--skip Dee --jobs 1").exit_code == 0
     }
 
@@ -675,7 +619,7 @@ test "skipping holds under a new draft, and follows articles that are renamed or
     use_slow_river()
     process = start_command(command("--skip 'Blue Nile|Zaire|Aire|Volga' --rescan 10s"))
     expect shows(process, 10s, "draft 9: 0 broke, 3 changed")
-    Peers.save("Template:Box/sandbox", infobox)
+    save_draft(infobox)
     expect shows(process, 15s, "draft 10: 0 broke, 0 changed, 3 unchanged")
     expect chosen_titles() == ["Congo", "Elbe", "Bann"]
     expect unmatched_titles() == ["Zaire", "Volga"]
@@ -691,23 +635,9 @@ test "skipping holds under a new draft, and follows articles that are renamed or
 
 // ## While it keeps running
 
-fn shows(process: HostProcess, time: Duration, summary: Str) -> Bool {
-  becomes_true(time, () => last_line(process.stdout()).starts_with(summary))
-}
-
-// The article revisions that were rendered with this draft, in order.
-fn tried_with(template: Str) -> List<Int> {
-  Peers.renders.filter(render => render.template == template).map(render => render.revision)
-}
-
-fn stop(process: HostProcess) {
-  process.signal(:term)
-  expect process.wait_for_exit(5s) == 143
-}
-
 test "a new draft cancels the old one's renders, and their late answers are never shown" {
   with_tool(() => {
-    Peers.save("Template:Box/sandbox", "Old name")  // This would break every article.
+    save_draft("Old name")  // This would break every article.
     Peers.render_ms = 40_000
     process = start_command(command())
     expect becomes_true(
@@ -717,7 +647,7 @@ test "a new draft cancels the old one's renders, and their late answers are neve
 
     // Both workers are busy, so this only finishes early if they drop what they're doing.
     Peers.render_ms = 1000
-    Peers.save("Template:Box/sandbox", "New")
+    save_draft("New")
     expect shows(process, 10s, "draft 8: 0 broke, 3 changed")
     wait(1m)
     expect tried_with("Old name").size == 2
@@ -729,14 +659,14 @@ test "a new draft cancels the old one's renders, and their late answers are neve
 test "articles that broke are tried first under the next draft, and after a restart" {
   with_tool(() => {
     Peers.save("Esk", `{{Box|name=Esk|source=Westerdale}}`)
-    Peers.save("Template:Box/sandbox", "A mouth")
+    save_draft("A mouth")
     process = start_command(command("--jobs 1"))
     expect shows(process, 20s, "draft 8: 1 broke, 3 changed")
-    Peers.save("Template:Box/sandbox", "B source")
+    save_draft("B source")
     expect shows(process, 20s, "draft 9: 1 broke, 3 changed")
     process.signal(:kill)
 
-    Peers.save("Template:Box/sandbox", "C")
+    save_draft("C")
     expect once("--jobs 1").exit_code == 0
     expect tried_with("A mouth") == [3, 4, 7, 1]
     expect tried_with("B source") == [4, 3, 7, 1]
@@ -746,17 +676,17 @@ test "articles that broke are tried first under the next draft, and after a rest
 
 test "an article that a draft broke is tried first under the next, even if that draft went live" {
   with_tool(() => {
-    Peers.save("Template:Box/sandbox", "A mouth")
+    save_draft("A mouth")
     process = start_command(command("--jobs 1"))
     expect shows(process, 20s, "draft 7: 1 broke")
 
     // Dee is now broken on both sides, so it's unchanged, in this run and in the next.
-    Peers.save("Template:Box", "A mouth")
+    save_live("A mouth")
     expect shows(process, 20s, "draft 7: 0 broke, 0 changed, 3 unchanged")
     stop(process)
     expect once().exit_code == 0
 
-    Peers.save("Template:Box/sandbox", "Mended")
+    save_draft("Mended")
     expect once("--jobs 1").exit_code == 0
     expect tried_with("Mended") == [4, 3, 1]
   })
@@ -786,7 +716,7 @@ test "a rescan leaves the choice alone after an article broke, even if some pros
       ("4", `{{Box|a=x|b=x|f=x}}`),
       ("5", `{{Box|c=x}}`),
     ]
-    use_wiki(articles, live, "{live}\nFooter")
+    Peers.reset(articles, live, "{live}\nFooter")
     Peers.markup_in[("{live}\nFooter", 3)] = error_page
     process = start_command(command("--articles 3 --rescan 2s"))
     for edited in ["", "2", "4"] {
@@ -808,7 +738,7 @@ test "an edit to the live template renews the previews too" {
   with_tool(() => {
     process = start_command(command())
     expect shows(process, 10s, "draft 6: 0 broke, 3 changed")
-    Peers.save("Template:Box", "Title")
+    save_live("Title")
     expect shows(process, 15s, "draft 6: 0 broke, 0 changed, 3 unchanged")
     before = read_file("out/previews/article3-live7-draft6.before.html") else ""
     expect before.contains("<th>Title") and not report_text().contains("-live5-")
@@ -872,7 +802,7 @@ const all_unchanged = "draft 9: 0 broke, 0 changed, 3 unchanged, 0 inconclusive,
 fn use_modules() {
   Peers.save("Module:River", "")
   Peers.save(module_draft, "")
-  Peers.save("Template:Box/sandbox", "Name unused")
+  save_draft("Name unused")
   Peers.uses["Name"] = ["Template:Shared", "Module:River"]
   Peers.uses["Name unused"] = ["Template:Shared", module_draft]
 }
@@ -1062,8 +992,8 @@ test "whenever either side's pages are edited, the report settles on what they n
       match change {
         :save(page, some(flaw)) => Peers.save(page.title, flaw.name)
         :save(page, none) => Peers.latest.swap_remove(page.title)
-        :save_draft => Peers.save("Template:Box/sandbox", "Name unused")
-        :save_live => Peers.save("Template:Box", "Name")
+        :save_draft => save_draft("Name unused")
+        :save_live => save_live("Name")
       }
 
       if change is :save(page, flaw) { flaws[page] = flaw }
@@ -1096,7 +1026,7 @@ const one_unchanged = "draft 3: 0 broke, 0 changed, 1 unchanged"
 // Each side of the one article shows its own module, and both of those print `html`.
 fn use_twin_modules(html: Str) {
   (live, draft) = (`{{#invoke:River|main}}`, `{{#invoke:River/sandbox|main}}`)
-  use_wiki([("Aire", `{{Box|length=5}}`)], live, draft)
+  Peers.reset([("Aire", `{{Box|length=5}}`)], live, draft)
   for (template, title) in [(live, live_module), (draft, module_draft)] {
     Peers.save(title, html)
     Peers.uses[template] = [title]
@@ -1159,14 +1089,14 @@ test "a single pass that can't look at the live template's module warns, and exi
 
 test "whatever fails, a change is never called unchanged, and a later run is complete" {
   with_tool(() => {
-    Peers.save("Template:Box/sandbox", "Title mouth")
+    save_draft("Title mouth")
     run = simulate(() => once())
     expect run.exit_code != 0
       and run.stdout.lines().all(line => line.count("unchanged") == line.count(" 0 unchanged"))
     expect not report_text().contains("class='unchanged'")
 
     was_shown_broken = report_text().contains("What the draft breaks")
-    Peers.save("Template:Box/sandbox", "Mended")
+    save_draft("Mended")
     expect once("--jobs 1").exit_code == 0
     if was_shown_broken { expect tried_with("Mended")[0] == 4 }
   })
@@ -1179,7 +1109,7 @@ test "however edits and a flaky renderer interleave, the report ends up right" {
     simulate(only: [], () => {
       for text in ["A name", "Name", "B image"] {
         wait(500ms * Sim.below(8))
-        Peers.save("Template:Box/sandbox", text)
+        save_draft(text)
         Peers.save("Dee", "\{\{Box|mouth={text}\}\}")
       }
     })
