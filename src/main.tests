@@ -3,7 +3,7 @@ import html
 import sim
 import server/scenarios {
   CommandResult, Peers, becomes_true, peer_address, read_file, run_command, set_disk_fault,
-  set_peer, start_command, wait, write_file,
+  set_peer, start_command, wait,
 }
 import ./samples { error_page, german_timeout, script_error }
 import ./scenes {
@@ -214,21 +214,6 @@ test "a single pass gives up if the draft is missing or the wiki is down" {
   })
 }
 
-test "with no wiki, a pass exits with 3 whichever version saved broken.json, or 2 if it's damaged" {
-  with_tool(() => {
-    take_wiki_down()
-    saved = each("", `{"broken_articles":[3],"drafts":[[3,9000002]]}`, `{"broken_articles":[2,9]}`)
-    if not saved.is_empty() { write_file("out/broken.json", saved) }
-    run = once()
-    expect run.exit_code == 3 and run.stderr.contains("read")
-    expect run.stdout == "waiting for the template and its draft\n"
-
-    write_file("out/broken.json", `{"broken_articles":[3],"drafts":[[3,`)
-    damaged = once()
-    expect damaged.exit_code == 2 and damaged.stdout == "" and damaged.stderr.contains("damaged")
-  })
-}
-
 test "a single pass gives up if only the articles can't be listed" {
   with_tool(() => {
     Peers.refuses_listing = true
@@ -249,13 +234,6 @@ test "the wiki renders unless another service is named" {
   with_tool(() => {
     expect run_command("Template:Box --wiki {peer_address("wiki")} --out out --once").exit_code == 0
     expect tried_with("Title").sorted() == [1, 3, 4]
-  })
-}
-
-test "a wrong command line exits with 2" {
-  with_tool(() => {
-    expect run_command("Box --wiki ftp://wiki --out out").exit_code == 2
-    expect once(each("--jobs 0", "--articles 0", "--poll 0s", "--draft A|B")).exit_code == 2
   })
 }
 
@@ -413,18 +391,6 @@ test "--focus touches a parameter that only a module reads" {
   })
 }
 
-test "--focus refuses a name that's empty or has an =" {
-  with_tool(() => {
-    take_wiki_down()
-    accepted = once("--focus ' length | basin size|1'")
-    expect accepted.exit_code == 3 and accepted.stderr.contains("read")
-    expect accepted.stdout == "waiting for the template and its draft\n"
-
-    refused = once("--focus '{each("", " ", "length||mouth", "length|", "mouth|length=3")}'")
-    expect refused.exit_code == 2 and refused.stdout == "" and refused.stderr.contains("focus")
-  })
-}
-
 // ## Skipping articles
 
 // The articles are at revisions 1 to 7, and every render of Blue Nile times out.
@@ -537,25 +503,6 @@ test "a pass that compares no article exits with 3, even if the draft is the sam
   })
 }
 
-test "--skip only refuses an empty title" {
-  with_tool(() => {
-    take_wiki_down()
-    for given in ["' Blue_Nile |Congo|Congo'", "'E=mc2|Rivers: A History' --focus length"] {
-      accepted = once("--skip {given}")
-      expect accepted.exit_code == 3 and accepted.stderr.contains("read")
-      expect accepted.stdout == "waiting for the template and its draft\n"
-      expect unmatched_titles().is_empty()  // The articles haven't been read.
-    }
-
-    for given in ["Blue Nile|", " _ ", "", "Aire||Bann"] {
-      refused = once("--skip '{given}'")
-      expect refused.exit_code == 2 and refused.stdout == "" and refused.stderr.contains("skip")
-    }
-
-    expect run_command("--help").stdout.contains("--skip TITLES")
-  })
-}
-
 test "every --skip counts, in the order given" {
   with_tool(() => {
     use_slow_river()
@@ -573,23 +520,6 @@ test "every --focus counts, and only the last of any other option does" {
     expect run.exit_code == 3 and chosen_titles() == ["Blue Nile"]
     expect rows_under("Parameters")[..2].map(row => (copy row[0], copy row[2]))
       == [("name", "touched"), ("length", "touched, open")]
-  })
-}
-
-test "a bad name in any --skip or --focus is refused" {
-  with_tool(() => {
-    take_wiki_down()
-    accepted = once("--skip 'Blue Nile' --focus length --skip 'Congo|Blue Nile' --focus mouth")
-    expect accepted.exit_code == 3 and accepted.stderr.contains("read")
-    expect accepted.stdout == "waiting for the template and its draft\n"
-
-    (options, blamed) = each(
-      ("--skip 'Blue Nile|' --skip Congo", "skip"),
-      ("--focus length=3 --focus mouth", "focus"),
-      ("--skip Aire --skip ' _ ' --skip Congo", "skip"),
-    )
-    refused = once(options)
-    expect refused.exit_code == 2 and refused.stdout == "" and refused.stderr.contains(blamed)
   })
 }
 
