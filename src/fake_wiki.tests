@@ -1,6 +1,23 @@
 // A wiki and its rendering service, as they behave on a good day.
 import json
 import server/scenarios { FakeResponse, PeerRequest, Peers }
+import ./samples { error_page }
+
+// ## Writing templates
+// A template or a module is written in lines. An ordinary line is HTML, and is shown as a paragraph
+// with its parameters filled in. The other kinds are added to a text, as in `"A" + breaks("Dee")`.
+
+pub const comment = "\n<!-- This line shows nothing. -->"
+
+// Shows another page, or nothing if that's missing. Either way, the render lists it as used.
+pub fn includes(title: Str) -> Text { "\n#include {title}" }
+
+// The line is ignored in every other article.
+pub fn only_in(article: Str, line: Str) -> Text { "\n#in {article}: {line.trim()}" }
+
+pub fn breaks(article: Str) -> Text { only_in(article, error_page) }
+
+// ## The wiki
 
 // One request to render.
 pub data Render { revision: Int, template: Text, at: Moment }
@@ -8,26 +25,23 @@ pub data Render { revision: Int, template: Text, at: Moment }
 // Revisions are numbered from 1, in the order that they're saved.
 pub shared type FakeWiki {
   pub texts: Map<Int, Text> = Map(),
+  pub titles: Map<Int, Text> = Map(),  // the title that each revision was saved under
   pub latest: Map<Text, Int> = Map(),  // each page's revision, by its title
   pub renders: List<Render> = [],
   pub render_ms: Int = 2000,
   pub refuses_listing: Bool = false,
-  pub refused: Set<Text> = Set(),  // the titles that make a query fail
-  pub asked: List<List<Text>> = [],  // the titles in each query
-  pub hung: Set<Int> = Set(),  // the revisions whose renders take an hour
-  pub withheld: Set<Int> = Set(),  // the revisions whose text isn't given
-  pub footers: Map<Int, Text> = Map(),  // HTML that ends each rendering of a revision
+  pub refused: Set<Text> = Set(),     // the titles that make a query fail
+  pub asked: List<List<Text>> = [],   // the titles in each query
+  pub hung: Set<Int> = Set(),         // the revisions whose renders take an hour
+  pub withheld: Set<Int> = Set(),     // the revisions whose text isn't given
   pub out_of_time: Set<Int> = Set(),  // the revisions whose scripts use all of their time
-  pub markup: Map<Text, Text> = Map(),  // HTML that a template adds, by its text
-  pub uses: Map<Text, List<Text>> = Map(),  // the pages that a template uses, by its text
-  pub only_for: Map<Text, Int> = Map(),  // the one article revision that such a page is used for
-  pub markup_in: Map<(Text, Int), Text> = Map(),  // like `markup`, for one article revision
   pub nodes: Map<Text, Int> = Map(),  // how many a template makes the wiki visit, by its text
 }
 
 pub fn FakeWiki.save(edit self, title: Str, text: Str) {
   revision = @texts.size + 1
   @texts[revision] = text
+  @titles[revision] = title
   @latest[title] = revision
 }
 
@@ -35,6 +49,7 @@ pub fn FakeWiki.save(edit self, title: Str, text: Str) {
 // revisions are numbered from 1 again, in that order.
 pub fn FakeWiki.reset(edit self, articles: [(Str, Str)], live: Str, draft: Str) {
   @texts.clear()
+  @titles.clear()
   @latest.clear()
   for (title, text) in articles { @save(title, text) }
   @save("Template:Box", live)
@@ -88,9 +103,8 @@ fn FakeWiki.page(self, title: Str, revision: Int) -> Text {
     .replace("TEXT", if @withheld.has(revision) { "null" } else { json.quote(@texts[revision]) })
 }
 
-// A template is a word that's shown, and then any parameters that it can't cope with. Each page
-// that it uses names more of those. But one that reads parameters is filled in as a wiki would,
-// and one that invokes a module shows that module's text.
+// ## Rendering
+
 fn FakeWiki.render(edit self, form: Map<Text, Text>, at: Moment) -> FakeResponse {
   expect form["templatesandboxtitle"] == "Template:Box"
   wanted = form["prop"].split('|').list()
@@ -100,28 +114,8 @@ fn FakeWiki.render(edit self, form: Map<Text, Text>, at: Moment) -> FakeResponse
   template = form["templatesandboxtext"]
   @renders.push(Render { revision, template, at })
 
-  used =
-    (@uses.get(template) else []).filter(title => (@only_for.get(title) else revision) == revision)
-  var words = template.words().list()
-  for title in used {
-    if @latest.get(title) is some(latest) { words.extend(@texts[latest].words().list()) }
-  }
-
-  var html = "<p>Revision {revision}</p><th>{words[0]}</th>"
-  if words[1..].any(name => @texts[revision].contains("|{name}=")) {
-    html.add("<b class='error'>Lua error</b>")
-  }
-
-  if template.contains(`{{{`) { html = filled_in(template, @texts[revision]) }
-  if template.strip_prefix(`{{#invoke:`) is some(call)
-      and @latest.get("Module:{call.cut('|').0}") is some(latest) {
-    html = copy @texts[latest]
-  }
-
-  if @footers.get(revision) is some(footer) { html.add(footer) }
-  if @markup.get(template) is some(markup) { html.add(markup) }
-  if @markup_in.get((template, revision)) is some(markup) { html.add(markup) }
-
+  var used = List<Text>()
+  html = "<p>Revision {revision}</p>" + @expand(template, revision, edit used)
   var fields = "\"revid\":{revision},\"text\":{json.quote(html)}"
   listed =
     used.map(title => json.object().put("title", title).put("exists", @latest.has(title)).finish())
@@ -135,6 +129,26 @@ fn FakeWiki.render(edit self, form: Map<Text, Text>, at: Moment) -> FakeResponse
     body: `{"parse":{` + fields + `}}`,
     delay_ms: if @hung.has(revision) { 3_600_000 } else { @render_ms },
   }
+}
+
+// Returns what `text` shows in one revision of an article, and adds the pages it includes to
+// `used`.
+fn FakeWiki.expand(self, text: Str, revision: Int, edit used: List<Text>) -> Text {
+  var html = ""
+  for line in text.lines() {
+    if line.strip_prefix("#include ") is some(title) {
+      used.push(title)
+      latest = @latest.get(title) else continue
+      html.add(@expand(@texts[latest], revision, edit used))
+    } else if line.strip_prefix("#in ") is some(rest) {
+      inner = rest.strip_prefix("{@titles[revision]}: ") else continue
+      html.add(@expand(inner, revision, edit used))
+    } else if not line.is_empty() and line != comment.trim() {
+      html.add("<p>{filled_in(line, @texts[revision])}</p>")
+    }
+  }
+
+  html
 }
 
 // The article is one call with named values, and nothing is nested in it or in the template.

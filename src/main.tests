@@ -5,14 +5,18 @@ import server/scenarios {
   CommandResult, Peers, becomes_true, peer_address, read_file, run_command, set_disk_fault,
   set_peer, start_command, wait,
 }
+import ./fake_wiki { breaks, comment, includes, only_in }
 import ./samples { error_page, german_timeout, script_error }
 import ./scenes {
-  chosen_revisions, chosen_titles, command, last_line, once, report_text, river_wiki, rows_under,
-  save_draft, save_live, shows, stop, take_wiki_down, tried_with, unmatched_titles, with_tool,
+  chosen_revisions, chosen_titles, command, last_line, once, report_text, river_wiki, rivers,
+  rows_under, save_draft, save_live, shows, stop, take_wiki_down, tried_with, unmatched_titles,
+  with_tool,
 }
 
 with scenarios
 with Peers = river_wiki()
+
+const one_article: [(Str, Str)] = [("Avon", `{{Box}}`)]
 
 test "one pass previews an article for each pattern, and groups their difference" {
   with_tool(() => {
@@ -23,9 +27,7 @@ test "one pass previews an article for each pattern, and groups their difference
     expect Peers.renders.map(render => render.revision).sorted() == [1, 1, 3, 3, 4, 4]
     expect report_text().count("<del>Name</del><ins>Title</ins>") == 1
     expect report_text().contains("In 3 articles")
-    expect (read_file("out/previews/article3-live5-draft6.after.html") else "").contains(
-      "<th>Title"
-    )
+    expect (read_file("out/previews/article3-live5-draft6.after.html") else "").contains("<p>Title")
   })
 }
 
@@ -42,7 +44,7 @@ test "a < in a tag's attribute doesn't add a parameter" {
     Peers.reset(
       [("Avon", `{{Box|name=Avon<ref name="a<b">Atlas|page=3</ref>}}`)],
       "Name",
-      "Name unused",
+      "Name" + comment,
     )
     expect last_line(once().stdout).ends_with("1 of 1 pattern represented; 1 of 1 parameter tested")
     expect report_text().contains("<code>|name</code>")
@@ -56,9 +58,9 @@ test "calls through other templates are untested, even once one of their article
       ("Beck", `{{Infobox stream}}`),
       ("Canal", `{{Infobox canal|locks=2}}`),
     ]
-    Peers.reset(articles, "Name", "Name locks")
+    Peers.reset(articles, "Name", "Name" + breaks("Canal"))
     run = once()
-    expect run.exit_code == 0 and tried_with("Name locks").sorted() == [1, 2]
+    expect run.exit_code == 0 and tried_with("Name" + breaks("Canal")).sorted() == [1, 2]
     expect last_line(run.stdout).ends_with(
       "2 unchanged, 0 inconclusive, 0 pending; 1 of 2 patterns represented; 1 of 1 parameter tested"
     )
@@ -70,12 +72,8 @@ test "calls through other templates are untested, even once one of their article
 
 test "a missing template doesn't break an article that only has its name inside another" {
   with_tool(() => {
-    Peers.reset([("Avon", `{{Box}}`)], "Name", "Name unused")
-    for side in ["Name", "Name unused"] {
-      Peers.markup[side] = `<a title="Template:Flags of Europe">v</a>`
-    }
-
-    Peers.uses["Name unused"] = ["Template:Flag"]
+    live = `<a title="Template:Flags of Europe">v</a>`
+    Peers.reset(one_article, live, live + includes("Template:Flag"))
     run = once()
     expect run.exit_code == 0 and last_line(run.stdout).contains("1 unchanged")
   })
@@ -83,12 +81,9 @@ test "a missing template doesn't break an article that only has its name inside 
 
 test "a second link to a missing template breaks an article" {
   with_tool(() => {
-    Peers.reset([("Avon", `{{Box}}`)], "Name", "Name unused")
-    for at, side in ["Name", "Name unused"] {
-      Peers.markup[side] = `<a class="new">Template:Flag</a>`.repeat(at + 1)
-      Peers.uses[side] = ["Template:Flag"]
-    }
-
+    link = `<a class="new">Template:Flag</a>`
+    live = link + includes("Template:Flag")
+    Peers.reset(one_article, live, link + live)
     expect once().exit_code == 1
     expect html.unescape(report_text()).contains(">Template:Flag doesn't exist<")
   })
@@ -96,7 +91,7 @@ test "a second link to a missing template breaks an article" {
 
 test "a draft that breaks an article exits with 1" {
   with_tool(() => {
-    Peers.save("Template:Other", "Name mouth")
+    Peers.save("Template:Other", "Name" + breaks("Dee"))
     run = once("--draft Other")
     expect run.exit_code == 1 and last_line(run.stdout).contains("1 broke, 0 changed, 2 unchanged")
   })
@@ -104,7 +99,7 @@ test "a draft that breaks an article exits with 1" {
 
 test "a broken article exits with 1 even if another timed out" {
   with_tool(() => {
-    save_draft("Name mouth")
+    save_draft("Name" + breaks("Dee"))
     Peers.hung.add(3)
     run = once()
     expect run.exit_code == 1
@@ -127,8 +122,8 @@ test "a timeout is inconclusive, even for a draft that changes nothing" {
 
 test "scripts that time out on a German wiki are inconclusive too" {
   with_tool(() => {
-    save_draft("Name")
-    Peers.footers[3] = script_error(german_timeout)
+    text = "Name" + only_in("Cam", script_error(german_timeout))
+    Peers.reset(rivers, live: text, draft: text)
     run = once()
     expect run.exit_code == 3
     expect last_line(run.stdout).ends_with(
@@ -151,14 +146,13 @@ test "scripts that time out are inconclusive even if a template hides the error"
 
 test "a page that the wiki says it didn't finish is inconclusive, unless that's only its prose" {
   with_tool(() => {
-    Peers.reset([("Avon", `{{Box}}`)], "Name", "Name unused")
-    (footer, code, verdict) = each(
+    (markup, code, verdict) = each(
       (`<span class="error">Node-count limit exceeded</span>`, 3, "1 inconclusive"),
       (`<span class="error">Expansion depth limit exceeded</span>`, 3, "1 inconclusive"),
       ("<!-- WARNING: argument omitted, expansion size too large -->", 3, "1 inconclusive"),
       ("<p>Node-count limit exceeded</p>", 0, "1 unchanged"),
     )
-    Peers.footers[1] = footer
+    Peers.reset(one_article, markup, markup + comment)
     run = once()
     expect run.exit_code == code and last_line(run.stdout).contains(verdict)
   })
@@ -166,13 +160,13 @@ test "a page that the wiki says it didn't finish is inconclusive, unless that's 
 
 test "a page that's over a limit is inconclusive, or broke if only the draft's is" {
   with_tool(() => {
-    Peers.reset([("Avon", `{{Box}}`)], "Name", "Name unused")
     (live, draft, code, verdict) = each(
       (1_000_207, 1_000_207, 3, "1 inconclusive"),
       (100, 1_000_207, 1, "1 broke"),
       (1_000_000, 1_000_000, 0, "1 unchanged"),
     )
-    Peers.nodes = Map.of_pairs([("Name", live), ("Name unused", draft)])
+    Peers.reset(one_article, "Name", "Name" + comment)
+    Peers.nodes = Map.of_pairs([("Name", live), ("Name" + comment, draft)])
     run = once()
     expect run.exit_code == code and last_line(run.stdout).contains(verdict)
   })
@@ -192,14 +186,14 @@ test "an article whose text is withheld is listed, and keeps a pass from succeed
 
 test "an article that broke goes first even if its text is withheld now" {
   with_tool(() => {
-    save_draft("A mouth")
+    save_draft("A" + breaks("Dee"))
     expect once().exit_code == 1
 
     Peers.save("Dee", `{{Box|name=Dee|mouth=Dee Estuary}}`)
     Peers.withheld.add(8)
-    save_draft("B mouth")
+    save_draft("B" + breaks("Dee"))
     run = once("--jobs 1")
-    expect tried_with("B mouth") == [8, 3, 1]
+    expect tried_with("B" + breaks("Dee")) == [8, 3, 1]
     expect run.exit_code == 1 and last_line(run.stdout).ends_with("1 article unread")
   })
 }
@@ -362,7 +356,7 @@ test "a draft that breaks on one way of giving a touched parameter never passes"
 ) {
   with_tool(() => {
     Peers.reset([], "Name", "Title")
-    var has_victim = false
+    var draft = "Title", has_victim = false
     for at, (first, second) in users {
       calls: List<Call> = if second is some(other) { [first, other] } else { [first] }
       texts = calls.map(
@@ -370,11 +364,12 @@ test "a draft that breaks on one way of giving a touched parameter never passes"
       )
       Peers.save("Article {at}", texts.join(""))
       if calls.any(call => call.length == fatal) {
-        Peers.markup_in[("Title", Peers.texts.size)] = error_page
+        draft.add(breaks("Article {at}"))
         has_victim = true
       }
     }
 
+    save_draft(draft)
     code = once("--focus length --articles {room}").exit_code
     if has_victim { expect code is 1 | 3 } else { expect code is 0 | 3 }
 
@@ -525,7 +520,7 @@ test "every --focus counts, and only the last of any other option does" {
 
 test "an article that broke goes first even if it's skipped, until it has passed" {
   with_tool(() => {
-    save_draft("A mouth")
+    save_draft("A" + breaks("Dee"))
     expect once().exit_code == 1
     expect once("--skip Dee").exit_code == 1
 
@@ -567,12 +562,13 @@ test "skipping holds under a new draft, and follows articles that are renamed or
 
 test "a new draft cancels the old one's renders, and their late answers are never shown" {
   with_tool(() => {
-    save_draft("Old name")  // This would break every article.
+    breaks_all = "Old" + error_page
+    save_draft(breaks_all)
     Peers.render_ms = 40_000
     process = start_command(command())
     expect becomes_true(
       5s,
-      () => tried_with("Old name") == [3, 4] or tried_with("Old name") == [4, 3],
+      () => tried_with(breaks_all) == [3, 4] or tried_with(breaks_all) == [4, 3],
     )
 
     // Both workers are busy, so this only finishes early if they drop what they're doing.
@@ -580,7 +576,7 @@ test "a new draft cancels the old one's renders, and their late answers are neve
     save_draft("New")
     expect shows(process, 10s, "draft 8: 0 broke, 3 changed")
     wait(1m)
-    expect tried_with("Old name").size == 2
+    expect tried_with(breaks_all).size == 2
     expect report_text().contains("<ins>New</ins>") and not report_text().contains("Lua error")
     stop(process)
   })
@@ -589,29 +585,29 @@ test "a new draft cancels the old one's renders, and their late answers are neve
 test "articles that broke are tried first under the next draft, and after a restart" {
   with_tool(() => {
     Peers.save("Esk", `{{Box|name=Esk|source=Westerdale}}`)
-    save_draft("A mouth")
+    save_draft("A" + breaks("Dee"))
     process = start_command(command("--jobs 1"))
     expect shows(process, 20s, "draft 8: 1 broke, 3 changed")
-    save_draft("B source")
+    save_draft("B" + breaks("Esk"))
     expect shows(process, 20s, "draft 9: 1 broke, 3 changed")
     process.signal(:kill)
 
     save_draft("C")
     expect once("--jobs 1").exit_code == 0
-    expect tried_with("A mouth") == [3, 4, 7, 1]
-    expect tried_with("B source") == [4, 3, 7, 1]
+    expect tried_with("A" + breaks("Dee")) == [3, 4, 7, 1]
+    expect tried_with("B" + breaks("Esk")) == [4, 3, 7, 1]
     expect tried_with("C") == [7, 3, 4, 1]
   })
 }
 
 test "an article that a draft broke is tried first under the next, even if that draft went live" {
   with_tool(() => {
-    save_draft("A mouth")
+    save_draft("A" + breaks("Dee"))
     process = start_command(command("--jobs 1"))
     expect shows(process, 20s, "draft 7: 1 broke")
 
     // Dee is now broken on both sides, so it's unchanged, in this run and in the next.
-    save_live("A mouth")
+    save_live("A" + breaks("Dee"))
     expect shows(process, 20s, "draft 7: 0 broke, 0 changed, 3 unchanged")
     stop(process)
     expect once().exit_code == 0
@@ -646,8 +642,7 @@ test "a rescan leaves the choice alone after an article broke, even if some pros
       ("4", `{{Box|a=x|b=x|f=x}}`),
       ("5", `{{Box|c=x}}`),
     ]
-    Peers.reset(articles, live, "{live}\nFooter")
-    Peers.markup_in[("{live}\nFooter", 3)] = error_page
+    Peers.reset(articles, live, "{live}\nFooter" + breaks("3"))
     process = start_command(command("--articles 3 --rescan 2s"))
     for edited in ["", "2", "4"] {
       if Peers.latest.get(edited) is some(revision) {
@@ -671,7 +666,7 @@ test "an edit to the live template renews the previews too" {
     save_live("Title")
     expect shows(process, 15s, "draft 6: 0 broke, 0 changed, 3 unchanged")
     before = read_file("out/previews/article3-live7-draft6.before.html") else ""
-    expect before.contains("<th>Title") and not report_text().contains("-live5-")
+    expect before.contains("<p>Title") and not report_text().contains("-live5-")
     stop(process)
   })
 }
@@ -725,16 +720,24 @@ test "it stops if it can't keep the report current" {
 
 // ## The draft's other pages
 
-const module_draft = "Module:River/sandbox"
-const all_unchanged = "draft 9: 0 broke, 0 changed, 3 unchanged, 0 inconclusive, 0 pending"
+const live_module = "Module:River"
+const draft_module = "Module:River/sandbox"
 
-// The draft, at revision 9, differs from the live template only in the module that it uses.
-fn use_modules() {
-  Peers.save("Module:River", "")
-  Peers.save(module_draft, "")
-  save_draft("Name unused")
-  Peers.uses["Name"] = ["Template:Shared", "Module:River"]
-  Peers.uses["Name unused"] = ["Template:Shared", module_draft]
+// The draft differs from the live template only in the module that it uses.
+const live_text = "Name" + includes("Template:Shared") + includes(live_module)
+const draft_text = "Name" + includes("Template:Shared") + includes(draft_module)
+
+const all_unchanged = "draft 6: 0 broke, 0 changed, 3 unchanged, 0 inconclusive, 0 pending"
+
+// Both modules start empty.
+fn use_modules(live: Str = live_text, draft: Str = draft_text) {
+  Peers.reset(rivers, live, draft)
+  Peers.save(live_module, "")
+  Peers.save(draft_module, "")
+}
+
+fn includes_parts(count: Size) -> Text {
+  List.filled_by(count, at => includes("Template:Part {at}")).join("")
 }
 
 // The draft's side of the preview that the report links to.
@@ -759,15 +762,15 @@ test "an edit to the draft's module makes a new draft" {
     wait(20s)
     expect Peers.renders.is_empty()
 
-    Peers.save(module_draft, "mouth")
-    expect shows(process, 20s, "draft 9: 1 broke, 0 changed, 2 unchanged")
+    Peers.save(draft_module, breaks("Dee"))
+    expect shows(process, 20s, "draft 6: 1 broke, 0 changed, 2 unchanged")
     expect draft_preview(4).contains("Lua error") and has_saved("3")
 
     Peers.renders.clear()
-    Peers.save(module_draft, "")
+    Peers.save(draft_module, "")
     expect shows(process, 20s, all_unchanged)
-    expect tried_with("Name unused") == [4, 3, 1] and has_saved("")
-    expect report_text().contains(module_draft)
+    expect tried_with(draft_text) == [4, 3, 1] and has_saved("")
+    expect report_text().contains(draft_module)
     stop(process)
   })
 }
@@ -775,10 +778,10 @@ test "an edit to the draft's module makes a new draft" {
 test "an edit during the first render to use a module isn't missed" {
   with_tool(() => {
     use_modules()
-    Peers.save(module_draft, "name")
+    Peers.save(draft_module, error_page)
     process = start_command(command("--jobs 3 --poll 1h"))
     expect becomes_true(1s, () => Peers.renders.size == 6)
-    Peers.save(module_draft, "")
+    Peers.save(draft_module, "")
     expect shows(process, 10s, all_unchanged) and read_file("out/broken.json") is none
     stop(process)
   })
@@ -789,23 +792,22 @@ test "an edit to a module cancels the renders in hand" {
     use_modules()
     Peers.hung.add(4)
     process = start_command(command("--timeout 1h"))
-    expect shows(process, 10s, "draft 9: 0 broke, 0 changed, 2 unchanged")
+    expect shows(process, 10s, "draft 6: 0 broke, 0 changed, 2 unchanged")
     Peers.hung.clear()
-    Peers.save(module_draft, "name")
-    expect shows(process, 10s, "draft 9: 3 broke")
+    Peers.save(draft_module, error_page)
+    expect shows(process, 10s, "draft 6: 3 broke")
     stop(process)
   })
 }
 
 test "many pages are watched, as often as the draft, and those that both sides use aren't" {
   with_tool(() => {
-    use_modules()
-    Peers.uses["Name unused"].extend(List.filled_by(98, at => "Template:Part {at}"))
+    use_modules(draft: draft_text + includes_parts(98))
     process = start_command(command())
     expect shows(process, 20s, all_unchanged)
     Peers.asked.clear()
     Peers.renders.clear()
-    Peers.save("Template:Shared", "name")
+    Peers.save("Template:Shared", error_page)
     wait(20s)
     expect Peers.asked.count(titles => titles.has("Template:Box/sandbox")) == 4
     expect Peers.asked.count(titles => titles.size == 50) == 8 and Peers.asked.size == 16
@@ -816,21 +818,20 @@ test "many pages are watched, as often as the draft, and those that both sides u
 
 test "a page that can't be looked at gets a warning, and hides no edit to the others" {
   with_tool(() => {
-    use_modules()
-    Peers.uses["Name unused"].extend(List.filled_by(50, at => "Template:Part {at}"))
+    use_modules(draft: draft_text + includes_parts(50))
     process = start_command(command())
     expect shows(process, 20s, all_unchanged)
     (refused, edited) = each(
-      ("Template:Part 49", module_draft),
-      (module_draft, "Template:Part 49"),
-      ("Template:Box/sandbox", module_draft),
+      ("Template:Part 49", draft_module),
+      (draft_module, "Template:Part 49"),
+      ("Template:Box/sandbox", draft_module),
     )
     Peers.refused.add(refused)
     expect becomes_true(10s, () => report_text().contains("This may be out of date"))
     expect report_text().contains(all_unchanged)
 
-    Peers.save(edited, "mouth")
-    expect shows(process, 20s, "draft 9: 1 broke, 0 changed, 2 unchanged")
+    Peers.save(edited, breaks("Dee"))
+    expect shows(process, 20s, "draft 6: 1 broke, 0 changed, 2 unchanged")
     expect report_text().contains("out of date") and process.stderr().count("ratelimited") == 1
     Peers.renders.clear()
     Peers.refused.clear()
@@ -844,8 +845,8 @@ test "a single pass doesn't miss an edit to a module during its last render" {
   with_tool(() => {
     use_modules()
     process = start_command(command("--once --jobs 1 --poll 1h"))
-    expect becomes_true(10s, () => tried_with("Name unused").size == 4)
-    Peers.save(module_draft, "name")
+    expect becomes_true(10s, () => tried_with(draft_text).size == 4)
+    Peers.save(draft_module, error_page)
     expect process.wait_for_exit(10s) == 1 and last_line(process.stdout()).contains("3 broke")
   })
 }
@@ -853,41 +854,41 @@ test "a single pass doesn't miss an edit to a module during its last render" {
 test "a single pass that can't look at a module warns, and exits by its results" {
   with_tool(() => {
     use_modules()
-    Peers.refused.add(module_draft)
+    Peers.refused.add(draft_module)
     run = once()
     expect run.exit_code == 0 and last_line(run.stdout).starts_with(all_unchanged)
-    expect run.stderr.contains(module_draft) and report_text().contains("This may be out of date")
+    expect run.stderr.contains(draft_module) and report_text().contains("This may be out of date")
   })
 }
 
 test "a module that's edited between runs makes a new draft, and a restart alone doesn't" {
   with_tool(() => {
     use_modules()
-    Peers.save(module_draft, "mouth")
+    Peers.save(draft_module, breaks("Dee"))
     expect once().exit_code == 1
 
     // Dee is now broken on both sides, so it's unchanged.
-    Peers.save("Module:River", "mouth")
+    Peers.save("Module:River", breaks("Dee"))
     expect once().exit_code == 0 and has_saved("3")
 
-    Peers.save(module_draft, "")
+    Peers.save(draft_module, "")
     Peers.renders.clear()
     expect once("--jobs 1").exit_code == 0 and has_saved("")
 
     // The first render finds the live template's module, which isn't saved, so it's done again.
-    expect tried_with("Name unused") == [4, 4, 3, 1]
+    expect tried_with(draft_text) == [4, 4, 3, 1]
   })
 }
 
 test "a module that only exists between two polls leaves no result behind" {
   with_tool(() => {
     use_modules()
-    Peers.latest.swap_remove(module_draft)
+    Peers.latest.swap_remove(draft_module)
     process = start_command(command("--jobs 1 --poll 1h"))
-    expect becomes_true(10s, () => tried_with("Name unused") == [3, 3])
-    Peers.save(module_draft, "mouth")
-    expect becomes_true(10s, () => tried_with("Name unused").has(4))
-    Peers.latest.swap_remove(module_draft)
+    expect becomes_true(10s, () => tried_with(draft_text) == [3, 3])
+    Peers.save(draft_module, breaks("Dee"))
+    expect becomes_true(10s, () => tried_with(draft_text).has(4))
+    Peers.latest.swap_remove(draft_module)
     expect shows(process, 10s, all_unchanged)
     stop(process)
   })
@@ -900,9 +901,14 @@ table Module   | title: Str {
   live_for_cam | "Module:Picture"
 }
 
+table Flaw   | text: Str {
+  nothing    | ""
+  breaks_cam | breaks("Cam")
+  breaks_dee | breaks("Dee")
+}
+
 // `save` with no text deletes the page.
 type Edit = save(Module, Flaw?) | save_draft | save_live
-type Flaw = nothing | image | mouth
 type Pause = Int where 0 <= it < 16
 type Edits = List<(Pause, Edit)> where it.size <= 6
 
@@ -910,20 +916,19 @@ test "whenever either side's pages are edited, the report settles on what they n
   edits: Edits,
 ) {
   with_tool(() => {
-    use_modules()
-    Peers.uses["Name unused"].push(Module.for_cam.title)
-    Peers.uses["Name"].push(Module.live_for_cam.title)
-    for page in [Module.for_cam, Module.live_for_cam] { Peers.only_for[page.title] = 3 }
+    live = live_text + only_in("Cam", includes(Module.live_for_cam.title))
+    draft = draft_text + only_in("Cam", includes(Module.for_cam.title))
+    use_modules(live, draft)
     Peers.render_ms = 1000
     process = start_command(command("--poll 1500ms"))
     var flaws = Map<Module, Flaw?>()
     for (pause, change) in edits {
       wait(300ms * (pause + 1))
       match change {
-        :save(page, some(flaw)) => Peers.save(page.title, flaw.name)
+        :save(page, some(flaw)) => Peers.save(page.title, flaw.text)
         :save(page, none) => Peers.latest.swap_remove(page.title)
-        :save_draft => save_draft("Name unused")
-        :save_live => save_live("Name")
+        :save_draft => save_draft(draft)
+        :save_live => save_live(live)
       }
 
       if change is :save(page, flaw) { flaws[page] = flaw }
@@ -940,8 +945,9 @@ test "whenever either side's pages are edited, the report settles on what they n
     for (side, common, for_cam) in sides {
       expect not preview(1, side).contains("Lua error")
       expect preview(3, side).contains("Lua error")
-        == [common, for_cam].any(page => flaws.get(page) is some(some(:image)))
-      expect preview(4, side).contains("Lua error") == (flaws.get(common) is some(some(:mouth)))
+        == [common, for_cam].any(page => flaws.get(page) is some(some(:breaks_cam)))
+      expect preview(4, side).contains("Lua error")
+        == (flaws.get(common) is some(some(:breaks_dee)))
     }
 
     stop(process)
@@ -950,17 +956,18 @@ test "whenever either side's pages are edited, the report settles on what they n
 
 // ## The live template's other pages
 
-const live_module = "Module:River"
 const one_unchanged = "draft 3: 0 broke, 0 changed, 1 unchanged"
 
-// Each side of the one article shows its own module, and both of those print `html`.
+// There's one article, and the live template just shows its module, which holds `html`.
+fn use_live_module(html: Str, draft: Str) {
+  Peers.reset([("Aire", `{{Box|length=5}}`)], includes(live_module), draft)
+  Peers.save(live_module, html)
+}
+
+// The draft shows a module of its own, which holds the same.
 fn use_twin_modules(html: Str) {
-  (live, draft) = (`{{#invoke:River|main}}`, `{{#invoke:River/sandbox|main}}`)
-  Peers.reset([("Aire", `{{Box|length=5}}`)], live, draft)
-  for (template, title) in [(live, live_module), (draft, module_draft)] {
-    Peers.save(title, html)
-    Peers.uses[template] = [title]
-  }
+  use_live_module(html, draft: includes(draft_module))
+  Peers.save(draft_module, html)
 }
 
 test "an edit to the live template's module is followed" {
@@ -971,7 +978,7 @@ test "an edit to the live template's module is followed" {
     expect shows(process, 10s, one_unchanged)
     Peers.save(live_module, "Length 8 km")
     expect shows(process, 10s, "draft 3: {summary}")
-    expect rows_under("Other pages of the draft") == [[module_draft, "5"]]
+    expect rows_under("Other pages of the draft") == [[draft_module, "5"]]
     expect rows_under("Other pages of the live template") == [[live_module, "6"]]
     stop(process)
   })
@@ -994,8 +1001,7 @@ test "an edit to the live template's module forgives no broken article, in this 
 
 test "a single pass doesn't miss an edit to the live template's module during its last render" {
   with_tool(() => {
-    use_twin_modules(error_page)
-    Peers.uses.retain((_, titles) => titles.has(live_module))
+    use_live_module(error_page, draft: error_page)
     process = start_command(command("--once --poll 1h"))
     expect becomes_true(10s, () => Peers.renders.size == 4)
     Peers.save(live_module, "Length 8 km")
@@ -1005,8 +1011,7 @@ test "a single pass doesn't miss an edit to the live template's module during it
 
 test "a single pass that can't look at the live template's module warns, and exits by its results" {
   with_tool(() => {
-    use_twin_modules("Length 5 mi")
-    Peers.uses.retain((_, titles) => titles.has(live_module))
+    use_live_module("Length 5 mi", draft: "Length 5 mi")
     Peers.refused.add(live_module)
     run = once()
     expect run.exit_code == 0 and last_line(run.stdout).starts_with(one_unchanged)
@@ -1019,7 +1024,7 @@ test "a single pass that can't look at the live template's module warns, and exi
 
 test "whatever fails, a change is never called unchanged, and a later run is complete" {
   with_tool(() => {
-    save_draft("Title mouth")
+    save_draft("Title" + breaks("Dee"))
     run = simulate(() => once())
     expect run.exit_code != 0
       and run.stdout.lines().all(line => line.count("unchanged") == line.count(" 0 unchanged"))
@@ -1037,10 +1042,10 @@ test "however edits and a flaky renderer interleave, the report ends up right" {
     process = start_command(command("--poll 1s --rescan 3s --timeout 5s"))
     set_peer("renderer", :flaky(30), optional: true)
     simulate(only: [], () => {
-      for text in ["A name", "Name", "B image"] {
+      for at, text in ["A" + error_page, "Name", "B" + breaks("Cam")] {
         wait(500ms * Sim.below(8))
         save_draft(text)
-        Peers.save("Dee", "\{\{Box|mouth={text}\}\}")
+        Peers.save("Dee", "\{\{Box|mouth={at}\}\}")
       }
     })
 
