@@ -1,5 +1,6 @@
 // Helpers for scenes, which are tests that run the real main against a fake wiki, on a simulated
-// network, disk and clock.
+// network, disk and clock. The scenes are in main.tests, starting.tests, running.tests,
+// touching.tests, skipping.tests and following.tests.
 import server/scenarios {
   CommandResult, HostProcess, Peers, becomes_true, peer_address, read_file, run_command, set_peer,
 }
@@ -23,6 +24,26 @@ pub fn river_wiki() -> FakeWiki {
   var fake = FakeWiki {}
   fake.reset(rivers, live: "Name", draft: "Title")
   fake
+}
+
+pub const infobox = [
+  `Name {{{name|}}}`,
+  `Length {{{length|}}}`,
+  `Mouth {{{mouth|}}}`,
+  `Image {{{image|}}}`,
+].join("\n")
+
+pub const two_rows = `{{{name|}}}` + "\n" + `{{{length|}}}`
+
+// The draft breaks Dee, which is the only article with no length at all.
+pub fn use_lengths() {
+  articles: List<(Str, Str)> = [
+    ("Aire", `{{Box|name=a|length=1}}`),
+    ("Bann", `{{Box|name=a|length=}}`),
+    ("Clyde", `{{Box|name=a|length=}}`),
+    ("Dee", `{{Box|name=a}}`),
+  ]
+  Peers.reset(articles, two_rows, two_rows.replace("length|", "length"))
 }
 
 pub fn save_live(text: Str) { Peers.save("Template:Box", text) }
