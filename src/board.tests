@@ -8,6 +8,15 @@ fn start_all(edit state: Board) -> List<Int> {
   order
 }
 
+// A render has shown that the draft uses `used`, and the live template `live_used`. Each of those
+// pages has had this sighting, and nothing has been compared yet.
+fn board_following(sighting: Sighting, used: [Text] = [], live_used: [Text] = []) -> Board {
+  var state = board_of(["a", "b", "c"])
+  _ = run_next(edit state, "same", used, live_used)
+  for title in used + live_used { see(edit state, title, sighting) }
+  state
+}
+
 test "nothing starts until both the templates and the articles are known" {
   var state = Board(25)
   state.set_templates(draft(1))
@@ -126,14 +135,6 @@ test "a timeout is tried again, but not before the others have had a turn" {
 
 // ## The draft's other pages
 
-// The draft is known to use the page M, and nothing has been compared yet.
-fn board_with_part(sighting: Sighting) -> Board {
-  var state = board_of(["a", "b", "c"])
-  _ = run_next(edit state, "same", ["M"])
-  see(edit state, "M", sighting)
-  state
-}
-
 test "a render only counts if it began after the first look at each part that it used" {
   var state = board_of(["a", "b", "c"])
   _ = run_next(edit state, "same", ["Shared"], live_used: ["Shared"])
@@ -166,7 +167,7 @@ test "editing, creating or deleting a part makes a new draft" {
     (Sighting.missing, Sighting.at(2)),
     (Sighting.at(1), Sighting.missing),
   )
-  var state = board_with_part(was)
+  var state = board_following(was, used: ["M"])
   late = start(edit state)
   for after in ["same", error_page] { _ = run_next(edit state, after) }
   see(edit state, "M", :unanswered)
@@ -179,7 +180,7 @@ test "editing, creating or deleting a part makes a new draft" {
 }
 
 test "results from before the wiki first answered about a part are redone, as the same draft's" {
-  var state = board_with_part(:unanswered)
+  var state = board_following(:unanswered, used: ["M"])
   for after in ["same", "same", error_page] { _ = run_next(edit state, after, ["M"]) }
   expect state.is_settled()
   see(edit state, "M", :at(1))
@@ -188,7 +189,7 @@ test "results from before the wiki first answered about a part are redone, as th
 }
 
 test "a render that finds a missing part is redone after another look, but only once" {
-  var state = board_with_part(:missing)
+  var state = board_following(:missing, used: ["M"])
   for id in [1, 2, 3] {
     expect run_next(edit state, "same", ["M"]) == id and state.start_next() is none
     see(edit state, "M", each(Sighting.missing, Sighting.unanswered))
@@ -199,7 +200,7 @@ test "a render that finds a missing part is redone after another look, but only 
 }
 
 test "a page stays a part until the draft's own page changes" {
-  var state = board_with_part(:at(1))
+  var state = board_following(:at(1), used: ["M"])
   late = start(edit state)
   state.set_templates(Frozen.of(Templates { live: draft(2).draft, draft: draft(1).draft }))
   state.set_survey(Frozen.of(survey_of([])))
@@ -211,21 +212,13 @@ test "a page stays a part until the draft's own page changes" {
 
 // ## The live template's other pages
 
-// The live template is known to use the page L, and nothing has been compared yet.
-fn board_with_live_page(sighting: Sighting) -> Board {
-  var state = board_of(["a", "b", "c"])
-  _ = run_next(edit state, "same", live_used: ["L"])
-  see(edit state, "L", sighting)
-  state
-}
-
 test "editing, creating or deleting a live page redoes everything, and forgives nothing" {
   (was, now) = each(
     (Sighting.at(1), Sighting.at(2)),
     (Sighting.missing, Sighting.at(2)),
     (Sighting.at(1), Sighting.missing),
   )
-  var state = board_with_live_page(was)
+  var state = board_following(was, live_used: ["L"])
   late = start(edit state)
   for after in ["same", error_page] { _ = run_next(edit state, after) }
   see(edit state, "L", now)
@@ -234,7 +227,7 @@ test "editing, creating or deleting a live page redoes everything, and forgives 
 }
 
 test "a live page is part of the draft too, once some article uses it only with the draft" {
-  var state = board_with_live_page(:at(1))
+  var state = board_following(:at(1), live_used: ["L"])
   expect run_next(edit state, error_page, ["L"]) == 1 and state.broken.has(1)
   expect run_next(edit state, "same", live_used: ["L"]) == 2
   see(edit state, "L", :at(2))
@@ -242,7 +235,7 @@ test "a live page is part of the draft too, once some article uses it only with 
 }
 
 test "a render that finds a missing live page is redone after another look, but only once" {
-  var state = board_with_live_page(:missing)
+  var state = board_following(:missing, live_used: ["L"])
   expect run_next(edit state, "same", live_used: ["L"]) == 1 and state.start_next() is none
   see(edit state, "L", :missing)
   for id in [1, 2] { expect run_next(edit state, "same", live_used: ["L"]) == id }

@@ -1,4 +1,5 @@
 // Sample values that several modules' tests share.
+import web
 import ./board { Board, Job, Page, Templates }
 import ./followed { Sighting }
 import ./patterns { Pattern }
@@ -85,4 +86,9 @@ pub fn run_next(edit state: Board, after: Str?, used: [Text] = [], live_used: [T
 
 pub fn see(edit state: Board, title: Text, sighting: Sighting) {
   state.see_followed(Map.of_pairs([(title, sighting)]))
+}
+
+// A wiki that gives these replies in turn.
+pub fn answering(replies: [Text]) -> web.FakeHttp {
+  web.FakeHttp { replies: replies.map(body => web.reply(200, body)) }
 }

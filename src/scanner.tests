@@ -1,5 +1,5 @@
 import json
-import web
+import ./samples { answering }
 
 fn pages(items: [Text]) -> Text {
   `{"batchcomplete":true,"query":{"pages":[` + items.join(",") + `]}}`
@@ -21,10 +21,6 @@ fn listing(revisions: [Int]) -> Text {
 
 fn text(revision: Int, content: Str) -> Text {
   "\{\"title\":\"A\",\"revisions\":[\{\"revid\":{revision},\"slots\":\{\"main\":\{\"content\":{json.quote(content)}\}\}\}]\}"
-}
-
-fn answering(replies: [Text]) -> web.FakeHttp {
-  web.FakeHttp { replies: replies.map(body => web.reply(200, body)) }
 }
 
 fn Scanner.labels(edit self) -> List<Text> {

@@ -1,9 +1,4 @@
-import web
-
-// A wiki that gives these replies in turn.
-fn answering(replies: [Str]) -> web.FakeHttp {
-  web.FakeHttp { replies: replies.map(body => web.reply(200, body)) }
-}
+import ./samples { answering }
 
 fn example() -> Wiki { Wiki("https://wiki.example/w/api.php") }
 
